@@ -1,0 +1,197 @@
+// The rules of the duet: who plays which note and when, how your air comes and goes, and which
+// moments count as shared. Times are milliseconds on the duet's own clock.
+import ./siku { Piper, Pitch, owner }
+import ./tune { Tune, round_count }
+
+// Air is measured by how long it lets you blow.
+pub const full_air = 4000
+const refill_rate = 2
+
+// She goes on resting against you at least until you have this much air again.
+const recovered_air = 3000
+
+// Your note rings on into hers for no longer than this.
+pub const longest_overlap = 700
+
+// Two notes that only brush against each other haven't shared a moment.
+pub const shortest_overlap = 80
+
+const shortest_answer = 600
+const longest_answer = 2600
+
+pub type Air = Int where 0 <= it <= full_air
+pub type Tick = Int where 1 <= it <= 100
+
+// Where you stand. Your note starts when you're near her, and hers starts when you no longer are.
+// Yours lingers into hers for as long as you're in between.
+pub type Stance = near | between | away
+
+pub type Breath { pub readonly pitch: Pitch, pub readonly start: Int, pub readonly end: Int }
+  claim 0 <= @start <= @end
+
+pub fn Breath.length(self) -> Int { @end - @start }
+
+// A stretch of time in which both pipers sounded. Only this file can make one, and nothing can be
+// printed in both inks without one.
+pub type Overlap { pub readonly round: Int, pub readonly start: Int, pub readonly end: Int }
+  claim @end - @start >= shortest_overlap
+
+pub fn Overlap.length(self) -> Int { @end - @start }
+
+pub table Phase | pink_sounds: Bool | blue_sounds: Bool | is_answer_owed: Bool {
+  waiting       | false             | false             | false
+  calling       | true              | false             | true
+  resting       | false             | false             | true
+  sharing       | true              | true              | false
+  answering     | false             | true              | false
+}
+
+// `calls` are your notes so far and `answers` are hers. A note that still sounds ends at `now`.
+pub type Duet {
+  pub readonly tune: Tune,
+  pub readonly now: Int = 0,
+  pub readonly phase: Phase = :waiting,
+  pub readonly air: Air = full_air,
+  pub readonly calls: List<Breath> = [],
+  pub readonly answers: List<Breath> = [],
+}
+  // The pipers take turns, and what they've played is the start of the tune, note for note.
+  claim @calls.size == @answers.size + (if @phase.is_answer_owed { 1 } else { 0 })
+  claim @calls.size <= round_count
+  claim every i in 0..@calls.size { @calls[i].pitch == @tune.rounds[i].call }
+  claim every i in 0..@answers.size { @answers[i].pitch == @tune.rounds[i].answer }
+  // Nobody blows without air.
+  claim if @air == 0 { @phase == :resting }
+  claim if @phase != :waiting { @calls.size > 0 }
+  claim @now >= 0
+  claim every breath in @calls { breath.end <= @now }
+  claim every breath in @answers { breath.end <= @now }
+  claim every i in 0..@answers.size { @calls[i].start <= @answers[i].start }
+  claim if @phase.pink_sounds { @calls[@calls.size - 1].end == @now }
+  claim if @phase.blue_sounds { @answers[@answers.size - 1].end == @now }
+
+pub fn Duet.new(take tune: Tune) -> Duet { Duet { tune } }
+
+pub fn Duet.breaths(self, piper: Piper) -> [Breath] {
+  if piper == :pink { @calls } else { @answers }
+}
+
+// How many of the tune's notes have been played.
+pub fn Duet.place(self) -> Int { @calls.size + @answers.size }
+
+pub fn Duet.is_finished(self) -> Bool { @answers.size == round_count and @phase == :waiting }
+
+// The note that this piper is playing now.
+pub fn Duet.sounding(self, piper: Piper) -> Pitch? {
+  claim if result is some(pitch) { owner(pitch) == piper }
+  claim if @air == 0 or @phase == :resting { result is none }
+
+  match piper {
+    :pink if @phase.pink_sounds => @calls[@calls.size - 1].pitch
+    :blue if @phase.blue_sounds => @answers[@answers.size - 1].pitch
+    else => none
+  }
+}
+
+// The moment that the pipers shared in this round, if they shared one.
+pub fn Duet.overlap(self, round: Int) -> Overlap? {
+  require 0 <= round < @answers.size
+  spec yours = @calls[round]
+  spec hers = @answers[round]
+  spec first = max(yours.start, hers.start)
+  spec last = min(yours.end, hers.end)
+  claim (result is not none) == (last - first >= shortest_overlap)
+  claim if result is some(it) { it.round == round and it.start == first and it.end == last }
+
+  start = @answers[round].start
+  end = min(@calls[round].end, @answers[round].end)
+  if end - start < shortest_overlap { return none }
+  Overlap { round, start, end }
+}
+
+// Lets a little time pass, and then has the pipers respond to where you stand.
+pub fn Duet.advance(edit self, elapsed: Tick, stance: Stance) {
+  claim identical(@tune, old @tune) and @now == old @now + elapsed
+
+  // You play your next note just when you lean in on your turn.
+  spec calls_now =
+    stance == :near and not old @phase.is_answer_owed and old @calls.size < round_count
+  claim @calls.size == old @calls.size + (if calls_now { 1 } else { 0 })
+
+  // She answers as soon as you sway back, unless you're out of breath, and never otherwise.
+  spec is_her_cue = stance != :near and old @phase.is_answer_owed
+  claim @answers.size == old @answers.size + (if is_her_cue and @phase != :resting { 1 } else { 0 })
+  claim (@phase == :resting)
+    == (@air == 0 or (old @phase == :resting and (stance == :near or @air < recovered_air)))
+
+  claim if old @phase == :calling { @air < old @air } else { @air > old @air or @air == full_air }
+
+  // A note is recorded as lasting for just as long as it sounded.
+  claim is_continued(old @calls, @calls, if old @phase.pink_sounds { elapsed } else { 0 })
+  claim is_continued(old @answers, @answers, if old @phase.blue_sounds { elapsed } else { 0 })
+  claim if calls_now { @calls[old @calls.size].start == @now and @phase == :calling }
+  claim if @answers.size > old @answers.size {
+    @answers[old @answers.size].start == @now and @phase.blue_sounds
+  }
+
+  @pass_time(elapsed)
+  if @phase.is_answer_owed {
+    if stance != :near and (@phase == :calling or @air >= recovered_air) { @answer(stance) }
+  } else if stance == :near and @calls.size < round_count {
+    @call()
+  } else {
+    @let_notes_end(stance)
+  }
+}
+
+// Whether the earlier notes are all as they were, except that the last is longer by `added`.
+spec fn is_continued(before: [Breath], after: [Breath], added: Int) -> Bool {
+  before.size <= after.size and every i in 0..before.size {
+    after[i].start == before[i].start
+      and after[i].end == before[i].end + (if i == before.size - 1 { added } else { 0 })
+  }
+}
+
+fn Duet.pass_time(edit self, elapsed: Tick) {
+  @now += elapsed
+  if @phase.pink_sounds { @calls[@calls.size - 1].end = @now }
+  if @phase.blue_sounds { @answers[@answers.size - 1].end = @now }
+  if @phase == :calling {
+    @air = max(@air - elapsed, 0)
+    if @air == 0 { @phase = :resting }
+  } else {
+    @air = min(@air + refill_rate * elapsed, full_air)
+  }
+}
+
+// If she's still playing, she gives way to you.
+fn Duet.call(edit self) {
+  proved require not @phase.is_answer_owed and @calls.size < round_count
+
+  @calls.push(Breath { pitch: @tune.rounds[@calls.size].call, start: @now, end: @now })
+  @phase = :calling
+}
+
+fn Duet.answer(edit self, stance: Stance) {
+  proved require @phase.is_answer_owed and @air > 0
+
+  @answers.push(Breath { pitch: @tune.rounds[@answers.size].answer, start: @now, end: @now })
+  @phase = if @phase == :calling and stance == :between { :sharing } else { :answering }
+}
+
+fn Duet.let_notes_end(edit self, stance: Stance) {
+  if not @phase.blue_sounds { return }
+  round = @answers.size - 1
+  held = @answers[round].length()
+  if held >= answer_length(round, @calls[round].length()) {
+    @phase = :waiting
+  } else if stance == :away or held >= longest_overlap {
+    @phase = :answering
+  }
+}
+
+// She takes her pace from your note, and holds hers a little longer to carry you to your next.
+fn answer_length(round: Int, call_length: Int) -> Int {
+  if round == round_count - 1 { return longest_answer }
+  (call_length * 3 / 2).clamp(shortest_answer, longest_answer)
+}
