@@ -1,20 +1,42 @@
 import browser
 import ./easel { Easel, measure }
+import ./print/sheet
+import ./session
+
+// A hidden tab gets no frames, so a longer gap than this many milliseconds counts as a pause.
+const longest_frame = 250
 
 fn animate(canvas: HTMLCanvasElement) {
-  var stand = Easel(canvas, measure(canvas))
+  var stand = set_up(canvas)
+  var last_frame = (await Window.next_frame()).round()
   loop {
-    _ = await Window.next_frame()
-    fit = measure(canvas)
-    if fit != stand.fit { stand = Easel(canvas, fit) }
-    stand.paint()
+    if measure(canvas) != stand.fit { stand = set_up(canvas) }
+    stand.paint(session.show)
+    now = (await Window.next_frame()).round()
+    session.advance((now - last_frame).to_int_clamped(0, longest_frame))
+    last_frame = now
   }
+}
+
+fn set_up(canvas: HTMLCanvasElement) -> Easel {
+  fit = measure(canvas)
+  session.fit_to(fit.width)
+  Easel(canvas, fit)
+}
+
+fn follow_pointer(event: PointerEvent) {
+  session.steer(:toward(sheet.across(event.x, event.width, event.height)))
 }
 
 view Page() {
   <main>
     <div class="stage">
-      <canvas role="img" aria-label="A hillside" on.mount={await animate(element)}></canvas>
+      <canvas
+        role="img"
+        aria-label="Two pipers on a hillside"
+        on.mount={await animate(element)}
+        on.pointermove={follow_pointer(event)}
+      ></canvas>
     </div>
   </main>
 }

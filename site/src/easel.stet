@@ -1,8 +1,9 @@
 // Keeps the page's canvas the right size, and paints each frame on it.
 import browser
-import ./art/hillside
+import ./performance { Performance }
 import ./print/press { Press }
 import ./print/sheet
+import ./scene
 
 // More pixels than this to a unit would cost time, and add nothing to a grainy print.
 const finest_scale = 1.6
@@ -25,7 +26,7 @@ pub fn Easel.new(canvas: HTMLCanvasElement, fit: Fit) -> Easel {
   Easel { fit, pen, press: Press(fit.scale) }
 }
 
-pub fn Easel.paint(self) {
+pub fn Easel.paint(self, show: Performance) {
   press.clear(@pen)
-  @press.print(@pen, [hillside.stamp(@fit.width), sheet.margins(@fit.width)])
+  @press.print(@pen, scene.stamps(show))
 }

@@ -3,8 +3,8 @@
 import ./duet { Stance }
 
 // These are gaps between the pipers, in the sheet's units.
-pub const closest_gap = 175.0
-pub const near_gap = 225.0
+pub const closest_gap = 195.0
+pub const near_gap = 235.0
 pub const away_gap = 370.0
 const widest_gap = 440.0
 

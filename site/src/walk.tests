@@ -11,7 +11,7 @@ test "you follow the pointer, and your stance follows the gap" {
 
 test "a hand that shakes at the edge of leaning in stays leaning in" {
   var walk = Walk(1600.0)
-  for x in [797.0, 787.0, 797.0, 787.0] {
+  for x in [787.0, 777.0, 787.0, 777.0] {
     hold(edit walk, :toward(x), 100)
     expect walk.stance == :near
   }
@@ -55,7 +55,7 @@ test "wherever you wander, you both stay on the sheet with room to rock" (moves:
       :resize(width) => walk.fit_to(700.0 + F64(width) * 6.0)
     }
 
-    expect 100.0 < walk.you < walk.her - 170.0 and walk.her < walk.width - 100.0
+    expect 100.0 < walk.you < walk.her - 190.0 and walk.her < walk.width - 100.0
   }
 
   hold(edit walk, :lean_in, 300)

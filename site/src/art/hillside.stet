@@ -5,9 +5,7 @@ import ../print/outline { Point, bow, corners, oval, traced }
 import ../print/sheet
 
 // How far down the sheet a piper's feet are.
-pub fn path_at(x: F64, width: F64) -> F64 {
-  884.0 - 0.022 * (x - width / 2.0) + 7.0 * (x / 190.0).sin()
-}
+pub fn path_at(x: F64, width: F64) -> F64 { 912.0 - 70.0 * x / width + 7.0 * (x / 190.0).sin() }
 
 pub fn stamp(width: F64) -> Stamp {
   var drawing = Drawing {}

@@ -1,0 +1,50 @@
+// One playing of one tune. It joins the walk to the duet, and moves the pipers' bodies to match.
+import ./duet { Duet, Tick }
+import ./pose { Pose, is_shoulder_to_shoulder }
+import ./print/outline { mix }
+import ./siku { Piper }
+import ./tune
+import ./walk { Aim, Walk, away_gap, closest_gap }
+
+// At this gap their shoulders touch.
+const resting_gap = 138.0
+
+pub type Performance {
+  pub readonly seed: Int,
+  pub readonly duet: Duet,
+  pub readonly walk: Walk,
+  pub readonly pink: Pose,
+  pub readonly blue: Pose,
+}
+
+pub fn Performance.new(seed: Int, width: F64) -> Performance {
+  start = Walk(width)
+  Performance {
+    seed,
+    duet: Duet(tune.compose(seed)),
+    walk: start,
+    pink: Pose { x: start.you },
+    blue: Pose { x: start.her },
+  }
+}
+
+pub fn Performance.pose(self, piper: Piper) -> Pose {
+  if piper == :pink { @pink } else { @blue }
+}
+
+pub fn Performance.fit_to(edit self, width: F64) { @walk.fit_to(width) }
+
+pub fn Performance.advance(edit self, elapsed: Tick, aim: Aim) {
+  seconds = F64(elapsed) / 1000.0
+  @walk.advance(seconds, aim, is_shoulder_to_shoulder(@duet))
+  @duet.advance(elapsed, @walk.stance)
+  @pink.follow(@duet, :pink, seconds)
+  @blue.follow(@duet, :blue, seconds)
+
+  // They rock together, so she leans back as you lean in. At rest, each leans on the other.
+  apart = min((@walk.gap() - closest_gap) / (away_gap - closest_gap), 1.0)
+  resting = @blue.resting
+  @pink.move_to(@walk.you, mix(mix(0.24, -0.1, apart), 0.05, resting), seconds)
+  her_place = mix(@walk.her, @walk.you + resting_gap, resting)
+  @blue.move_to(her_place, mix(mix(-0.12, 0.13, apart), 0.13, resting), seconds)
+}

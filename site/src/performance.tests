@@ -1,0 +1,21 @@
+fn hold(edit show: Performance, aim: Aim, milliseconds: Int) {
+  for _ in 0..milliseconds / 10 { show.advance(10, aim) }
+}
+
+test "leaning in brings your note's pipe to your lips, and empties your poncho" {
+  var show = Performance(7, 1600.0)
+  hold(edit show, :lean_in, 2210)
+  expect show.pink.pipe.is_near(F64(show.duet.tune.rounds[0].call / 2), 0.01)
+  expect show.pink.blowing > 0.99 and show.blue.blowing == 0.0
+  expect show.pink.air == 0.5 and show.pink.lean > 0.2
+}
+
+test "when you run out of air, she lowers her pipes and comes to your shoulder" {
+  var show = Performance(7, 1600.0)
+  hold(edit show, :lean_in, 4000)
+  expect show.blue.lowered < 0.01 and show.blue.x - show.pink.x == 195.0
+  hold(edit show, :lean_in, 2000)
+  expect show.blue.lowered > 0.99 and (show.blue.x - show.pink.x).is_near(138.0, 0.5)
+  hold(edit show, :sway_back, 600)
+  expect show.blue.lowered < 0.01 and show.blue.blowing > 0.99
+}
