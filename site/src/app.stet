@@ -21,7 +21,7 @@ fn animate(canvas: HTMLCanvasElement) {
 fn set_up(canvas: HTMLCanvasElement) -> Easel {
   fit = measure(canvas)
   session.fit_to(fit.width)
-  Easel(canvas, fit)
+  Easel(canvas, fit, session.show.seed)
 }
 
 fn follow_pointer(event: PointerEvent) {

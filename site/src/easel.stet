@@ -1,5 +1,6 @@
 // Keeps the page's canvas the right size, and paints each frame on it.
 import browser
+import ./landscape { Landscape }
 import ./performance { Performance }
 import ./print/press { Press }
 import ./print/sheet
@@ -17,16 +18,22 @@ pub fn measure(canvas: HTMLCanvasElement) -> Fit {
   Fit { width: sheet.width_for(across, down), scale: scale.clamp(0.2, finest_scale) }
 }
 
-pub type Easel { pub readonly fit: Fit, pen: CanvasRenderingContext2D, press: Press }
+pub type Easel {
+  pub readonly fit: Fit,
+  pen: CanvasRenderingContext2D,
+  press: Press,
+  plan: Landscape,
+}
 
-pub fn Easel.new(canvas: HTMLCanvasElement, fit: Fit) -> Easel {
+pub fn Easel.new(canvas: HTMLCanvasElement, fit: Fit, seed: Int) -> Easel {
   canvas.width = (fit.width * fit.scale).round()
   canvas.height = (sheet.height * fit.scale).round()
   pen = canvas.get_context("2d") else panic("the canvas has no other context")
-  Easel { fit, pen, press: Press(fit.scale) }
+  Easel { fit, pen, press: Press(fit.scale), plan: Landscape(seed, fit.width) }
 }
 
 pub fn Easel.paint(self, show: Performance) {
   press.clear(@pen)
-  @press.print(@pen, scene.stamps(show))
+  @press.print(@pen, scene.backdrop(show, @plan))
+  @press.print(@pen, scene.foreground(show))
 }
