@@ -1,5 +1,7 @@
 // Keeps the page's canvas the right size, and paints each frame on it.
 import browser
+import ./drift { Streak }
+import ./duet { Duet }
 import ./landscape { Landscape }
 import ./performance { Performance }
 import ./print/press { Press }
@@ -18,22 +20,71 @@ pub fn measure(canvas: HTMLCanvasElement) -> Fit {
   Fit { width: sheet.width_for(across, down), scale: scale.clamp(0.2, finest_scale) }
 }
 
+// The backdrop is too slow to print in every frame, so it's kept on a canvas of its own.
+type Plate { pen: CanvasRenderingContext2D, landings: Int? = none }
+
+// `dry` has the ink that has finished spreading, and `wet` also has the ink that hasn't.
 pub type Easel {
   pub readonly fit: Fit,
   pen: CanvasRenderingContext2D,
   press: Press,
   plan: Landscape,
+  dry: Plate,
+  wet: Plate,
 }
 
 pub fn Easel.new(canvas: HTMLCanvasElement, fit: Fit, seed: Int) -> Easel {
   canvas.width = (fit.width * fit.scale).round()
   canvas.height = (sheet.height * fit.scale).round()
-  pen = canvas.get_context("2d") else panic("the canvas has no other context")
-  Easel { fit, pen, press: Press(fit.scale), plan: Landscape(seed, fit.width) }
+  Easel {
+    fit,
+    pen: canvas.get_context("2d") else panic("the canvas has no other context"),
+    press: Press(fit.scale),
+    plan: Landscape(seed, fit.width),
+    dry: Plate { pen: press.new_canvas(canvas.width, canvas.height) },
+    wet: Plate { pen: press.new_canvas(canvas.width, canvas.height) },
+  }
 }
 
-pub fn Easel.paint(self, show: Performance) {
-  press.clear(@pen)
-  @press.print(@pen, scene.backdrop(show, @plan))
-  @press.print(@pen, scene.foreground(show))
+pub fn Easel.paint(edit self, show: Performance) {
+  @update_plates(show.duet)
+  @pen.draw_image(@dry.pen.canvas, 0, 0)
+  @paint_wet_ink(scene.wet_streaks(show.duet, @plan))
+  @press.print(@pen, scene.foreground(show, @plan))
 }
+
+fn Easel.update_plates(edit self, duet: Duet) {
+  dry_time = duet.now - drift.spreading_time
+
+  // Often the wet plate is just what the dry one has to become.
+  if @wet.landings == scene.landings(duet, dry_time) { @dry = replace(edit @wet, @dry) }
+  @dry = @brought_up_to(@dry, duet, dry_time)
+  if @dry.landings != scene.landings(duet, duet.now) { @wet = @brought_up_to(@wet, duet, duet.now) }
+}
+
+fn Easel.brought_up_to(self, plate: Plate, duet: Duet, time: Int) -> Plate {
+  landings = scene.landings(duet, time)
+  if plate.landings != landings {
+    press.clear(plate.pen)
+    @press.print(plate.pen, scene.backdrop(duet, @plan, time))
+  }
+
+  Plate { pen: plate.pen, landings }
+}
+
+// Streaks end on whole pixels, since a soft edge would blend the new ink with the old into purple.
+fn Easel.paint_wet_ink(self, streaks: [Streak]) {
+  if streaks.is_empty() { return }
+  @pen.save()
+  @pen.begin_path()
+  for streak in streaks {
+    (left, top) = (@pixel(streak.left), @pixel(streak.top))
+    @pen.rect(left, top, @pixel(streak.right) - left, @pixel(streak.bottom) - top)
+  }
+
+  @pen.clip()
+  @pen.draw_image(@wet.pen.canvas, 0, 0)
+  @pen.restore()
+}
+
+fn Easel.pixel(self, units: F64) -> F64 { (units * @fit.scale).round() }

@@ -27,11 +27,11 @@ pub type Depth =
 // The ink lands at `heart`, and spreads from there.
 pub data Piece { depth: Depth, heart: Point, drawing: Drawing }
 
-pub type Landscape { pink: List<Piece>, blue: List<Piece> }
+pub type Landscape { pub readonly width: F64, pink: List<Piece>, blue: List<Piece> }
 
 pub fn Landscape.new(seed: Int, width: F64) -> Landscape {
   var survey = Survey(seed, width)
-  Landscape { pink: survey.pink_pieces(), blue: survey.blue_pieces() }
+  Landscape { width, pink: survey.pink_pieces(), blue: survey.blue_pieces() }
 }
 
 pub fn Landscape.piece(self, piper: Piper, round: Int) -> read Piece {

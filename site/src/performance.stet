@@ -15,6 +15,8 @@ pub type Performance {
   pub readonly walk: Walk,
   pub readonly pink: Pose,
   pub readonly blue: Pose,
+  // Where each piper stood to play each round, as a share of the sheet's width.
+  spots: Map<(Piper, Int), F64> = Map(),
 }
 
 pub fn Performance.new(seed: Int, width: F64) -> Performance {
@@ -32,12 +34,24 @@ pub fn Performance.pose(self, piper: Piper) -> Pose {
   if piper == :pink { @pink } else { @blue }
 }
 
+pub fn Performance.stood_at(self, piper: Piper, round: Int) -> F64 {
+  @walk.width * (@spots.get((piper, round)) else panic("that note hasn't been played"))
+}
+
 pub fn Performance.fit_to(edit self, width: F64) { @walk.fit_to(width) }
 
 pub fn Performance.advance(edit self, elapsed: Tick, aim: Aim) {
   seconds = F64(elapsed) / 1000.0
   @walk.advance(seconds, aim, is_shoulder_to_shoulder(@duet))
   @duet.advance(elapsed, @walk.stance)
+  @move_bodies(seconds)
+  for piper in Piper.all {
+    if @duet.sounding(piper) is none { continue }
+    @spots[(piper, @duet.breaths(piper).size - 1)] = @pose(piper).x / @walk.width
+  }
+}
+
+fn Performance.move_bodies(edit self, seconds: F64) {
   @pink.follow(@duet, :pink, seconds)
   @blue.follow(@duet, :blue, seconds)
 

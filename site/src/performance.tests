@@ -1,6 +1,4 @@
-fn hold(edit show: Performance, aim: Aim, milliseconds: Int) {
-  for _ in 0..milliseconds / 10 { show.advance(10, aim) }
-}
+import ./playing { hold }
 
 test "leaning in brings your note's pipe to your lips, and empties your poncho" {
   var show = Performance(7, 1600.0)

@@ -65,6 +65,16 @@ pub fn Drawing.facing(take self, side: F64) -> Drawing {
   self
 }
 
+// Moves each tint this many tones darker, but never to bare paper or to a double tone.
+pub fn Drawing.darkened(take self, tones: Int) -> Drawing {
+  for edit shape in @shapes {
+    if shape.tone is :paper | :double { continue }
+    shape.tone = Tone.all[(Int(shape.tone) + tones).clamp(Int(Tone.mist), Int(Tone.solid))]
+  }
+
+  self
+}
+
 pub fn Drawing.inked(take self, piper: Piper, halo: F64 = 3.0) -> Stamp {
   Stamp { ink: :one(piper), drawing: self, halo }
 }

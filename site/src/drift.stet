@@ -1,0 +1,51 @@
+// How ink gets from the pipes to the landscape. It gathers while a note lasts, flies to its place,
+// and then spreads out in streaks, as if from a roller. Times are on the duet's clock.
+import math { pi }
+import ./landscape { Piece }
+import ./print/outline { Point, eased }
+
+pub const flight_time = 1300
+pub const spreading_time = 650
+
+// How far along its flight ink is, from 0 to 1, if it was let go at `released`.
+pub fn flown(released: Int, now: Int) -> F64 { min(F64(now - released) / F64(flight_time), 1.0) }
+
+pub fn has_landed(released: Int, now: Int) -> Bool { now - released >= flight_time }
+
+pub fn along_flight(from: Point, to: Point, share: F64) -> Point {
+  from.toward(to, eased(share)) - Point(0, 90.0 * (share * pi).sin())
+}
+
+pub data Streak { left: F64, top: F64, right: F64, bottom: F64 }
+
+const streak_height = 7
+
+// The parts of a piece that its ink has reached. There are none unless it's still spreading.
+pub fn streaks(piece: Piece, released: Int, now: Int) -> List<Streak> {
+  age = now - released - flight_time
+  if not (0 <= age < spreading_time) { return [] }
+
+  offsets = piece.drawing.shapes.flat_map(shape => shape.points.map(point => point - piece.heart))
+  furthest = offsets.map(offset => offset.x.hypot(offset.y)).max() else return []
+  reach = 20.0 + 1.3 * furthest * F64(age) / F64(spreading_time)
+  rows = offsets.map(offset => offset.y.to_int_clamped(-1000, 1000))
+
+  var found = List<Streak>()
+  for row in (rows.min() else 0) - 2 * streak_height
+      ..(rows.max() else 0) + 2 * streak_height by streak_height {
+    if F64(row).abs() >= reach { continue }
+    half = (reach * reach - F64(row * row)).sqrt()
+    top = piece.heart.y + F64(row)
+    found.push(Streak {
+      left: piece.heart.x - half * raggedness(row),
+      top,
+      right: piece.heart.x + half * raggedness(row + 1),
+      bottom: top + F64(streak_height),
+    })
+  }
+
+  found
+}
+
+// This jumps about from one row to the next, but is the same in every frame.
+fn raggedness(row: Int) -> F64 { 0.9 + 0.15 * F64(row * row).sin() }

@@ -1,0 +1,37 @@
+import ./playing { hold, jerk }
+import ./print/drawing { Ink, Tone }
+
+fn inks(stamps: [Stamp]) -> List<Ink> { stamps.map(stamp => stamp.ink) }
+
+test "a breath drifts as a patch, lands, spreads and stays" {
+  var show = Performance(7, 1600.0)
+  plan = Landscape(7, 1600.0)
+  jerk(edit show)
+  expect puffs(show, plan, :pink).size == 1 and landings(show.duet, show.duet.now) == 0
+
+  hold(edit show, :sway_back, 1000)
+  expect puffs(show, plan, :pink).is_empty() and landings(show.duet, show.duet.now) == 1
+  expect not wet_streaks(show.duet, plan).is_empty()
+
+  // These are the sun, the highest peak and the hillside.
+  hold(edit show, :sway_back, 3000)
+  expect wet_streaks(show.duet, plan).is_empty()
+  expect inks(backdrop(show.duet, plan, show.duet.now)) == [:one(:pink), :one(:blue), :one(:blue)]
+}
+
+test "a longer breath prints a darker piece" {
+  (milliseconds, tone) = each((300, Tone.deep), (2000, Tone.solid))
+  var show = Performance(7, 1600.0)
+  hold(edit show, :lean_in, milliseconds)
+  hold(edit show, :sway_back, 5000)
+  peak = backdrop(show.duet, Landscape(7, 1600.0), show.duet.now)[1]
+  expect peak.drawing.shapes[0].tone == tone
+}
+
+test "a whole tune prints the whole landscape, half in each ink" {
+  var show = Performance(7, 1600.0)
+  for _ in 0..32 { jerk(edit show) }
+  hold(edit show, :sway_back, 5000)
+  printed = inks(backdrop(show.duet, Landscape(7, 1600.0), show.duet.now))
+  expect printed.size == 65 and printed.count(ink => ink == :one(:pink)) == 32
+}
