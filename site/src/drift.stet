@@ -25,14 +25,15 @@ pub fn streaks(piece: Piece, released: Int, now: Int) -> List<Streak> {
   age = now - released - flight_time
   if not (0 <= age < spreading_time) { return [] }
 
-  offsets = piece.drawing.shapes.flat_map(shape => shape.points.map(point => point - piece.heart))
-  furthest = offsets.map(offset => offset.x.hypot(offset.y)).max() else return []
-  reach = 20.0 + 1.3 * furthest * F64(age) / F64(spreading_time)
-  rows = offsets.map(offset => offset.y.to_int_clamped(-1000, 1000))
+  reach = 20.0 + 1.3 * piece.reach() * F64(age) / F64(spreading_time)
+  rows = piece.drawing.points().map(point => (point.y - piece.heart.y).to_int_clamped(-1000, 1000))
+
+  // Lines and halos stand out a little beyond the points.
+  first_row = (rows.min() else 0) - 3 * streak_height
+  last_row = (rows.max() else 0) + 3 * streak_height
 
   var found = List<Streak>()
-  for row in (rows.min() else 0) - 2 * streak_height
-      ..(rows.max() else 0) + 2 * streak_height by streak_height {
+  for row in first_row..last_row by streak_height {
     if F64(row).abs() >= reach { continue }
     half = (reach * reach - F64(row * row)).sqrt()
     top = piece.heart.y + F64(row)

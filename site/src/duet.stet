@@ -109,6 +109,17 @@ pub fn Duet.overlap(self, round: Int) -> Overlap? {
   Overlap { round, start, end }
 }
 
+pub fn Duet.overlaps(self) -> List<Overlap> {
+  claim every it in result { 0 <= it.round < @answers.size and @overlap(it.round) == it }
+
+  var found = List<Overlap>()
+  for round in 0..@answers.size {
+    if @overlap(round) is some(shared) { found.push(shared) }
+  }
+
+  found
+}
+
 // Lets a little time pass, and then has the pipers respond to where you stand.
 pub fn Duet.advance(edit self, elapsed: Tick, stance: Stance) {
   claim identical(@tune, old @tune) and @now == old @now + elapsed

@@ -5,6 +5,7 @@ import ./art/hillside
 import ./art/land { Hill, horizon }
 import ./art/life
 import ./art/sky
+import ./keepsakes { Keepsake, Obstacle }
 import ./print/drawing { Drawing, Tone }
 import ./print/outline { Point, mix }
 import ./siku { Piper }
@@ -19,6 +20,7 @@ pub type Depth =
   | lake
   | afloat
   | hill
+  | terrace
   | village
   | field
   | hillside
@@ -27,11 +29,38 @@ pub type Depth =
 // The ink lands at `heart`, and spreads from there.
 pub data Piece { depth: Depth, heart: Point, drawing: Drawing }
 
-pub type Landscape { pub readonly width: F64, pink: List<Piece>, blue: List<Piece> }
+// How far the piece extends from its heart.
+pub fn Piece.reach(self) -> F64 {
+  @drawing.points().map(point => (point - @heart).length()).max() else 0.0
+}
+
+pub type Landscape {
+  pub readonly width: F64,
+  pub readonly size: F64,
+  pink: List<Piece>,
+  blue: List<Piece>,
+  pub readonly keepsakes: List<Keepsake>,
+}
 
 pub fn Landscape.new(seed: Int, width: F64) -> Landscape {
   var survey = Survey(seed, width)
-  Landscape { width, pink: survey.pink_pieces(), blue: survey.blue_pieces() }
+  (pink, blue) = (survey.pink_pieces(), survey.blue_pieces())
+  in_sky = (pink + blue).filter(piece => piece.depth is :sun | :cloud)
+  obstacles = in_sky.map(piece => {
+    // Clouds are flat, so birds can come closer to their middles.
+    Obstacle {
+      middle: piece.heart,
+      radius: piece.reach() * (if piece.depth == :cloud { 0.5 } else { 1.0 }),
+    }
+  })
+
+  Landscape {
+    width,
+    size: survey.size,
+    pink,
+    blue,
+    keepsakes: keepsakes.plan(seed, width, [survey.town, survey.wood], obstacles),
+  }
 }
 
 pub fn Landscape.piece(self, piper: Piper, round: Int) -> read Piece {
@@ -61,10 +90,11 @@ fn hill(from_middle: F64, width: F64) -> Hill {
 
 // The ground comes before whatever stands on it, and the last breath makes the sun shine.
 fn Survey.pink_pieces(edit self) -> List<Piece> {
-  var early = [@town, @wood].map(hill => {
+  hills = [@town, @wood].map(hill => {
     Piece { depth: :hill, heart: hill.top + Point(0, 120), drawing: hill.drawing() }
   })
 
+  var early = List<Piece>()
   for across in [0.2, 0.5, 0.8] { early.push(@peak(:far_peak, across, 335.0, :half, :solid)) }
   early.push(@on_hillside(life.llama(), 0.14, 1.0))
   early.push(@sky_band(380.0, horizon + 14.0, :light))
@@ -87,7 +117,7 @@ fn Survey.pink_pieces(edit self) -> List<Piece> {
     late.push(@on_hillside(life.flowers(), across, 0.8))
   }
 
-  rest = @shuffled(early) + @shuffled(late)
+  rest = hills + @shuffled(early) + @shuffled(late)
   [@small(:sun, sky.sun(), @sun, 1.0)] + rest + [@small(:sun, sky.rays(), @sun, 1.0)]
 }
 

@@ -13,3 +13,9 @@ pub fn jerk(edit show: Performance) {
   hold(edit show, :toward(-900.0), 20)
   hold(edit show, :toward(show.walk.her - 400.0), 400)
 }
+
+// Plays a round, and sways back gently enough to share a moment.
+pub fn rock(edit show: Performance) {
+  hold(edit show, :lean_in, 600)
+  hold(edit show, :sway_back, 600)
+}

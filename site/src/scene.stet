@@ -1,9 +1,11 @@
 // Everything that's on the sheet at one moment of a performance, from back to front.
 import ./art/figure
 import ./art/hillside
+import ./art/land { Hill }
+import ./art/overprint
 import ./art/puff
 import ./drift { Streak, has_landed }
-import ./duet { Breath, Duet }
+import ./duet { Duet, Overlap, longest_overlap }
 import ./landscape { Depth, Landscape, Piece }
 import ./performance { Performance }
 import ./print/drawing { Drawing, Stamp }
@@ -22,6 +24,13 @@ pub fn backdrop(duet: Duet, plan: Landscape, time: Int) -> List<Stamp> {
     }
   }
 
+  for overlap in duet.overlaps() {
+    if has_landed(overlap.end, time) and plan.keepsakes[overlap.round] is :terrace(hill, level) {
+      piece = terrace(hill, level, overlap)
+      layers.push((piece.depth, Stamp { ink: :both(overlap), drawing: piece.drawing }))
+    }
+  }
+
   layers.sorted_by(layer => Int(layer.0)).map(layer => layer.1)
 }
 
@@ -35,6 +44,7 @@ table weight(milliseconds: Int) -> Int {
 // The backdrop only changes when this count does.
 pub fn landings(duet: Duet, time: Int) -> Int {
   Piper.all.sum(piper => duet.breaths(piper).count(breath => has_landed(breath.end, time)))
+    + duet.overlaps().count(overlap => has_landed(overlap.end, time))
 }
 
 // Where the ink that has only just landed shows so far.
@@ -46,13 +56,25 @@ pub fn wet_streaks(duet: Duet, plan: Landscape) -> List<Streak> {
     }
   }
 
+  for overlap in duet.overlaps() {
+    if has_landed(overlap.end, duet.now - drift.spreading_time) { continue }
+    if plan.keepsakes[overlap.round] is :terrace(hill, level) {
+      streaks.append(drift.streaks(terrace(hill, level, overlap), overlap.end, duet.now))
+    }
+  }
+
   streaks
 }
 
 // Whatever moves.
 pub fn foreground(show: Performance, plan: Landscape) -> List<Stamp> {
   pipers = [Piper.blue, Piper.pink].map(piper => figure.stamp(piper, show.pose(piper), plan.width))
-  pipers + puffs(show, plan, :pink) + puffs(show, plan, :blue) + [sheet.margins(plan.width)]
+  shared = show.duet.overlaps().filter_map(overlap => in_the_air(show, plan, overlap))
+  puffs(show, plan, :pink)
+    + puffs(show, plan, :blue)
+    + shared
+    + pipers
+    + [sheet.margins(plan.width)]
 }
 
 fn puffs(show: Performance, plan: Landscape, piper: Piper) -> List<Stamp> {
@@ -78,3 +100,36 @@ fn overhead(show: Performance, piper: Piper, round: Int) -> Point {
   x = show.stood_at(piper, round)
   Point(x + 70.0 * figure.side(piper), hillside.path_at(x, show.walk.width) - 410.0)
 }
+
+// A shared moment takes shape between the two breaths. A terrace then lands, but a bird stays
+// aloft.
+fn in_the_air(show: Performance, plan: Landscape, overlap: Overlap) -> Stamp? {
+  now = show.duet.now
+  start = overhead(show, :pink, overlap.round).toward(overhead(show, :blue, overlap.round), 0.5)
+  flown = drift.flown(overlap.end, now)
+  scale = mix(0.65, 1.3, fullness(overlap))
+  drawing = match plan.keepsakes[overlap.round] {
+    :bird(perch) => {
+      seconds = F64(now - overlap.start) / 1000.0
+      bird = overprint.bird(0.82 + 0.18 * (seconds * 3.0 + flown * 20.0).sin())
+      at = drift.along_flight(start, perch, flown) + Point(0, 5.0 * (seconds * 1.1).sin())
+      side = if perch.x < start.x { -1.0 } else { 1.0 }
+      bird.facing(side).placed(at, scale: scale * mix(1.2, plan.size, flown), turn: -0.4 * side)
+    }
+    :terrace(_, _) if has_landed(overlap.end, now) => return none
+    :terrace(hill, level) => {
+      at = drift.along_flight(start, overprint.on_terrace(hill, level, 0.0), flown)
+      overprint.steps().placed(at, scale: scale * 1.2)
+    }
+  }
+
+  Stamp { ink: :both(overlap), drawing }
+}
+
+fn terrace(hill: Hill, level: Int, overlap: Overlap) -> Piece {
+  drawing = overprint.terrace(hill, level, mix(10.0, 19.0, fullness(overlap)))
+  Piece { depth: :terrace, heart: overprint.on_terrace(hill, level, 0.0), drawing }
+}
+
+// A longer moment prints a larger mark. This is 1 for the longest.
+fn fullness(overlap: Overlap) -> F64 { F64(overlap.length()) / F64(longest_overlap) }

@@ -1,4 +1,4 @@
-import ./playing { hold, jerk }
+import ./playing { hold, jerk, rock }
 import ./print/drawing { Ink, Tone }
 
 fn inks(stamps: [Stamp]) -> List<Ink> { stamps.map(stamp => stamp.ink) }
@@ -34,4 +34,23 @@ test "a whole tune prints the whole landscape, half in each ink" {
   hold(edit show, :sway_back, 5000)
   printed = inks(backdrop(show.duet, Landscape(7, 1600.0), show.duet.now))
   expect printed.size == 65 and printed.count(ink => ink == :one(:pink)) == 32
+}
+
+fn overprinted_rounds(stamps: [Stamp]) -> List<Int> {
+  stamps.filter_map(stamp => if stamp.ink is :both(overlap) { some(overlap.round) } else { none })
+}
+
+test "each gentle round leaves one bird or terrace, and no other round does" (moves: List<Bool>) {
+  var show = Performance(7, 1600.0)
+  var gentle = List<Int>()
+  for round, is_gentle in moves {
+    if is_gentle { rock(edit show) } else { jerk(edit show) }
+    if is_gentle and round < 32 { gentle.push(round) }
+  }
+
+  hold(edit show, :sway_back, 5000)
+  plan = Landscape(7, 1600.0)
+  expect overprinted_rounds(foreground(show, plan)) == gentle.filter(round => round % 2 == 0)
+  expect overprinted_rounds(backdrop(show.duet, plan, show.duet.now))
+    == gentle.filter(round => round % 2 == 1)
 }

@@ -40,6 +40,8 @@ pub fn Drawing.rimmed(edit self, points: [Point], tone: Tone, rim: Tone = :doubl
   @line(points + points[..1], 3.0, rim)
 }
 
+pub fn Drawing.points(self) -> List<Point> { @shapes.flat_map(shape => shape.points) }
+
 pub fn Drawing.add(edit self, take other: Drawing) { @shapes.append(other.shapes) }
 
 // Scales and turns the drawing about its origin, and then moves that to `at`.

@@ -7,6 +7,8 @@ pub Point is vector
 
 pub fn Point.new(x: F64, y: F64) -> Point { Point { x, y } }
 
+pub fn Point.length(self) -> F64 { (@x * @x + @y * @y).sqrt() }
+
 // Turns clockwise about the origin, by an angle in radians.
 pub fn Point.turned(self, angle: F64) -> Point {
   (cos, sin) = (angle.cos(), angle.sin())
