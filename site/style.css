@@ -7,6 +7,8 @@
   --paper: rgb(250 243 228);
   --pink: rgb(255 38 113);
   --blue: rgb(33 88 197);
+  --font-sans: "Iowan Old Style", "Palatino Linotype", Palatino, Georgia, serif;
+  --font-heading: var(--font-sans);
   color-scheme: only light;
 }
 
@@ -32,4 +34,94 @@ canvas {
   height: 100%;
   object-fit: contain;
   touch-action: none;
+}
+
+/* This is sized in the sheet's units, so that it sits in the empty sky, with its button above you. */
+.welcome {
+  --unit: min(0.1cqh, 100cqw / 700);
+  position: absolute;
+  inset: auto 0 calc(50% + 20 * var(--unit));
+  display: grid;
+  gap: calc(24 * var(--unit));
+  width: min(max(720 * var(--unit), 27rem), 100% - 2rem);
+  margin-inline: auto;
+  font-size: max(27 * var(--unit), 0.95rem);
+  line-height: 1.35;
+  pointer-events: none;
+}
+
+h1 {
+  margin: 0;
+  color: inherit;
+  font-size: calc(62 * var(--unit));
+  font-style: italic;
+  font-weight: 700;
+  line-height: 0.95;
+}
+
+h1 span {
+  display: block;
+  color: var(--pink);
+  font-size: 2.5em;
+  letter-spacing: -0.03em;
+}
+
+.welcome small {
+  color: inherit;
+  font-size: 0.8em;
+}
+
+.welcome button {
+  font-size: 1em;
+  pointer-events: auto;
+}
+
+button {
+  height: auto;
+  min-height: 2.5rem;
+  padding: 0.35em 1.1em;
+  border: 2px solid var(--blue);
+  border-radius: 2em;
+  background: var(--paper);
+  box-shadow: none;
+  color: var(--blue);
+  font-size: 1rem;
+  font-weight: 700;
+  white-space: nowrap;
+}
+
+button.primary,
+button.danger {
+  background: var(--blue);
+  color: var(--paper);
+}
+
+button:hover {
+  box-shadow: 3px 3px 0 var(--pink);
+}
+
+/* Its height is fixed, so that the picture keeps its size as the words change. */
+footer {
+  display: flex;
+  align-items: center;
+  justify-content: space-between;
+  gap: 0.25rem 1rem;
+  height: 4rem;
+  padding-inline: 1.1rem;
+}
+
+footer p {
+  margin: 0;
+  font-size: clamp(1rem, 1.8vw, 1.4rem);
+  font-style: italic;
+  line-height: 1.2;
+}
+
+@media (width < 40rem) {
+  footer {
+    flex-direction: column;
+    height: 7rem;
+    padding: 0.5rem 0.5rem 0.9rem;
+    text-align: center;
+  }
 }

@@ -1,42 +1,55 @@
-import browser
-import ./easel { Easel, measure }
-import ./print/sheet
+// The page: a picture, a line of advice and a few buttons.
+import ./controls { Arrow }
+import ./guide
+import ./picture { Picture }
 import ./session
 
-// A hidden tab gets no frames, so a longer gap than this many milliseconds counts as a pause.
-const longest_frame = 250
-
-fn animate(canvas: HTMLCanvasElement) {
-  var stand = set_up(canvas)
-  var last_frame = (await Window.next_frame()).round()
-  loop {
-    if measure(canvas) != stand.fit { stand = set_up(canvas) }
-    stand.paint(session.show)
-    now = (await Window.next_frame()).round()
-    session.advance((now - last_frame).to_int_clamped(0, longest_frame))
-    last_frame = now
-  }
+table arrow_for(key: Str) -> Arrow? {
+  "ArrowLeft"  => :left
+  "ArrowRight" => :right
+  else         => none
 }
 
-fn set_up(canvas: HTMLCanvasElement) -> Easel {
-  fit = measure(canvas)
-  session.fit_to(fit.width)
-  Easel(canvas, fit, session.show.seed)
-}
+fn press_key(event: KeyEvent) {
+  arrow = arrow_for(event.key) else return
 
-fn follow_pointer(event: PointerEvent) {
-  session.steer(:toward(sheet.across(event.x, event.width, event.height)))
+  // With one of these, an arrow is the browser's Back or Forward.
+  if event.alt or event.meta or event.ctrl { return }
+  event.prevent_default()
+  session.begin()
+  session.press(arrow)
 }
 
 view Page() {
-  <main>
+  <main
+    on.keydown={press_key(event)}
+    on.keyup={if arrow_for(event.key) is some(arrow) { session.release(arrow) }}
+  >
     <div class="stage">
-      <canvas
-        role="img"
-        aria-label="Two pipers on a hillside"
-        on.mount={await animate(element)}
-        on.pointermove={follow_pointer(event)}
-      ></canvas>
+      <Picture/>
+      if not session.has_begun { <Welcome/> }
     </div>
+    <footer>
+      <p role="status">
+        if session.has_begun {
+          {guide.advice(session.show.duet)}
+        } else {
+          "Andean siku players share one melody between two sets of pipes."
+        }
+      </p>
+    </footer>
   </main>
+}
+
+view Welcome() {
+  <div class="welcome">
+    <h1><span>"Breathe"</span>" while I play"</h1>
+    <p>
+      "You hold half the notes of a tune, and she holds the rest. Lean toward her to play, and sway back to breathe."
+    </p>
+    <div class="row">
+      <button class="primary" on.click={session.begin()}>"Begin"</button>
+      <small>"Use the pointer, a finger or the → key."</small>
+    </div>
+  </div>
 }

@@ -1,11 +1,85 @@
-import test_tabs { TestColor, css, open_tab, wait }
+import test_tabs { css, role, wait }
+import ./visiting { advice, canvas, progress, start, visit }
 
 with test_tabs
 
 test "the sheet starts as bare paper above a blue hillside" {
-  tab = open_tab("/")
-  wait(100ms)
-  expect tab.color_at(css("canvas"), 1100, 200) == TestColor { r: 250, g: 243, b: 228, a: 255 }
-  ground = tab.color_at(css("canvas"), 1100, 0.92 * tab.bounding_box(css("canvas")).height)
+  set_time_limit(2m)
+  tab = visit()
+  paper = tab.color_at(canvas(), 700, 100)
+  expect (paper.r, paper.g, paper.b) == (250, 243, 228)
+  ground = tab.color_at(canvas(), 700, 460)
   expect ground.r < ground.g < ground.b
+}
+
+test "a passing pointer plays nothing until the player begins" {
+  set_time_limit(2m)
+  tab = visit()
+  tab.point_at(canvas(), 450, 400)
+  wait(1s)
+  expect tab.is_visible("Begin") and progress(tab) == "0 of 64 notes played and 0 shared moments"
+}
+
+test "the advice walks a new player through a round with the pointer" {
+  set_time_limit(2m)
+  tab = start()
+  expect advice(tab) == "Lean toward her to blow your first note." and not tab.is_visible("Begin")
+  tab.point_at(canvas(), 420, 400)
+  wait(500ms)
+  expect advice(tab) == "That is your note. Now sway back, and she will answer."
+  tab.point_at(canvas(), 360, 400)
+  wait(500ms)
+  expect advice(tab) == "Breathe while she plays, then lean in again."
+
+  // Her answer lasts about 1.8 seconds, and three more make a pause.
+  wait(5s)
+  expect advice(tab) == "Take your time. She is keeping the place."
+  expect progress(tab) == "2 of 64 notes played and 1 shared moment"
+}
+
+test "holding the key runs you out of air, and the tune goes on after a rest" {
+  set_time_limit(2m)
+  tab = visit()
+  tab.key_down("right")
+  wait(3s)
+  tab.key_repeat("right")
+  expect advice(tab) == "Your poncho is nearly empty. Sway back to breathe."
+  wait(2s)
+  expect advice(tab) == "Out of air. Rest against her a moment, and sway back."
+  tab.key_up("right")
+  wait(1500ms)
+  expect progress(tab) == "2 of 64 notes played and 0 shared moments"
+}
+
+test "a tap of the key plays a whole round" {
+  set_time_limit(2m)
+  tab = start()
+  tab.press("right")
+  wait(1s)
+  expect progress(tab) == "2 of 64 notes played and 1 shared moment"
+}
+
+test "a finger that's lifted or interrupted sways you back" {
+  set_time_limit(2m)
+  tab = start()
+  tab.finger_down(canvas(), 430, 400)
+  wait(500ms)
+  tab.finger_up()
+  wait(1s)
+  tab.finger_down(canvas(), 430, 400)
+  wait(500ms)
+  expect progress(tab) == "3 of 64 notes played and 1 shared moment"
+  tab.cancel_touch()
+  wait(1s)
+  expect progress(tab) == "4 of 64 notes played and 2 shared moments"
+}
+
+test "a pointer that leaves the picture sways you back" {
+  set_time_limit(2m)
+  tab = start()
+  tab.point_at(canvas(), 420, 400)
+  wait(500ms)
+  tab.hover(role(:status))
+  wait(1s)
+  expect progress(tab) == "2 of 64 notes played and 1 shared moment"
 }

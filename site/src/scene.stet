@@ -4,6 +4,7 @@ import ./art/hillside
 import ./art/land { Hill }
 import ./art/overprint
 import ./art/puff
+import ./art/score
 import ./drift { Streak, has_landed }
 import ./duet { Duet, Overlap, longest_overlap }
 import ./landscape { Depth, Landscape, Piece }
@@ -70,11 +71,9 @@ pub fn wet_streaks(duet: Duet, plan: Landscape) -> List<Streak> {
 pub fn foreground(show: Performance, plan: Landscape) -> List<Stamp> {
   pipers = [Piper.blue, Piper.pink].map(piper => figure.stamp(piper, show.pose(piper), plan.width))
   shared = show.duet.overlaps().filter_map(overlap => in_the_air(show, plan, overlap))
-  puffs(show, plan, :pink)
-    + puffs(show, plan, :blue)
-    + shared
-    + pipers
-    + [sheet.margins(plan.width)]
+  breaths = Piper.all.flat_map(piper => puffs(show, plan, piper))
+  notes = Piper.all.map(piper => score.stamp(show.duet, piper, plan.width))
+  breaths + shared + pipers + [sheet.margins(plan.width)] + notes
 }
 
 fn puffs(show: Performance, plan: Landscape, piper: Piper) -> List<Stamp> {

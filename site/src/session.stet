@@ -1,21 +1,44 @@
 // The page's state: the performance that's under way, and what the player is asking of it.
+import ./controls { Arrow, Controls }
 import ./performance { Performance }
-import ./walk { Aim }
 
 // Time passes in steps no longer than this, so that a slow screen gives the same music.
 const longest_step = 10
 
+pub var has_begun = false
 pub var show = Performance(new_seed(), 1600.0)
-var aim = Aim.sway_back
+var input = Controls()
 
 fn new_seed() -> Int { 1 + Random.below(99_999) }
 
-pub fn steer(new_aim: Aim) { @aim = new_aim }
+pub fn begin() { @has_begun = true }
 
-pub fn fit_to(width: F64) { @show.fit_to(width) }
+// Until the player begins, a passing pointer mustn't start the tune.
+pub fn point(id: Int, x: F64) {
+  if @has_begun { @input.point(id, x) }
+}
+
+pub fn lift(id: Int) { @input.lift(id) }
+pub fn press(arrow: Arrow) { @input.press(arrow) }
+pub fn release(arrow: Arrow) { @input.release(arrow) }
+
+// A key that's let go in another window is never reported.
+task let_go_on_blur {
+  loop {
+    await Window.wait_for(["blur"])
+    @input = Controls()
+  }
+}
+
+// The pointer's last place means nothing on a sheet of another width.
+pub fn fit_to(width: F64) {
+  if width != @show.walk.width { @input = Controls() }
+  @show.fit_to(width)
+}
 
 pub fn advance(milliseconds: Int) {
   for done in 0..milliseconds by longest_step {
-    @show.advance(min(milliseconds - done, longest_step), @aim)
+    @show.advance(min(milliseconds - done, longest_step), @input.aim())
+    @input.notice(@show.walk.stance)
   }
 }

@@ -1,0 +1,66 @@
+// Works out one aim from the pointers and keys that the player is using.
+import ./duet { Stance }
+import ./walk { Aim }
+
+pub type Arrow = left | right
+
+type Pointer { id: Int, x: F64 }
+
+// `held` ends with the key that was pressed last.
+pub type Controls {
+  pointer: Pointer? = none,
+  held: List<Arrow> = [],
+  is_lean_promised: Bool = false,
+}
+
+pub fn Controls.new() -> Controls { Controls {} }
+
+pub fn Controls.aim(self) -> Aim {
+  if @held.last() == :left { return :walk_off }
+  if @held.last() == :right or @is_lean_promised { return :lean_in }
+  if @pointer is some(pointer) { :toward(pointer.x) } else { :sway_back }
+}
+
+pub fn Controls.point(edit self, id: Int, x: F64) {
+  if @held.is_empty() { @pointer = Pointer { id, x } }
+}
+
+pub fn Controls.lift(edit self, id: Int) {
+  if @pointer?.id == id { @pointer = none }
+}
+
+// Even the quickest tap of the right arrow carries you as far as your note.
+pub fn Controls.press(edit self, arrow: Arrow) {
+  @release(arrow)
+  @held.push(arrow)
+  @pointer = none
+  @is_lean_promised = arrow == :right
+}
+
+pub fn Controls.release(edit self, arrow: Arrow) { @held.retain(other => other != arrow) }
+
+pub fn Controls.notice(edit self, stance: Stance) {
+  if stance == :near { @is_lean_promised = false }
+}
+
+test "the latest key wins, and a nudged mouse doesn't take over from it" {
+  var controls = Controls()
+  controls.press(:right)
+  controls.press(:left)
+  controls.point(1, 500.0)
+  expect controls.aim() == :walk_off
+  controls.release(:left)
+  expect controls.aim() == :lean_in
+  controls.release(:right)
+  expect controls.aim() == :sway_back
+}
+
+test "lifting one finger leaves the other in charge" {
+  var controls = Controls()
+  controls.point(1, 100.0)
+  controls.point(2, 200.0)
+  controls.lift(1)
+  expect controls.aim() == :toward(200.0)
+  controls.lift(2)
+  expect controls.aim() == :sway_back
+}

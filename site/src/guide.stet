@@ -1,0 +1,44 @@
+// The words under the picture, which teach the duet a step at a time.
+import ./duet { Duet }
+import ./tune { round_count }
+
+const lesson_rounds = 2
+const low_air = 1600
+const long_pause = 3000
+
+pub fn advice(duet: Duet) -> Str {
+  if duet.phase == :resting {
+    return "Out of air. Rest against her a moment, and sway back."
+  }
+
+  if duet.phase == :calling and duet.air < low_air {
+    return "Your poncho is nearly empty. Sway back to breathe."
+  }
+
+  if duet.calls.is_empty() { return "Lean toward her to blow your first note." }
+  if duet.answers.size == round_count { return "The last note is hers." }
+  if is_paused(duet) { return "Take your time. She is keeping the place." }
+  if duet.calls.size <= lesson_rounds {
+    if duet.phase == :calling {
+      return "That is your note. Now sway back, and she will answer."
+    }
+
+    return "Breathe while she plays, then lean in again."
+  }
+
+  if duet.overlaps().any(overlap => overlap.round >= duet.calls.size - 3) {
+    "Keep rocking. Purple prints wherever your notes overlap."
+  } else {
+    "Sway back more slowly, so that your note lingers into hers."
+  }
+}
+
+fn is_paused(duet: Duet) -> Bool {
+  duet.phase == :waiting and duet.answers.last() is some(last) and duet.now - last.end > long_pause
+}
+
+// What the picture shows, for someone who can't see it.
+pub fn description(duet: Duet) -> Text {
+  shared = duet.overlaps().size.with_noun("shared moment", "shared moments")
+  "Two pipers on a hillside, with {duet.place()} of {2 * round_count} notes played and {shared}"
+}

@@ -1,0 +1,45 @@
+// The canvas, with its frame loop and its pointer.
+import browser
+import ./easel { Easel, measure }
+import ./guide
+import ./print/sheet
+import ./session
+
+// A hidden tab gets no frames, so a longer gap than this many milliseconds counts as a pause.
+const longest_frame = 250
+
+fn animate(canvas: HTMLCanvasElement) {
+  var stand = set_up(canvas)
+  var last_frame = (await Window.next_frame()).round()
+  loop {
+    if measure(canvas) != stand.fit { stand = set_up(canvas) }
+    stand.paint(session.show)
+    now = (await Window.next_frame()).round()
+    session.advance((now - last_frame).to_int_clamped(0, longest_frame))
+    last_frame = now
+  }
+}
+
+fn set_up(canvas: HTMLCanvasElement) -> Easel {
+  fit = measure(canvas)
+  session.fit_to(fit.width)
+  Easel(canvas, fit, session.show.seed)
+}
+
+fn follow_pointer(event: PointerEvent) {
+  session.point(event.id, sheet.across(event.x, event.width, event.height))
+}
+
+pub view Picture() {
+  <canvas
+    role="img"
+    aria-label={guide.description(session.show.duet)}
+    on.mount={await animate(element)}
+    on.pointerdown={
+      session.begin()
+      follow_pointer(event)
+    }
+    on.pointermove={follow_pointer(event)}
+    on.pointerleave={session.lift(event.id)}
+  ></canvas>
+}

@@ -1,0 +1,27 @@
+// What the page tests share.
+import test_tabs { BrowserTab, css, open_blank_tab, wait }
+
+pub fn canvas() -> Text { css("canvas") }
+
+// In this window the picture is 800 by 500 pixels, so a pixel is two of the sheet's units. You
+// start 300 pixels across, and she starts at 510.
+pub fn visit() -> BrowserTab {
+  tab = open_blank_tab()
+  tab.resize(800, 564)
+  tab.visit("/")
+  tab.set_frame_rate(4)
+  wait(500ms)
+  tab
+}
+
+pub fn start() -> BrowserTab {
+  tab = visit()
+  tab.press_in("Begin", "enter")
+  tab
+}
+
+pub fn advice(tab: BrowserTab) -> Text { tab.texts(css("footer p")).join("") }
+
+pub fn progress(tab: BrowserTab) -> Text {
+  tab.name_of(canvas()).replace("Two pipers on a hillside, with ", "")
+}
