@@ -117,6 +117,11 @@ footer p {
   line-height: 1.2;
 }
 
+.buttons {
+  display: flex;
+  gap: 0.5rem;
+}
+
 @media (width < 40rem) {
   footer {
     flex-direction: column;

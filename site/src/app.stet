@@ -1,8 +1,13 @@
 // The page: a picture, a line of advice and a few buttons.
+import icons { Icon }
 import ./controls { Arrow }
 import ./guide
 import ./picture { Picture }
 import ./session
+import ./sound/listener
+import ./sound/speaker { BrowserSpeaker, Speaker }
+
+with Speaker = BrowserSpeaker {}
 
 table arrow_for(key: Str) -> Arrow? {
   "ArrowLeft"  => :left
@@ -16,12 +21,16 @@ fn press_key(event: KeyEvent) {
   // With one of these, an arrow is the browser's Back or Forward.
   if event.alt or event.meta or event.ctrl { return }
   event.prevent_default()
+  listener.wake()
   session.begin()
   session.press(arrow)
 }
 
 view Page() {
   <main
+    on.click={listener.wake()}
+    on.pointerdown={listener.wake()}
+    on.pointerup={listener.wake()}
     on.keydown={press_key(event)}
     on.keyup={if arrow_for(event.key) is some(arrow) { session.release(arrow) }}
   >
@@ -37,6 +46,7 @@ view Page() {
           "Andean siku players share one melody between two sets of pipes."
         }
       </p>
+      <Buttons/>
     </footer>
   </main>
 }
@@ -51,5 +61,13 @@ view Welcome() {
       <button class="primary" on.click={session.begin()}>"Begin"</button>
       <small>"Use the pointer, a finger or the → key."</small>
     </div>
+  </div>
+}
+
+view Buttons() {
+  <div class="buttons">
+    <button aria-label="Sound" aria-pressed={listener.is_on} on.click={listener.toggle()}>
+      <Icon name={if listener.is_on { icons.volume_2 } else { icons.volume_x }}/>
+    </button>
   </div>
 }

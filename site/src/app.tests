@@ -1,4 +1,5 @@
 import test_tabs { css, role, wait }
+import ./siku { Piper, Pitch }
 import ./visiting { advice, canvas, progress, start, visit }
 
 with test_tabs
@@ -81,5 +82,44 @@ test "a pointer that leaves the picture sways you back" {
   wait(500ms)
   tab.hover(role(:status))
   wait(1s)
+  expect progress(tab) == "2 of 64 notes played and 1 shared moment"
+}
+
+type Ear {}
+
+Ear is Speaker {
+  fn wake(self) {}
+  fn play(self, _piper: Piper, _pitch: Pitch?) {}
+}
+
+// Each start or end of a note, leaving out the two silences with which the page opens.
+fn heard() -> Text {
+  Speaker.play.calls[2..]
+    .map(call => "{call.args.piper.name} {if call.args.pitch is none { "off" } else { "on" }}")
+    .join(", ")
+}
+
+test "your note is heard lingering into hers" with Speaker = Ear {} {
+  set_time_limit(2m)
+  tab = start()
+  expect Speaker.wake.calls.size > 0
+  tab.press("right")
+  wait(2s)
+  expect heard() == "pink on, blue on, pink off, blue off"
+}
+
+test "turning the sound off or hiding the tab ends a note, and the printing goes on"
+    with Speaker = Ear {} {
+  set_time_limit(2m)
+  tab = start()
+  tab.key_down("right")
+  wait(500ms)
+  tab.hide()
+  expect heard() == "pink on, pink off"
+  tab.show()
+  tab.click("Sound")
+  tab.key_up("right")
+  wait(2s)
+  expect heard() == "pink on, pink off, pink on, pink off"
   expect progress(tab) == "2 of 64 notes played and 1 shared moment"
 }
