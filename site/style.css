@@ -110,7 +110,7 @@ footer {
   padding-inline: 1.1rem;
 }
 
-footer p {
+footer > p {
   margin: 0;
   font-size: clamp(1rem, 1.8vw, 1.4rem);
   font-style: italic;
@@ -120,6 +120,21 @@ footer p {
 .buttons {
   display: flex;
   gap: 0.5rem;
+}
+
+dialog {
+  border: 2px solid var(--blue);
+  background: var(--paper);
+  box-shadow: none;
+}
+
+dialog :is(h2, p) {
+  color: var(--blue);
+}
+
+dialog::backdrop {
+  background: rgb(250 243 228 / 0.7);
+  backdrop-filter: none;
 }
 
 @media (width < 40rem) {

@@ -1,5 +1,5 @@
 // The page: a picture, a line of advice and a few buttons.
-import icons { Icon }
+import ./buttons { Buttons }
 import ./controls { Arrow }
 import ./guide
 import ./picture { Picture }
@@ -61,13 +61,5 @@ view Welcome() {
       <button class="primary" on.click={session.begin()}>"Begin"</button>
       <small>"Use the pointer, a finger or the → key."</small>
     </div>
-  </div>
-}
-
-view Buttons() {
-  <div class="buttons">
-    <button aria-label="Sound" aria-pressed={listener.is_on} on.click={listener.toggle()}>
-      <Icon name={if listener.is_on { icons.volume_2 } else { icons.volume_x }}/>
-    </button>
   </div>
 }

@@ -123,3 +123,23 @@ test "turning the sound off or hiding the tab ends a note, and the printing goes
   expect heard() == "pink on, pink off, pink on, pink off"
   expect progress(tab) == "2 of 64 notes played and 1 shared moment"
 }
+
+test "a new tune asks before it clears an unfinished print" {
+  set_time_limit(2m)
+  tab = start()
+  tab.key_down("right")
+  wait(500ms)
+  tab.click("New tune")
+  tab.key_up("right")
+  tab.click("Keep playing")
+  wait(4s)
+  expect progress(tab) == "2 of 64 notes played and 1 shared moment"
+
+  // The highest peak stands at one of these two places.
+  expect [272.0, 528.0].any(x => tab.color_at(canvas(), x, 230).r < 200)
+  tab.click("New tune")
+  tab.click("Start again")
+  wait(500ms)
+  expect progress(tab) == "0 of 64 notes played and 0 shared moments"
+  expect [272.0, 528.0].all(x => tab.color_at(canvas(), x, 230).r == 250)
+}

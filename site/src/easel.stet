@@ -26,6 +26,7 @@ type Plate { pen: CanvasRenderingContext2D, landings: Int? = none }
 // `dry` has the ink that has finished spreading, and `wet` also has the ink that hasn't.
 pub type Easel {
   pub readonly fit: Fit,
+  pub readonly seed: Int,
   pen: CanvasRenderingContext2D,
   press: Press,
   plan: Landscape,
@@ -38,6 +39,7 @@ pub fn Easel.new(canvas: HTMLCanvasElement, fit: Fit, seed: Int) -> Easel {
   canvas.height = (sheet.height * fit.scale).round()
   Easel {
     fit,
+    seed,
     pen: canvas.get_context("2d") else panic("the canvas has no other context"),
     press: Press(fit.scale),
     plan: Landscape(seed, fit.width),

@@ -1,12 +1,14 @@
 // The words under the picture, which teach the duet a step at a time.
 import ./duet { Duet }
+import ./keepsakes
 import ./tune { round_count }
 
 const lesson_rounds = 2
 const low_air = 1600
 const long_pause = 3000
 
-pub fn advice(duet: Duet) -> Str {
+pub fn advice(duet: Duet) -> Text {
+  if duet.is_finished() { return farewell(duet) }
   if duet.phase == :resting {
     return "Out of air. Rest against her a moment, and sway back."
   }
@@ -31,6 +33,18 @@ pub fn advice(duet: Duet) -> Str {
   } else {
     "Sway back more slowly, so that your note lingers into hers."
   }
+}
+
+fn farewell(duet: Duet) -> Text {
+  shared = duet.overlaps()
+  if shared.is_empty() {
+    return "You printed this together. Linger next time, and the birds will come."
+  }
+
+  bird_count = shared.count(overlap => keepsakes.is_bird(overlap.round))
+  birds = bird_count.with_noun("bird", "birds")
+  terraces = (shared.size - bird_count).with_noun("terrace", "terraces")
+  "You printed this together. The moments you shared made {birds} and {terraces}."
 }
 
 fn is_paused(duet: Duet) -> Bool {

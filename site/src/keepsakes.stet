@@ -18,15 +18,21 @@ pub fn plan(
 ) -> List<Keepsake> {
   var rng = random.stream(seed, 2)
   var planned = List<Keepsake>()
-  for pair in 0..round_count / 2 {
-    perch = open_sky(width, obstacles, edit rng)
-    obstacles.push(Obstacle { middle: perch, radius: 30.0 })
-    planned.push(:bird(perch))
-    planned.push(:terrace(hills[pair % hills.size], pair / hills.size))
+  for round in 0..round_count {
+    if is_bird(round) {
+      perch = open_sky(width, obstacles, edit rng)
+      obstacles.push(Obstacle { middle: perch, radius: 30.0 })
+      planned.push(:bird(perch))
+    } else {
+      earlier = round / 2
+      planned.push(:terrace(hills[earlier % hills.size], earlier / hills.size))
+    }
   }
 
   planned
 }
+
+pub fn is_bird(round: Int) -> Bool { round % 2 == 0 }
 
 // Tries some places at random, and takes the one with the most room around it.
 fn open_sky(width: F64, obstacles: [Obstacle], edit rng: Rng) -> Point {

@@ -1,13 +1,11 @@
 // One playing of one tune. It joins the walk to the duet, and moves the pipers' bodies to match.
+import ./drift
 import ./duet { Duet, Tick }
 import ./pose { Pose, is_shoulder_to_shoulder }
 import ./print/outline { mix }
 import ./siku { Piper }
 import ./tune
-import ./walk { Aim, Walk, away_gap, closest_gap }
-
-// At this gap their shoulders touch.
-const resting_gap = 138.0
+import ./walk { Aim, Walk, away_gap, closest_gap, resting_gap }
 
 pub type Performance {
   pub readonly seed: Int,
@@ -38,11 +36,18 @@ pub fn Performance.stood_at(self, piper: Piper, round: Int) -> F64 {
   @walk.width * (@spots.get((piper, round)) else panic("that note hasn't been played"))
 }
 
+// Whether the tune is over, and the last of its ink has settled.
+pub fn Performance.is_dry(self) -> Bool {
+  last = @duet.answers.last() else return false
+  @duet.is_finished() and drift.has_landed(last.end, @duet.now - drift.spreading_time)
+}
+
 pub fn Performance.fit_to(edit self, width: F64) { @walk.fit_to(width) }
 
 pub fn Performance.advance(edit self, elapsed: Tick, aim: Aim) {
   seconds = F64(elapsed) / 1000.0
-  @walk.advance(seconds, aim, is_shoulder_to_shoulder(@duet))
+  heading = if @duet.is_finished() { Aim.stroll_home } else { aim }
+  @walk.advance(seconds, heading, is_shoulder_to_shoulder(@duet))
   @duet.advance(elapsed, @walk.stance)
   @move_bodies(seconds)
   for piper in Piper.all {

@@ -1,4 +1,4 @@
-import ./playing { hold }
+import ./playing { hold, rock }
 
 test "leaning in brings your note's pipe to your lips, and empties your poncho" {
   var show = Performance(7, 1600.0)
@@ -16,4 +16,12 @@ test "when you run out of air, she lowers her pipes and comes to your shoulder" 
   expect show.blue.lowered > 0.99 and (show.blue.x - show.pink.x).is_near(138.0, 0.5)
   hold(edit show, :sway_back, 600)
   expect show.blue.lowered < 0.01 and show.blue.blowing > 0.99
+}
+
+test "when the tune is over they stroll to the middle, wherever the pointer is" {
+  var show = Performance(7, 1600.0)
+  hold(edit show, :toward(each(0.0, 1600.0)), 9000)
+  for _ in 0..33 { rock(edit show) }
+  hold(edit show, :toward(0.0), 20_000)
+  expect show.is_dry() and show.pink.x == 731.0 and show.blue.x.is_near(869.0, 0.1)
 }

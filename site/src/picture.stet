@@ -12,7 +12,7 @@ fn animate(canvas: HTMLCanvasElement) {
   var stand = set_up(canvas)
   var last_frame = (await Window.next_frame()).round()
   loop {
-    if measure(canvas) != stand.fit { stand = set_up(canvas) }
+    if measure(canvas) != stand.fit or session.show.seed != stand.seed { stand = set_up(canvas) }
     stand.paint(session.show)
     now = (await Window.next_frame()).round()
     session.advance((now - last_frame).to_int_clamped(0, longest_frame))
@@ -32,6 +32,7 @@ fn follow_pointer(event: PointerEvent) {
 
 pub view Picture() {
   <canvas
+    id="picture"
     role="img"
     aria-label={guide.description(session.show.duet)}
     on.mount={await animate(element)}

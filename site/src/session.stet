@@ -5,11 +5,17 @@ import ./performance { Performance }
 // Time passes in steps no longer than this, so that a slow screen gives the same music.
 const longest_step = 10
 
+const seed_count = 1_000_000
+
 pub var has_begun = false
-pub var show = Performance(new_seed(), 1600.0)
+pub var show = Performance(Random.below(seed_count), 1600.0)
 var input = Controls()
 
-fn new_seed() -> Int { 1 + Random.below(99_999) }
+// The new seed is never the same as the old one.
+pub fn start_new_tune() {
+  seed = (@show.seed + 1 + Random.below(seed_count - 1)) % seed_count
+  @show = Performance(seed, @show.walk.width)
+}
 
 pub fn begin() { @has_begun = true }
 
@@ -21,18 +27,19 @@ pub fn point(id: Int, x: F64) {
 pub fn lift(id: Int) { @input.lift(id) }
 pub fn press(arrow: Arrow) { @input.press(arrow) }
 pub fn release(arrow: Arrow) { @input.release(arrow) }
+pub fn let_go() { @input = Controls() }
 
 // A key that's let go in another window is never reported.
 task let_go_on_blur {
   loop {
     await Window.wait_for(["blur"])
-    @input = Controls()
+    let_go()
   }
 }
 
 // The pointer's last place means nothing on a sheet of another width.
 pub fn fit_to(width: F64) {
-  if width != @show.walk.width { @input = Controls() }
+  if width != @show.walk.width { let_go() }
   @show.fit_to(width)
 }
 

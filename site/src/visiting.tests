@@ -20,7 +20,7 @@ pub fn start() -> BrowserTab {
   tab
 }
 
-pub fn advice(tab: BrowserTab) -> Text { tab.texts(css("footer p")).join("") }
+pub fn advice(tab: BrowserTab) -> Text { tab.texts(css("footer > p")).join("") }
 
 pub fn progress(tab: BrowserTab) -> Text {
   tab.name_of(canvas()).replace("Two pipers on a hillside, with ", "")

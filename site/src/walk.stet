@@ -3,6 +3,7 @@
 import ./duet { Stance }
 
 // These are gaps between the pipers, in the sheet's units.
+pub const resting_gap = 138.0  // Their shoulders touch.
 pub const closest_gap = 195.0
 pub const near_gap = 235.0
 pub const away_gap = 370.0
@@ -19,8 +20,9 @@ const her_speed = 60.0
 const leaning_speed = 900.0
 const swaying_speed = 420.0
 
-// What the player is asking for. A pointer gives a place, and keys give the others.
-pub type Aim = toward(x: F64) | lean_in | sway_back | walk_off
+// Where you're trying to go. A pointer gives a place, and keys give the next three. When the tune
+// is over, you both stroll to the middle of the picture.
+pub type Aim = toward(x: F64) | lean_in | sway_back | walk_off | stroll_home
 
 pub type Walk {
   pub readonly width: F64,
@@ -57,18 +59,19 @@ fn Walk.your_next_place(self, seconds: F64, aim: Aim) -> F64 {
     :lean_in => @you + leaning_speed * seconds
     :sway_back => step_toward(@you, min(@you, @her - away_gap - slack), swaying_speed * seconds)
     :walk_off => @you - swaying_speed * seconds
+    :stroll_home => step_toward(@you, (@width - resting_gap) / 2.0, her_speed * seconds)
   }
 }
 
 // She walks on if you press ahead, and comes after you if you leave. She always leaves you room to
 // sway back, and never comes close enough to start a note for you.
 fn Walk.her_goal(self, aim: Aim, is_resting: Bool) -> F64 {
-  is_pressed = match aim {
-    :toward(x) => x > @her - closest_gap / 2.0
-    :lean_in | :sway_back | :walk_off => false
+  goal = match aim {
+    :toward(x) if x > @her - closest_gap / 2.0 and not is_resting => @width
+    :stroll_home => @you + (near_gap + away_gap) / 2.0
+    else => min(@her, @you + widest_gap)
   }
 
-  goal = if is_pressed and not is_resting { @width } else { min(@her, @you + widest_gap) }
   goal.clamp(verge + away_gap + slack, @width - verge)
 }
 

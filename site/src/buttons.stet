@@ -1,0 +1,47 @@
+// The buttons under the picture.
+import browser
+import icons { Icon }
+import widgets/dialog
+import ./session
+import ./sound/listener
+
+action ask_for_new_tune() {
+  skip if running
+
+  // The question would swallow the release of a key that's being held.
+  session.let_go()
+  if session.show.duet.place() > 0 and not session.show.duet.is_finished() {
+    detail = "She can keep your place for as long as you like. A new tune starts on a clean sheet."
+    is_sure = await dialog.confirm(
+      "Leave this print unfinished?",
+      detail: detail,
+      accept: "Start again",
+      decline: "Keep playing",
+    )
+    if not is_sure { return }
+  }
+
+  session.start_new_tune()
+}
+
+action save_print() {
+  skip if running
+
+  name = "breathe-while-i-play-{session.show.seed}.png"
+  canvas = document.element("canvas#picture")
+  picture = await canvas.blob("image/png") else panic("the picture is never empty")
+  Files.download(File([picture], name, type: "image/png"))
+}
+
+pub view Buttons() {
+  <div class="buttons">
+    if session.show.is_dry() {
+      <button class="primary" on.click={save_print()}>"Save print"</button>
+    }
+    if session.has_begun { <button on.click={ask_for_new_tune()}>"New tune"</button> }
+    <button aria-label="Sound" aria-pressed={listener.is_on} on.click={listener.toggle()}>
+      <Icon name={if listener.is_on { icons.volume_2 } else { icons.volume_x }}/>
+    </button>
+  </div>
+  <dialog.ConfirmDialog/>
+}
