@@ -1,4 +1,5 @@
-import test_tabs { css, role, wait }
+import test_tabs { BrowserTab, becomes_true, css, role, wait }
+import ./png
 import ./siku { Piper, Pitch }
 import ./visiting { advice, canvas, progress, start, visit }
 
@@ -142,4 +143,54 @@ test "a new tune asks before it clears an unfinished print" {
   wait(500ms)
   expect progress(tab) == "0 of 64 notes played and 0 shared moments"
   expect [272.0, 528.0].all(x => tab.color_at(canvas(), x, 230).r == 250)
+}
+
+// Plays a round with the pointer, in a picture that's 640 pixels wide. She starts at 408.
+fn play_round(tab: BrowserTab, is_gentle: Bool) {
+  tab.point_at(canvas(), 390, 300)
+  wait(250ms)
+  tab.point_at(canvas(), if is_gentle { 280.0 } else { 200.0 }, 300)
+  wait(250ms)
+}
+
+// Gives the row of each purple pixel in the saved print. Paper and pink are high in red, and blue
+// has more green than red, so any other pixel has both inks in it.
+fn purple_rows(tab: BrowserTab) -> List<Int> {
+  tab.click("Save print")
+  expect becomes_true(5s, () => tab.downloads().size == 1)
+  image = png.decode(tab.downloads()[0].body)
+  expect (image.width, image.height) == (640, 400)
+
+  var rows = List<Int>()
+  for pixel in 0..image.width * image.height {
+    (red, green) = (Int(image.bytes[4 * pixel]), Int(image.bytes[4 * pixel + 1]))
+    if red < 235 and green < red - 8 { rows.push(pixel / image.width) }
+  }
+
+  rows
+}
+
+test "a whole tune with no shared moment prints not one purple pixel" {
+  set_time_limit(5m)
+  tab = start()
+  tab.resize(640, 464)
+  for _ in 0..32 { play_round(tab, false) }
+  expect not tab.is_visible("Save print")
+  wait(5s)
+  expect progress(tab) == "64 of 64 notes played and 0 shared moments"
+  expect advice(tab) == "You printed this together. Linger next time, and the birds will come."
+  expect purple_rows(tab) == []
+}
+
+test "two shared moments print purple in the sky and on a hill, and nowhere else" {
+  set_time_limit(5m)
+  tab = start()
+  tab.resize(640, 464)
+  for round in 0..32 { play_round(tab, round is 4 | 5) }
+  wait(5s)
+  expect advice(tab).ends_with("made 1 bird and 1 terrace.")
+  rows = purple_rows(tab)
+  (bird, terrace) = (rows.filter(row => row < 145), rows.filter(row => 195 < row < 240))
+  expect bird.size > 50 and bird[bird.size - 1] - bird[0] < 35
+  expect terrace.size > 200 and bird.size + terrace.size == rows.size
 }
