@@ -182,15 +182,31 @@ test "a whole tune with no shared moment prints not one purple pixel" {
   expect purple_rows(tab) == []
 }
 
-test "two shared moments print purple in the sky and on a hill, and nowhere else" {
+test "two shared moments print two purple marks, and an encore adds none" with Speaker = Ear {} {
   set_time_limit(5m)
   tab = start()
   tab.resize(640, 464)
   for round in 0..32 { play_round(tab, round is 4 | 5) }
   wait(5s)
   expect advice(tab).ends_with("made 1 bird and 1 terrace.")
+
+  // An encore is heard until it's stopped, but it prints nothing.
+  before = heard()
+  tab.click("Listen")
+  wait(1500ms)
+  expect heard().starts_with("{before}, pink on, blue on")
+  wait(2s)
   rows = purple_rows(tab)
   (bird, terrace) = (rows.filter(row => row < 145), rows.filter(row => 195 < row < 240))
   expect bird.size > 50 and bird[bird.size - 1] - bird[0] < 35
   expect terrace.size > 200 and bird.size + terrace.size == rows.size
+
+  tab.click("Stop")
+  stopped = heard()
+  wait(1s)
+  expect heard() == stopped and stopped.ends_with("off")
+  tab.click("Listen")
+  tab.click("New tune")
+  wait(2s)
+  expect heard() == stopped and advice(tab) == "Lean toward her to blow your first note."
 }

@@ -37,6 +37,9 @@ pub view Buttons() {
   <div class="buttons">
     if session.show.is_dry() {
       <button class="primary" on.click={save_print()}>"Save print"</button>
+      <button on.click={session.toggle_encore()}>
+        if session.is_replaying { "Stop" } else { "Listen" }
+      </button>
     }
     if session.has_begun { <button on.click={ask_for_new_tune()}>"New tune"</button> }
     <button aria-label="Sound" aria-pressed={listener.is_on} on.click={listener.toggle()}>

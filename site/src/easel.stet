@@ -48,11 +48,13 @@ pub fn Easel.new(canvas: HTMLCanvasElement, fit: Fit, seed: Int) -> Easel {
   }
 }
 
-pub fn Easel.paint(edit self, show: Performance) {
+// The ink is that of `show`, and the pipers are those of `on_stage`, which differs in an encore.
+pub fn Easel.paint(edit self, show: Performance, on_stage: Performance) {
   @update_plates(show.duet)
   @pen.draw_image(@dry.pen.canvas, 0, 0)
   @paint_wet_ink(scene.wet_streaks(show.duet, @plan))
-  @press.print(@pen, scene.foreground(show, @plan))
+  @press.print(@pen, scene.aloft(show, @plan))
+  @press.print(@pen, scene.foreground(on_stage))
 }
 
 fn Easel.update_plates(edit self, duet: Duet) {

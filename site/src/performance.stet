@@ -28,6 +28,14 @@ pub fn Performance.new(seed: Int, width: F64) -> Performance {
   }
 }
 
+// The same pipers, standing `gap` apart, with the same tune still to play.
+pub fn Performance.from_the_top(take self, gap: F64) -> Performance {
+  @duet = Duet(@duet.tune)
+  @spots = Map()
+  @walk.stand_apart(gap)
+  self
+}
+
 pub fn Performance.pose(self, piper: Piper) -> Pose {
   if piper == :pink { @pink } else { @blue }
 }

@@ -13,7 +13,7 @@ fn animate(canvas: HTMLCanvasElement) {
   var last_frame = (await Window.next_frame()).round()
   loop {
     if measure(canvas) != stand.fit or session.show.seed != stand.seed { stand = set_up(canvas) }
-    stand.paint(session.show)
+    stand.paint(session.show, session.on_stage)
     now = (await Window.next_frame()).round()
     session.advance((now - last_frame).to_int_clamped(0, longest_frame))
     last_frame = now

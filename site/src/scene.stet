@@ -67,13 +67,17 @@ pub fn wet_streaks(duet: Duet, plan: Landscape) -> List<Streak> {
   streaks
 }
 
-// Whatever moves.
-pub fn foreground(show: Performance, plan: Landscape) -> List<Stamp> {
-  pipers = [Piper.blue, Piper.pink].map(piper => figure.stamp(piper, show.pose(piper), plan.width))
-  shared = show.duet.overlaps().filter_map(overlap => in_the_air(show, plan, overlap))
-  breaths = Piper.all.flat_map(piper => puffs(show, plan, piper))
-  notes = Piper.all.map(piper => score.stamp(show.duet, piper, plan.width))
-  breaths + shared + pipers + [sheet.margins(plan.width)] + notes
+// The ink that's in the air.
+pub fn aloft(show: Performance, plan: Landscape) -> List<Stamp> {
+  Piper.all.flat_map(piper => puffs(show, plan, piper))
+    + show.duet.overlaps().filter_map(overlap => flying_keepsake(show, plan, overlap))
+}
+
+// The pipers, the margins and the score.
+pub fn foreground(show: Performance) -> List<Stamp> {
+  width = show.walk.width
+  pipers = [Piper.blue, Piper.pink].map(piper => figure.stamp(piper, show.pose(piper), width))
+  pipers + [sheet.margins(width)] + Piper.all.map(piper => score.stamp(show.duet, piper, width))
 }
 
 fn puffs(show: Performance, plan: Landscape, piper: Piper) -> List<Stamp> {
@@ -102,7 +106,7 @@ fn overhead(show: Performance, piper: Piper, round: Int) -> Point {
 
 // A shared moment takes shape between the two breaths. A terrace then lands, but a bird stays
 // aloft.
-fn in_the_air(show: Performance, plan: Landscape, overlap: Overlap) -> Stamp? {
+fn flying_keepsake(show: Performance, plan: Landscape, overlap: Overlap) -> Stamp? {
   now = show.duet.now
   start = overhead(show, :pink, overlap.round).toward(overhead(show, :blue, overlap.round), 0.5)
   flown = drift.flown(overlap.end, now)

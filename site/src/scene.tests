@@ -50,7 +50,8 @@ test "each gentle round leaves one bird or terrace, and no other round does" (mo
 
   hold(edit show, :sway_back, 5000)
   plan = Landscape(7, 1600.0)
-  expect overprinted_rounds(foreground(show, plan)) == gentle.filter(round => round % 2 == 0)
+  expect overprinted_rounds(aloft(show, plan) + foreground(show))
+    == gentle.filter(round => round % 2 == 0)
   expect overprinted_rounds(backdrop(show.duet, plan, show.duet.now))
     == gentle.filter(round => round % 2 == 1)
 }

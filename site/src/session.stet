@@ -1,5 +1,6 @@
 // The page's state: the performance that's under way, and what the player is asking of it.
 import ./controls { Arrow, Controls }
+import ./encore
 import ./performance { Performance }
 
 // Time passes in steps no longer than this, so that a slow screen gives the same music.
@@ -11,10 +12,20 @@ pub var has_begun = false
 pub var show = Performance(Random.below(seed_count), 1600.0)
 var input = Controls()
 
+// An encore is played in front of the finished print, and adds nothing to it.
+var replay: Performance? = none
+pub live on_stage = @replay else @show
+pub live is_replaying = @replay is some(replay) and not replay.duet.is_finished()
+
+pub fn toggle_encore() {
+  @replay = if @is_replaying { none } else { encore.after(@show) }
+}
+
 // The new seed is never the same as the old one.
 pub fn start_new_tune() {
   seed = (@show.seed + 1 + Random.below(seed_count - 1)) % seed_count
   @show = Performance(seed, @show.walk.width)
+  @replay = none
 }
 
 pub fn begin() { @has_begun = true }
@@ -41,11 +52,14 @@ task let_go_on_blur {
 pub fn fit_to(width: F64) {
   if width != @show.walk.width { let_go() }
   @show.fit_to(width)
+  if edit @replay is some(replay) { replay.fit_to(width) }
 }
 
 pub fn advance(milliseconds: Int) {
   for done in 0..milliseconds by longest_step {
-    @show.advance(min(milliseconds - done, longest_step), @input.aim())
+    step = min(milliseconds - done, longest_step)
+    if edit @replay is some(replay) { replay.advance(step, encore.aim(replay)) }
+    @show.advance(step, @input.aim())
     @input.notice(@show.walk.stance)
   }
 }

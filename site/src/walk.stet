@@ -46,6 +46,12 @@ pub fn Walk.fit_to(edit self, width: F64) {
   @width = width
 }
 
+// She steps to this distance from you, or you make room if she's at the edge.
+pub fn Walk.stand_apart(edit self, gap: F64) {
+  @her = min(@you + gap, @width - verge)
+  @you = @her - gap
+}
+
 pub fn Walk.advance(edit self, seconds: F64, aim: Aim, is_resting: Bool) {
   @you = @your_next_place(seconds, aim).clamp(verge, @her - closest_gap)
   @her = step_toward(@her, @her_goal(aim, is_resting), @her_pace() * seconds)

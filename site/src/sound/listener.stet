@@ -16,7 +16,7 @@ live blue_note = audible(:blue)
 
 fn audible(piper: Piper) -> Note? {
   if not @is_on or not @is_visible { return none }
-  duet = session.show.duet
+  duet = session.on_stage.duet
   Note { count: duet.breaths(piper).size, pitch: try duet.sounding(piper) }
 }
 
