@@ -126,6 +126,7 @@ dialog {
   border: 2px solid var(--blue);
   background: var(--paper);
   box-shadow: none;
+  text-align: start;
 }
 
 dialog :is(h2, p) {
@@ -143,5 +144,34 @@ dialog::backdrop {
     height: 7rem;
     padding: 0.5rem 0.5rem 0.9rem;
     text-align: center;
+    text-wrap: balance;
+  }
+
+  .buttons button {
+    padding-inline: 0.7em;
+    font-size: 0.85rem;
+  }
+}
+
+/* A phone on its side has a shallow sky, so the button goes beside the words. */
+@container (height < 30rem) {
+  .welcome {
+    grid-template-columns: auto 1fr;
+    align-items: center;
+    gap: 0.3rem 1rem;
+    width: min(34rem, 100% - 2rem);
+  }
+
+  .welcome .row {
+    grid-area: 1 / 1 / 3;
+  }
+
+  .welcome small {
+    display: none;
+  }
+
+  h1 span {
+    display: inline;
+    font-size: 2em;
   }
 }

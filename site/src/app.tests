@@ -210,3 +210,13 @@ test "two shared moments print two purple marks, and an encore adds none" with S
   wait(2s)
   expect heard() == stopped and advice(tab) == "Lean toward her to blow your first note."
 }
+
+test "the welcome fits a small phone, whichever way it's held" {
+  set_time_limit(2m)
+  tab = visit()
+  for (width, height) in [(320, 520), (390, 740), (740, 340)] {
+    tab.resize(width, height)
+    expect tab.bounding_box(css(".welcome")).y >= 0.0
+    expect not tab.overflows_horizontally(css("html"))
+  }
+}

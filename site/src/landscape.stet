@@ -107,7 +107,7 @@ fn Survey.pink_pieces(edit self) -> List<Piece> {
     late.push(@afloat(life.reed_boat(), across, y))
   }
 
-  for (across, y) in [(0.615, 712.0), (0.645, 676.0)] {
+  for (across, y) in [(0.595, 742.0), (0.63, 722.0)] {
     late.push(@afloat(life.flamingo(), across, y))
   }
 

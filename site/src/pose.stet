@@ -3,7 +3,7 @@ import ./duet { Duet, full_air }
 import ./siku { Piper }
 import ./walk { ease_toward }
 
-// `pipe` is the one at the lips. The fields after `lean` go from 0 to 1.
+// `pipe` is the one at the lips. The numbers after `lean` go from 0 to 1.
 pub data Pose {
   x: F64,
   pipe: F64 = 2.5,
@@ -13,6 +13,7 @@ pub data Pose {
   walking: F64 = 0.0,
   lowered: F64 = 1.0,
   resting: F64 = 0.0,
+  is_blinking: Bool = false,
 }
 
 // `lean` is toward the other piper, in radians.
@@ -30,6 +31,8 @@ pub fn Pose.follow(edit self, duet: Duet, piper: Piper, seconds: F64) {
   }
 
   @blowing = ease_toward(@blowing, one_if(note is not none), seconds / 0.06)
+
+  @is_blinking = duet.now % (if piper == :pink { 3700 } else { 4900 }) < 130
 
   is_at_ease = is_shoulder_to_shoulder(duet)
   @lowered =

@@ -117,7 +117,8 @@ fn flying_keepsake(show: Performance, plan: Landscape, overlap: Overlap) -> Stam
       bird = overprint.bird(0.82 + 0.18 * (seconds * 3.0 + flown * 20.0).sin())
       at = drift.along_flight(start, perch, flown) + Point(0, 5.0 * (seconds * 1.1).sin())
       side = if perch.x < start.x { -1.0 } else { 1.0 }
-      bird.facing(side).placed(at, scale: scale * mix(1.2, plan.size, flown), turn: -0.4 * side)
+      nearness = mix(1.2, plan.size.sqrt(), flown)
+      bird.facing(side).placed(at, scale: scale * nearness, turn: -0.4 * side)
     }
     :terrace(_, _) if has_landed(overlap.end, now) => return none
     :terrace(hill, level) => {

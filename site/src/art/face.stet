@@ -70,7 +70,7 @@ fn features(pose: Pose) -> Drawing {
   drawing.rimmed(oval(0, 2, 40.0 + 2.5 * pose.blowing, 39), :paper)
   drawing.fill(circle(-4, 18, 7.5 + 4.0 * pose.blowing), :half)
   for x in [4.0, 27.0] {
-    if max(pose.blowing, pose.resting) > 0.5 {
+    if pose.is_blinking or max(pose.blowing, pose.resting) > 0.5 {
       drawing.line(bow((x - 6.0, -3), (x, 4), (x + 6.0, -3)), 2.8, :double)
     } else {
       drawing.fill(oval(x, -2, 3.4, 4.4), :double)

@@ -54,8 +54,8 @@ pub fn reed_boat() -> Drawing {
 // The sun's light on the water.
 pub fn glitter() -> Drawing {
   var drawing = Drawing {}
-  for row in 0..6 {
-    (x, y, reach) = (F64(row % 2) * 20.0 - 10.0, F64(row) * 14.0, 74.0 - F64(row) * 12.0)
+  for row in 0..5 {
+    (x, y, reach) = (F64(row % 2) * 20.0 - 10.0, F64(row) * 13.0, 74.0 - F64(row) * 15.0)
     drawing.line(corners([(x - reach, y), (x + reach, y)]), 5.0, :solid)
   }
 

@@ -5,7 +5,7 @@ import ./drawing { Shape, Stamp, Tone }
 import ./grain
 
 // The two inks miss each other by twice this much, in the sheet's units.
-const slip = 1.7
+const slip = 1.5
 
 // A pattern for each tone of each ink. `glaze` is the blue without its paper, to lay over pink.
 pub type Press {
