@@ -1,6 +1,7 @@
 import test_tabs { BrowserTab, becomes_true, css, role, wait }
 import ./png
 import ./siku { Piper, Pitch }
+import ./tune
 import ./visiting { advice, canvas, progress, start, visit }
 
 with test_tabs
@@ -170,7 +171,7 @@ fn purple_rows(tab: BrowserTab) -> List<Int> {
   rows
 }
 
-test "a whole tune with no shared moment prints not one purple pixel" {
+test "a tune with no shared moment is heard in full, and prints no purple" with Speaker = Ear {} {
   set_time_limit(5m)
   tab = start()
   tab.resize(640, 464)
@@ -180,6 +181,12 @@ test "a whole tune with no shared moment prints not one purple pixel" {
   expect progress(tab) == "64 of 64 notes played and 0 shared moments"
   expect advice(tab) == "You printed this together. Linger next time, and the birds will come."
   expect purple_rows(tab) == []
+
+  // The print's name gives the tune's seed.
+  seed = tab.downloads()[0].name.replace("breathe-while-i-play-", "").replace(".png", "").to_int()
+  rounds = tune.compose(seed else panic("the print has another name")).rounds
+  notes = Speaker.play.calls.filter_map(call => some((call.args.piper, try call.args.pitch)))
+  expect notes == rounds.flat_map(round => [(Piper.pink, round.call), (Piper.blue, round.answer)])
 }
 
 test "two shared moments print two purple marks, and an encore adds none" with Speaker = Ear {} {

@@ -7,9 +7,10 @@ import ../siku { Piper, Pitch }
 pub type Valley { context: BaseAudioContext, input: GainNode, noise: AudioBuffer }
 
 pub fn Valley.new(context: BaseAudioContext) -> Valley {
-  input = GainNode(context)
+  // This leaves room for two notes and their echoes to add up without clipping.
+  input = GainNode(context, gain: 0.6)
   echo = ConvolverNode(context, buffer: noise(context, decay: 7.0))
-  echo_level = GainNode(context, gain: 0.45)
+  echo_level = GainNode(context, gain: 0.3)
   input.connect(context.destination)
   input.connect(echo)
   echo.connect(echo_level)
