@@ -1,3 +1,4 @@
+import math
 import ./playing { hold, rock }
 
 test "leaning in brings your note's pipe to your lips, and empties your poncho" {
@@ -24,4 +25,14 @@ test "when the tune is over they stroll to the middle, wherever the pointer is" 
   for _ in 0..33 { rock(edit show) }
   hold(edit show, :toward(0.0), 20_000)
   expect show.is_dry() and show.pink.x == 731.0 and show.blue.x.is_near(869.0, 0.1)
+}
+
+test "a hand that rocks gently shares a moment in every round, at its own pace" {
+  (reach, period) = each((60.0, 800), (150.0, 1200), (250.0, 2000), (400.0, 4000))
+  var show = Performance(7, 1600.0)
+  for time in 0..8 * period by 10 {
+    show.advance(10, :toward(780.0 - reach * (F64(time) * math.tau / F64(period)).cos()))
+  }
+
+  expect show.duet.place() == 16 and show.duet.overlaps().size == 8
 }

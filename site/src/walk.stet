@@ -53,7 +53,9 @@ pub fn Walk.stand_apart(edit self, gap: F64) {
 }
 
 pub fn Walk.advance(edit self, seconds: F64, aim: Aim, is_resting: Bool) {
-  @you = @your_next_place(seconds, aim).clamp(verge, @her - closest_gap)
+  // With her weight on your shoulder you can sway back, but you can't run off.
+  furthest = if is_resting { max(verge, min(@you, @her - widest_gap)) } else { verge }
+  @you = @your_next_place(seconds, aim).clamp(furthest, @her - closest_gap)
   @her = step_toward(@her, @her_goal(aim, is_resting), @her_pace() * seconds)
   limit = if @stance == :near { near_gap + slack } else { near_gap }
   @stance = if @gap() < limit { :near } else if @gap() < away_gap { :between } else { :away }

@@ -42,6 +42,13 @@ test "pipers who are far apart both fit on a sheet that has shrunk" {
   expect (walk.you, walk.her) == (115.0, 585.0)
 }
 
+test "you can't drag her across the hill while you rest" {
+  var walk = Walk(1600.0)
+  hold(edit walk, :lean_in, 100)
+  for _ in 0..100 { walk.advance(0.01, :toward(0.0), true) }
+  expect walk.you == 580.0 and walk.stance == :away
+}
+
 type Move = point(u8) | lean | sway | leave | resize(u8)
 
 test "wherever you wander, you both stay on the sheet with room to rock" (moves: List<Move>) {
