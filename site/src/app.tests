@@ -227,3 +227,41 @@ test "the welcome fits a small phone, whichever way it's held" {
     expect not tab.overflows_horizontally(css("html"))
   }
 }
+
+// The paler a patch of pink is, the more green it has. Several pixels even out the grain.
+fn green_at(tab: BrowserTab, x: F64, y: F64) -> Int {
+  [-1.0, 0.0, 1.0].sum(step => tab.color_at(canvas(), x + step, y).g) / 3
+}
+
+test "your poncho is drawn where you lean, and its ink sinks as you blow" {
+  set_time_limit(2m)
+  tab = start()
+  expect green_at(tab, 399, 345) == 243
+  tab.point_at(canvas(), 420, 400)
+  wait(500ms)
+  expect green_at(tab, 399, 345) < 140
+  wait(2500ms)
+  expect 200 < green_at(tab, 399, 345) < 243
+}
+
+// Plays a first note, and gives the places along a row of the sky that its sun covers.
+fn first_sun(tab: BrowserTab) -> List<Int> {
+  tab.press("right")
+  wait(3s)
+  List.filled_by(25, step => 200 + 16 * step).filter(x => green_at(tab, F64(x), 88) < 200)
+}
+
+test "a new tune prints a new landscape" {
+  set_time_limit(2m)
+  tab = start()
+  before = first_sun(tab)
+  tab.click("New tune")
+  tab.click("Start again")
+  after = first_sun(tab)
+  expect before.size >= 3 and after.size >= 3 and before != after
+}
+
+test "random clicks, keys and reloads break nothing" {
+  set_time_limit(5m)
+  start().run_random_steps(20)
+}

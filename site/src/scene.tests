@@ -55,3 +55,25 @@ test "each gentle round leaves one bird or terrace, and no other round does" (mo
   expect overprinted_rounds(backdrop(show.duet, plan, show.duet.now))
     == gentle.filter(round => round % 2 == 1)
 }
+
+// The length of the bird and the thickness of the terrace that two rounds print.
+fn mark_sizes(lingered: Int) -> (F64, F64) {
+  var show = Performance(7, 1600.0)
+  for _ in 0..2 {
+    hold(edit show, :lean_in, 600)
+    hold(edit show, :toward(720.0), lingered)
+    hold(edit show, :toward(580.0), 3000)
+  }
+
+  plan = Landscape(7, 1600.0)
+  bird = aloft(show, plan)[0].drawing.points()
+  printed = backdrop(show.duet, plan, show.duet.now).filter(stamp => stamp.ink is :both(_))
+  wall = printed[0].drawing.points()
+  ((bird[0] - bird[bird.size / 2]).length(), wall[46].y - wall[15].y)
+}
+
+test "a longer moment prints a larger bird and a thicker terrace" {
+  (brief, long) = (mark_sizes(100), mark_sizes(900))
+  expect long.0.is_near(65.0, 0.1) and long.1.is_near(19.0, 0.1)
+  expect brief.0 < 40.0 and brief.1 < 12.0
+}
