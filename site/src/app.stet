@@ -15,20 +15,23 @@ table arrow_for(key: Str) -> Arrow? {
   else         => none
 }
 
+fn begin() {
+  listener.wake()
+  session.begin()
+}
+
 fn press_key(event: KeyEvent) {
   arrow = arrow_for(event.key) else return
 
   // With one of these, an arrow is the browser's Back or Forward.
   if event.alt or event.meta or event.ctrl { return }
   event.prevent_default()
-  listener.wake()
-  session.begin()
+  begin()
   session.press(arrow)
 }
 
 view Page() {
   <main
-    on.click={listener.wake()}
     on.pointerdown={listener.wake()}
     on.pointerup={listener.wake()}
     on.keydown={press_key(event)}
@@ -58,7 +61,7 @@ view Welcome() {
       "You hold half the notes of a tune, and she holds the rest. Lean toward her to play, and sway back to breathe."
     </p>
     <div class="row">
-      <button class="primary" on.click={session.begin()}>"Begin"</button>
+      <button class="primary" on.click={begin()}>"Begin"</button>
       <small>"Use the pointer, a finger or the → key."</small>
     </div>
   </div>
