@@ -110,7 +110,13 @@ pub fn Duet.overlap(self, round: Int) -> Overlap? {
 }
 
 pub fn Duet.overlaps(self) -> List<Overlap> {
+  // Each one that's listed is real, none is left out, and no round is listed twice.
   claim every it in result { 0 <= it.round < @answers.size and @overlap(it.round) == it }
+  claim every round in 0..@answers.size {
+    if @overlap(round) is some(shared) { result.has(shared) }
+  }
+
+  claim every i in 1..result.size { result[i - 1].round < result[i].round }
 
   var found = List<Overlap>()
   for round in 0..@answers.size {
