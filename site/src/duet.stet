@@ -69,6 +69,10 @@ pub type Duet {
   claim every i in 0..@answers.size { @calls[i].start <= @answers[i].start }
   claim if @phase.pink_sounds { @calls[@calls.size - 1].end == @now }
   claim if @phase.blue_sounds { @answers[@answers.size - 1].end == @now }
+  // A round is over before the next begins, so the only notes that ever sound together are those
+  // of one round, and `overlap` misses no shared moment.
+  claim every i in 0..@answers.size { @calls[i].end <= @answers[i].end }
+  claim every i in 1..@calls.size { @answers[i - 1].end <= @calls[i].start }
 
 pub fn Duet.new(take tune: Tune) -> Duet { Duet { tune } }
 
@@ -85,6 +89,8 @@ pub fn Duet.is_finished(self) -> Bool { @answers.size == round_count and @phase 
 pub fn Duet.sounding(self, piper: Piper) -> Pitch? {
   claim if result is some(pitch) { owner(pitch) == piper }
   claim if @air == 0 or @phase == :resting { result is none }
+  spec sounds = if piper == :pink { @phase.pink_sounds } else { @phase.blue_sounds }
+  claim result == (if sounds { @breaths(piper).last()?.pitch } else { none })
 
   match piper {
     :pink if @phase.pink_sounds => @calls[@calls.size - 1].pitch
@@ -149,6 +155,26 @@ pub fn Duet.advance(edit self, elapsed: Tick, stance: Stance) {
   claim if calls_now { @calls[old @calls.size].start == @now and @phase == :calling }
   claim if @answers.size > old @answers.size {
     @answers[old @answers.size].start == @now and @phase.blue_sounds
+  }
+
+  // Your note ends when you stand away or run out of air. Short of that it lingers into hers, until
+  // hers ends or they've shared 700 ms.
+  spec her_time = ((old @answers).last()?.length() else 0) + elapsed
+  claim if old @phase == :calling {
+    @phase.pink_sounds == (stance != :away and @air > 0)
+  } else if old @phase == :sharing and not calls_now {
+    @phase.pink_sounds == (stance != :away and @phase.blue_sounds and her_time < 700)
+  } else {
+    @phase.pink_sounds == calls_now
+  }
+
+  // Whatever came before, you're silent when you stand away, and you never drown her out.
+  claim if stance == :away { @sounding(:pink) is none }
+  claim if @phase == :sharing { @answers[@answers.size - 1].length() < 700 }
+
+  // In every round, a gentle sway has you both playing.
+  claim if old @phase == :calling and stance == :between and old @air > elapsed {
+    @sounding(:pink) is not none and @sounding(:blue) is not none
   }
 
   @pass_time(elapsed)
