@@ -147,7 +147,10 @@ pub fn Duet.advance(edit self, elapsed: Tick, stance: Stance) {
   claim (@phase == :resting)
     == (@air == 0 or (old @phase == :resting and (stance == :near or @air < recovered_air)))
 
+  // Your air runs down as you blow, and comes back twice as fast, up to four seconds' worth.
   claim if old @phase == :calling { @air < old @air } else { @air > old @air or @air == full_air }
+  spec air_change = if old @phase == :calling { -elapsed } else { 2 * elapsed }
+  claim @air == max(0, min(old @air + air_change, 4000))
 
   // A note is recorded as lasting for just as long as it sounded.
   claim is_continued(old @calls, @calls, if old @phase.pink_sounds { elapsed } else { 0 })
@@ -158,12 +161,12 @@ pub fn Duet.advance(edit self, elapsed: Tick, stance: Stance) {
   }
 
   // Your note ends when you stand away or run out of air. Short of that it lingers into hers, until
-  // hers ends or they've shared 700 ms.
+  // they've shared 700 ms.
   spec her_time = ((old @answers).last()?.length() else 0) + elapsed
   claim if old @phase == :calling {
     @phase.pink_sounds == (stance != :away and @air > 0)
   } else if old @phase == :sharing and not calls_now {
-    @phase.pink_sounds == (stance != :away and @phase.blue_sounds and her_time < 700)
+    @phase.pink_sounds == (stance != :away and her_time < 700)
   } else {
     @phase.pink_sounds == calls_now
   }
@@ -176,6 +179,16 @@ pub fn Duet.advance(edit self, elapsed: Tick, stance: Stance) {
   claim if old @phase == :calling and stance == :between and old @air > elapsed {
     @sounding(:pink) is not none and @sounding(:blue) is not none
   }
+
+  // She holds her note at your pace, and only ends it early to give way to your next.
+  claim if old @phase.blue_sounds {
+    @phase.blue_sounds == (not calls_now and not is_held_enough(her_time, @calls))
+  } else {
+    @phase.blue_sounds == (@answers.size > old @answers.size)
+  }
+
+  // However you've played, she doesn't drone on.
+  claim if @phase.blue_sounds { @answers[@answers.size - 1].length() < 2600 }
 
   @pass_time(elapsed)
   if @phase.is_answer_owed {
@@ -193,6 +206,13 @@ spec fn is_continued(before: [Breath], after: [Breath], added: Int) -> Bool {
     after[i].start == before[i].start
       and after[i].end == before[i].end + (if i == before.size - 1 { added } else { 0 })
   }
+}
+
+// Her answer is half as long again as your note, to the millisecond below, but lasts from 0.6 to
+// 2.6 seconds. The tune's last note always gets the longest.
+spec fn is_held_enough(held: Int, calls: [Breath]) -> Bool {
+  yours = calls.last()?.length() else 0
+  held >= 2600 or (calls.size < round_count and held >= 600 and held >= yours + yours / 2)
 }
 
 fn Duet.pass_time(edit self, elapsed: Tick) {
@@ -237,4 +257,13 @@ fn Duet.let_notes_end(edit self, stance: Stance) {
 fn answer_length(round: Int, call_length: Int) -> Int {
   if round == round_count - 1 { return longest_answer }
   (call_length * 3 / 2).clamp(shortest_answer, longest_answer)
+}
+
+// Slowing down never hurries her, and a whole answer gives you time to get your breath back.
+pub proof fn she_gives_you_time(round: Int, shorter: Air, longer: Air) {
+  claim if shorter <= longer {
+    answer_length(round, shorter) <= answer_length(round, longer)
+  }
+
+  claim refill_rate * answer_length(round, longer) >= longer
 }

@@ -1,3 +1,4 @@
+import random
 import ./tune { compose }
 
 fn hold(edit duet: Duet, stance: Stance, milliseconds: Int) {
@@ -27,6 +28,33 @@ test "her answer is half as long again as your note, within limits" {
   hold(edit duet, :near, yours)
   hold(edit duet, :away, 5000)
   expect (duet.calls[0].length(), duet.answers[0].length()) == (yours, hers)
+}
+
+// Holds the stance until this piper falls silent, and gives how long that took.
+fn listen(edit duet: Duet, piper: Piper, stance: Stance) -> Int {
+  var heard = 0
+  while duet.sounding(piper) is not none {
+    duet.advance(10, stance)
+    heard += 10
+  }
+
+  heard
+}
+
+// This times the notes by ear, since the claims share `Breath.length` and `Phase` with the code.
+test "she follows a pace that changes in every round" (seed: Int) {
+  var duet = Duet(compose(1)), rng = random.new(seed)
+  for round in 0..32 {
+    (leaned, lingers) = (20 + 20 * rng.below(120), rng.chance(0.5))
+    hold(edit duet, :near, leaned)
+    stance = if lingers { Stance.between } else { Stance.away }
+    duet.advance(10, stance)
+    together = listen(edit duet, :pink, stance)
+    expect together == (if lingers { 700 } else { 0 })
+
+    (yours, hers) = (leaned + together, together + listen(edit duet, :blue, stance))
+    expect hers == (if round == 31 { 2600 } else { min(max(yours + yours / 2, 600), 2600) })
+  }
 }
 
 test "a moment is shared for as long as you linger in between" {
