@@ -50,9 +50,21 @@ pub fn Performance.is_dry(self) -> Bool {
   @duet.is_finished() and drift.has_landed(last.end, @duet.now - drift.spreading_time)
 }
 
-pub fn Performance.fit_to(edit self, width: F64) { @walk.fit_to(width) }
+pub fn Performance.fit_to(edit self, width: F64) {
+  // A new size of window changes neither the music nor whether you're leaning in.
+  claim identical(@duet, old @duet) and @walk.stance == old @walk.stance
+
+  @walk.fit_to(width)
+}
 
 pub fn Performance.advance(edit self, elapsed: Tick, aim: Aim) {
+  // The duet goes by where you stand, so your note takes a step that the player asked for.
+  spec is_your_turn = not old @duet.phase.is_answer_owed and old @duet.calls.size < tune.round_count
+  claim (@duet.calls.size > old @duet.calls.size) == (@walk.stance == :near and is_your_turn)
+  claim if @duet.calls.size > old @duet.calls.size and old @walk.stance != :near {
+    @walk.you > old @walk.you and aim is not :stand_still | :sway_back | :walk_off
+  }
+
   seconds = F64(elapsed) / 1000.0
   heading = if @duet.is_finished() { Aim.stroll_home } else { aim }
   @walk.advance(seconds, heading, is_shoulder_to_shoulder(@duet))

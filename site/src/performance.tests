@@ -36,3 +36,32 @@ test "a hand that rocks gently shares a moment in every round, at its own pace" 
 
   expect show.duet.place() == 16 and show.duet.overlaps().size == 8
 }
+
+type Move = point(x: u8, ticks: u8) | resize(width: u8)
+
+test "if you stand still, the music goes on as if the window had kept its size" (
+  moves: List<Move>,
+) {
+  var show = Performance(7, 1600.0)
+  for move in moves {
+    match move {
+      :point(x, ticks) => hold(edit show, :toward(F64(x) * 9.0), 30 * Int(ticks))
+      :resize(width) => {
+        var undisturbed = copy show
+        show.fit_to(700.0 + F64(width) * 6.0)
+        hold(edit show, :stand_still, 1000)
+        hold(edit undisturbed, :stand_still, 1000)
+        expect show.duet == undisturbed.duet
+      }
+    }
+  }
+}
+
+test "a sheet that shrinks at the foot of the hill doesn't have her walk out on your note" {
+  var show = Performance(7, 2200.0)
+  hold(edit show, :toward(0.0), 20_000)
+  hold(edit show, :lean_in, 500)
+  show.fit_to(700.0)
+  hold(edit show, :stand_still, 3000)
+  expect show.duet.place() == 1 and show.duet.phase == :calling
+}

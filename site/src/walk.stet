@@ -20,71 +20,138 @@ const her_speed = 60.0
 const leaning_speed = 900.0
 const swaying_speed = 420.0
 
-// Where you're trying to go. A pointer gives a place, and keys give the next three. When the tune
-// is over, you both stroll to the middle of the picture.
-pub type Aim = toward(x: F64) | lean_in | sway_back | walk_off | stroll_home
+// Where you're trying to go. A pointer gives the first two, and keys give the next three. When the
+// tune is over, you both stroll to the middle of the picture.
+pub type Aim = toward(x: F64) | stand_still | lean_in | sway_back | walk_off | stroll_home
+
+// Every sheet has room to rock. The upper limit is far above any sheet's, and bounds the rounding.
+type Width = F64 where 700.0 <= it <= 1e4
 
 pub type Walk {
-  pub readonly width: F64,
+  pub readonly width: Width,
   pub readonly you: F64,
   pub readonly her: F64,
   pub readonly stance: Stance = :away,
 }
+  // You're both on the sheet, and you're never within reach of a note without leaning in.
+  claim verge <= @you < @her <= @width - verge
+  claim if @stance != :near { @her - @you >= near_gap }
 
-pub fn Walk.new(width: F64) -> Walk {
+pub fn Walk.new(width: Width) -> Walk {
   Walk { width, you: width / 2.0 - 200.0, her: width / 2.0 + 220.0 }
 }
 
 pub fn Walk.gap(self) -> F64 { @her - @you }
 
 // Keeps the gap if it fits, so that a new size of window doesn't play a note.
-pub fn Walk.fit_to(edit self, width: F64) {
-  gap = min(@gap(), width - 2.0 * verge)
+pub fn Walk.fit_to(edit self, width: Width) {
+  claim @stance == old @stance
+
+  // A unit to spare keeps rounding from carrying you over the edge of leaning in.
+  gap = if @stance == :near {
+    @gap().clamp(closest_gap, near_gap + slack - 1.0)
+  } else {
+    @gap().clamp(near_gap + 1.0, width - 2.0 * verge)
+  }
+
   middle = (@you + @her) / 2.0 * width / @width
-  @you = (middle - gap / 2.0).clamp(verge, width - verge - gap)
-  @her = @you + gap
+  (@you, @her) = places_around(middle, gap, width)
   @width = width
+}
+
+// Where you and she stand, to be `gap` apart and as near as you can be to `middle`.
+fn places_around(middle: F64, gap: F64, width: Width) -> (F64, F64) {
+  proved require middle >= 0.0 and closest_gap <= gap <= width - 2.0 * verge
+  claim verge <= result.0 < result.1 <= width - verge
+  claim gap - 0.1 < result.1 - result.0 < gap + 0.1
+
+  her = with_room(max(middle + gap / 2.0, verge + gap), width)
+  prove her >= min(verge + gap, width - verge)
+  prove her - gap > verge - 0.01
+  (max(her - gap, verge), her)
 }
 
 // She steps to this distance from you, or you make room if she's at the edge.
 pub fn Walk.stand_apart(edit self, gap: F64) {
+  require 250.0 <= gap <= 360.0
+
   @her = min(@you + gap, @width - verge)
-  @you = @her - gap
+  @you = max(@her - gap, verge)
 }
 
 pub fn Walk.advance(edit self, seconds: F64, aim: Aim, is_resting: Bool) {
-  // With her weight on your shoulder you can sway back, but you can't run off.
-  furthest = if is_resting { max(verge, min(@you, @her - widest_gap)) } else { verge }
-  @you = @your_next_place(seconds, aim).clamp(furthest, @her - closest_gap)
-  @her = step_toward(@her, @her_goal(aim, is_resting), @her_pace() * seconds)
+  require 0.0 <= seconds <= 0.1
+
+  // She never comes close enough to start a note for you. That takes a step of your own.
+  claim if @her < old @her { @gap() > 300.0 }
+  claim if @stance == :near and old @stance != :near { @you > old @you }
+  claim if aim is :stand_still | :sway_back | :walk_off { @you <= old @you }
+
+  claim (@stance == :near) == (@gap() < 235.0 or (old @stance == :near and @gap() < 249.0))
+  claim (@stance == :away) == (@gap() >= 370.0)
+
+  you = @your_next_place(seconds, aim, is_resting)
+  her = @her_next_place(you, seconds, aim, is_resting)
+  proof parting_widens_the_gap(you, @you, @her, her)
   limit = if @stance == :near { near_gap + slack } else { near_gap }
-  @stance = if @gap() < limit { :near } else if @gap() < away_gap { :between } else { :away }
+  stance = if her - you < limit {
+    Stance.near
+  } else if her - you < away_gap {
+    :between
+  } else {
+    :away
+  }
+
+  self = Walk { width: @width, you, her, stance }
 }
 
-fn Walk.your_next_place(self, seconds: F64, aim: Aim) -> F64 {
-  match aim {
+// This holds however the two gaps are rounded.
+proof fn parting_widens_the_gap(you_after: F64, you: F64, her: F64, her_after: F64) {
+  claim if verge <= you_after <= you <= her <= her_after <= 1e4 {
+    her_after - you_after >= her - you
+  }
+}
+
+fn Walk.your_next_place(self, seconds: F64, aim: Aim, is_resting: Bool) -> F64 {
+  proved require 0.0 <= seconds <= 0.1
+  claim verge <= result < @her
+  claim if aim is :stand_still | :sway_back | :walk_off { result <= @you }
+
+  wanted = match aim {
     :toward(x) => ease_toward(@you, x, seconds / 0.07)
+    :stand_still => @you
     :lean_in => @you + leaning_speed * seconds
     :sway_back => step_toward(@you, min(@you, @her - away_gap - slack), swaying_speed * seconds)
     :walk_off => @you - swaying_speed * seconds
     :stroll_home => step_toward(@you, (@width - resting_gap) / 2.0, her_speed * seconds)
   }
+
+  // With her weight on your shoulder you can sway back, but you can't run off.
+  furthest = if is_resting { max(verge, min(@you, @her - widest_gap)) } else { verge }
+  wanted.max_ignoring_nan(furthest).min_ignoring_nan(max(@her - closest_gap, verge))
 }
 
-// She walks on if you press ahead, and comes after you if you leave. She always leaves you room to
-// sway back, and never comes close enough to start a note for you.
-fn Walk.her_goal(self, aim: Aim, is_resting: Bool) -> F64 {
+// She walks on if you press ahead, and comes after you if you leave.
+fn Walk.her_next_place(self, you: F64, seconds: F64, aim: Aim, is_resting: Bool) -> F64 {
+  proved require 0.0 <= seconds <= 0.1 and verge <= you <= @her
+  claim verge <= result <= @width - verge
+  claim result >= @her or result - you > 300.0
+
   goal = match aim {
     :toward(x) if x > @her - closest_gap / 2.0 and not is_resting => @width
-    :stroll_home => @you + (near_gap + away_gap) / 2.0
-    else => min(@her, @you + widest_gap)
+    :stroll_home => you + (near_gap + away_gap) / 2.0
+    else => min(@her, you + widest_gap)
   }
 
-  goal.clamp(verge + away_gap + slack, @width - verge)
+  // She hurries if you've left her far behind.
+  pace = her_speed + max(@her - you - widest_gap, 0.0) / 3.0
+  step_toward(@her, with_room(goal, @width), pace * seconds)
 }
 
-// She hurries if you've left her far behind.
-fn Walk.her_pace(self) -> F64 { her_speed + max(@gap() - widest_gap, 0.0) / 3.0 }
+// The nearest place for her that's on the sheet, and leaves you room to sway back.
+fn with_room(place: F64, width: Width) -> F64 {
+  place.clamp(verge + away_gap + slack, width - verge)
+}
 
 pub fn step_toward(from: F64, to: F64, most: F64) -> F64 { to.clamp(from - most, from + most) }
 

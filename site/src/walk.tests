@@ -51,17 +51,20 @@ test "you can't drag her across the hill while you rest" {
 
 type Move = point(u8) | lean | sway | leave | resize(u8)
 
+fn make_move(edit walk: Walk, move: Move) {
+  match move {
+    :point(x) => hold(edit walk, :toward(F64(x) * 10.0 - 200.0), 90)
+    :lean => hold(edit walk, :lean_in, 90)
+    :sway => hold(edit walk, :sway_back, 90)
+    :leave => hold(edit walk, :walk_off, 90)
+    :resize(width) => walk.fit_to(700.0 + F64(width) * 6.0)
+  }
+}
+
 test "wherever you wander, you both stay on the sheet with room to rock" (moves: List<Move>) {
   var walk = Walk(1600.0)
   for move in moves {
-    match move {
-      :point(x) => hold(edit walk, :toward(F64(x) * 10.0 - 200.0), 90)
-      :lean => hold(edit walk, :lean_in, 90)
-      :sway => hold(edit walk, :sway_back, 90)
-      :leave => hold(edit walk, :walk_off, 90)
-      :resize(width) => walk.fit_to(700.0 + F64(width) * 6.0)
-    }
-
+    make_move(edit walk, move)
     expect 100.0 < walk.you < walk.her - 190.0 and walk.her < walk.width - 100.0
   }
 
@@ -69,4 +72,16 @@ test "wherever you wander, you both stay on the sheet with room to rock" (moves:
   expect walk.stance == :near
   hold(edit walk, :sway_back, 100)
   expect walk.stance == :away
+}
+
+// The claims leave out how you ease toward a pointer.
+test "a pointer that rests behind you never has you lean in" (moves: List<Move>, behind: u8) {
+  var walk = Walk(1600.0)
+  for move in moves { make_move(edit walk, move) }
+  pointer = min(walk.you, walk.her - 250.0) - 4.0 * F64(behind)
+  hold(edit walk, :toward(pointer), 30)
+  for _ in 0..1000 {
+    hold(edit walk, :toward(pointer), 1)
+    expect walk.stance != :near
+  }
 }
