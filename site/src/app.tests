@@ -126,6 +126,40 @@ test "turning the sound off or hiding the tab ends a note, and the printing goes
   expect progress(tab) == "2 of 64 notes played and 1 shared moment"
 }
 
+test "a held key keeps to its one note while the window changes size" with Speaker = Ear {} {
+  set_time_limit(2m)
+  tab = start()
+  tab.key_down("right")
+  wait(500ms)
+  tab.resize(390, 740)
+  wait(750ms)
+  tab.key_repeat("right")
+  wait(500ms)
+  expect heard() == "pink on"
+  tab.key_up("right")
+  wait(4s)
+  expect heard() == "pink on, blue on, pink off, blue off"
+}
+
+test "a trembling pointer plays no note because the window changed size" with Speaker = Ear {} {
+  set_time_limit(2m)
+  tab = start()
+  tab.point_at(canvas(), 420, 400)
+  wait(500ms)
+  tab.resize(800, 560)
+  wait(750ms)
+  tab.point_at(canvas(), 421, 400)
+  wait(500ms)
+  expect heard() == "pink on"
+
+  // On the narrow sheet, the place that this points at would be right beside her.
+  tab.point_at(canvas(), 300, 400)
+  wait(500ms)
+  tab.resize(390, 740)
+  wait(4s)
+  expect heard() == "pink on, pink off, blue on, blue off"
+}
+
 test "a new tune asks before it clears an unfinished print" {
   set_time_limit(2m)
   tab = start()

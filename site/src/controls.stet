@@ -4,7 +4,7 @@ import ./walk { Aim }
 
 pub type Arrow = left | right
 
-type Pointer { id: Int, x: F64 }
+type Pointer { id: Int, x: F64? }
 
 // `held` ends with the key that was pressed last.
 pub type Controls {
@@ -18,11 +18,20 @@ pub fn Controls.new() -> Controls { Controls {} }
 pub fn Controls.aim(self) -> Aim {
   if @held.last() == :left { return :walk_off }
   if @held.last() == :right or @is_lean_promised { return :lean_in }
-  if @pointer is some(pointer) { :toward(pointer.x) } else { :sway_back }
+  pointer = @pointer else return :sway_back
+  if pointer.x is some(x) { :toward(x) } else { :stand_still }
 }
 
 pub fn Controls.point(edit self, id: Int, x: F64) {
   if @held.is_empty() { @pointer = Pointer { id, x } }
+}
+
+// The pointer's last place means nothing on a sheet of another width, so you stand still until it
+// moves. If you swayed back, its slightest tremor would lean you in again for another note.
+pub fn Controls.forget_place(edit self) {
+  claim @aim() == (if old @aim() is :toward(_) { Aim.stand_still } else { old @aim() })
+
+  if edit @pointer is some(pointer) { pointer.x = none }
 }
 
 pub fn Controls.lift(edit self, id: Int) {
@@ -62,5 +71,13 @@ test "lifting one finger leaves the other in charge" {
   controls.lift(1)
   expect controls.aim() == :toward(200.0)
   controls.lift(2)
+  expect controls.aim() == :sway_back
+}
+
+test "a pointer that has lost its place still sways you back when it's lifted" {
+  var controls = Controls()
+  controls.point(1, 100.0)
+  controls.forget_place()
+  controls.lift(1)
   expect controls.aim() == :sway_back
 }

@@ -48,9 +48,9 @@ task let_go_on_blur {
   }
 }
 
-// The pointer's last place means nothing on a sheet of another width.
 pub fn fit_to(width: F64) {
-  if width != @show.walk.width { let_go() }
+  if width == @show.walk.width { return }
+  @input.forget_place()
   @show.fit_to(width)
   if edit @replay is some(replay) { replay.fit_to(width) }
 }
