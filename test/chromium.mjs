@@ -1,0 +1,89 @@
+// Opens the built site in Chromium, for the scripts beside this file. They check what a page test
+// can't reach: the samples of the sound, and all the pixels of a frame.
+import { spawn } from "node:child_process";
+import { once } from "node:events";
+import { mkdtemp, readFile, rm } from "node:fs/promises";
+import { createServer } from "node:http";
+import { tmpdir } from "node:os";
+import { extname, join } from "node:path";
+
+const contentTypes = { ".html": "text/html", ".js": "text/javascript", ".css": "text/css" };
+
+// Runs `steps` inside the page, where it's passed the Player of player.js and then `input`.
+// It can use nothing else from the script that it's written in.
+export async function visit({ width, height, pixelRatio = 1, seed = 1 }, steps, input) {
+  const server = await serve(process.env.SITE);
+  const browser = await launch();
+  try {
+    const { targetId } = await browser.send("Target.createTarget", { url: "about:blank" });
+    const { sessionId } = await browser.send("Target.attachToTarget", { targetId, flatten: true });
+    const send = (method, params) => browser.send(method, params, sessionId);
+    const player = await readFile(new URL("player.js", import.meta.url), "utf8");
+    const screen = { width, height, deviceScaleFactor: pixelRatio, mobile: false };
+    await send("Page.enable");
+    await send("Emulation.setDeviceMetricsOverride", screen);
+    await send("Page.addScriptToEvaluateOnNewDocument", {
+      source: `${player}\nwindow.player = new Player(${seed});`,
+    });
+    await send("Page.navigate", { url: `http://127.0.0.1:${server.address().port}/` });
+
+    const { result, exceptionDetails } = await send("Runtime.evaluate", {
+      expression: `player.begin().then(() => (${steps})(player, ${JSON.stringify(input)}))`,
+      awaitPromise: true,
+      returnByValue: true,
+    });
+    if (exceptionDetails) throw new Error(exceptionDetails.exception.description);
+    return result.value;
+  } finally {
+    await browser.close();
+    server.close();
+  }
+}
+
+async function serve(folder) {
+  const server = createServer(async (request, response) => {
+    const path = new URL(request.url, "http://site").pathname.replace(/^\/$/, "/index.html");
+    const body = await readFile(join(folder, path)).catch(() => undefined);
+    response.writeHead(body ? 200 : 404, { "content-type": contentTypes[extname(path)] ?? "" });
+    response.end(body);
+  });
+  await once(server.listen(0, "127.0.0.1"), "listening");
+  return server;
+}
+
+// Speaks the DevTools protocol over a pair of pipes, on which each message ends with a zero byte.
+async function launch() {
+  const profile = await mkdtemp(join(tmpdir(), "breathe-"));
+  const flags = ["--headless", "--disable-gpu", "--remote-debugging-pipe"];
+  flags.push(`--user-data-dir=${profile}`);
+  if (process.getuid?.() === 0) flags.push("--no-sandbox"); // Chromium has no sandbox for root.
+  const program = process.env.CHROME ?? process.env.CHROME_PATH ?? "chromium";
+  const child = spawn(program, flags, { stdio: ["ignore", "ignore", "ignore", "pipe", "pipe"] });
+  const closed = once(child, "close");
+
+  const calls = [];
+  let unread = "";
+  child.stdio[4].setEncoding("utf8").on("data", (text) => {
+    const messages = text.split("\0");
+    messages[0] = unread + messages[0];
+    unread = messages.pop();
+    for (const { id, result, error } of messages.map((message) => JSON.parse(message))) {
+      if (error) calls[id].reject(new Error(error.message));
+      else calls[id]?.resolve(result);
+    }
+  });
+
+  const send = (method, params, sessionId) =>
+    new Promise((resolve, reject) => {
+      const id = calls.push({ resolve, reject }) - 1;
+      child.stdio[3].write(`${JSON.stringify({ id, method, params, sessionId })}\0`);
+    });
+
+  async function close() {
+    send("Browser.close");
+    await closed;
+    await rm(profile, { recursive: true, maxRetries: 10 });
+  }
+
+  return { send, close };
+}

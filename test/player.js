@@ -1,0 +1,148 @@
+// Runs in the page, ahead of the page's own script. It takes over the frames, the random numbers
+// and the loudspeaker, so that a performance is the same on a machine of any speed.
+class Player {
+  now = 0;
+  #frameCallbacks = [];
+  #tape;
+
+  constructor(seed) {
+    window.requestAnimationFrame = (callback) => this.#frameCallbacks.push(callback);
+    Math.random = () => (seed = (seed * 48271) % 0x7fffffff) / 0x7fffffff;
+    crypto.getRandomValues = (array) => {
+      const bytes = new Uint8Array(array.buffer, array.byteOffset, array.byteLength);
+      bytes.set(bytes.map(() => Math.random() * 256));
+      return array;
+    };
+    delete window.AudioContext;
+  }
+
+  get canvas() {
+    return document.querySelector("canvas");
+  }
+
+  get description() {
+    return this.canvas.ariaLabel;
+  }
+
+  async begin() {
+    await this.frame(0);
+    this.click("Begin");
+  }
+
+  click(label) {
+    const buttons = [...document.querySelectorAll("button")];
+    buttons.find((button) => (button.ariaLabel ?? button.textContent) === label).click();
+  }
+
+  // Points at a place, which is in the sheet's units from its middle. She starts at 220.
+  point(place) {
+    const box = this.canvas.getBoundingClientRect();
+    const sheetHeight = Math.min(box.height, (box.width * this.canvas.height) / this.canvas.width);
+    const clientX = box.left + box.width / 2 + (place * sheetHeight) / 1000;
+    const where = { clientX, clientY: box.top + box.height / 2, pointerId: 1, bubbles: true };
+    this.canvas.dispatchEvent(new PointerEvent("pointermove", where));
+  }
+
+  // Lets this many milliseconds pass, and has the page draw once.
+  async frame(milliseconds) {
+    await this.#settle();
+    this.now += milliseconds;
+    await this.#tape?.runTo(this.now);
+    for (const callback of this.#frameCallbacks.splice(0)) callback(this.now);
+    await this.#settle();
+  }
+
+  async wait(milliseconds, frameTime = 250) {
+    for (let done = 0; done < milliseconds; done += frameTime) {
+      await this.frame(Math.min(frameTime, milliseconds - done));
+    }
+  }
+
+  async #settle() {
+    do await new Promise((resolve) => setTimeout(resolve));
+    while (this.#frameCallbacks.length === 0 || !this.canvas);
+  }
+
+  // Reads the tune off the score in the bottom margin, as 64 steps of the scale.
+  readScore() {
+    const scale = this.canvas.height / 1000;
+    const pen = this.canvas.getContext("2d");
+    return Array.from({ length: 64 }, (_, place) => {
+      const x = 32 * scale + ((this.canvas.width - 64 * scale) * place) / 63;
+      const greenAt = (step) => pen.getImageData(x, (988 - 3.8 * step) * scale, 1, 1).data[1];
+      const greens = Array.from({ length: 12 }, (_, step) => greenAt(step));
+      return greens.indexOf(Math.min(...greens));
+    });
+  }
+
+  // Gives the page a loudspeaker, and returns the Tape that will have all that it plays.
+  record(seconds) {
+    const tape = (this.#tape = new Tape(seconds));
+    window.AudioContext = function () {
+      return tape;
+    };
+    this.canvas.dispatchEvent(new PointerEvent("pointerup", { bubbles: true }));
+    return tape;
+  }
+}
+
+// The browser's real Web Audio, rendered in step with the frames.
+class Tape extends OfflineAudioContext {
+  #rendering;
+  #channels;
+
+  constructor(seconds) {
+    super(2, seconds * 24_000, 24_000);
+  }
+
+  // The page calls this at each click, but only frames move the tape.
+  async resume() {}
+
+  async runTo(milliseconds) {
+    const paused = this.suspend(milliseconds / 1000);
+    if (this.#rendering) super.resume();
+    else this.#rendering = this.startRendering();
+    await paused;
+  }
+
+  async finish() {
+    super.resume();
+    const sound = await this.#rendering;
+    this.#channels = [sound.getChannelData(0), sound.getChannelData(1)];
+  }
+
+  #between(start, end) {
+    const sampleAt = (milliseconds) => (milliseconds * this.sampleRate) / 1000;
+    return this.#channels.map((channel) => channel.subarray(sampleAt(start), sampleAt(end)));
+  }
+
+  // The largest sample between two times. A loudspeaker clips at 1.
+  peak(start, end) {
+    const louder = (most, sample) => Math.max(most, Math.abs(sample));
+    return Math.max(...this.#between(start, end).map((samples) => samples.reduce(louder, 0)));
+  }
+
+  // The amplitude of one frequency between two times, on whichever side it's louder.
+  level(hertz, start, end) {
+    const turn = (2 * Math.PI * hertz) / this.sampleRate;
+    const levels = this.#between(start, end).map((samples) => {
+      let [real, imaginary] = [0, 0];
+      for (let at = 0; at < samples.length; at++) {
+        const faded = samples[at] * (1 - Math.cos((2 * Math.PI * at) / samples.length));
+        real += faded * Math.cos(turn * at);
+        imaginary += faded * Math.sin(turn * at);
+      }
+      return (2 * Math.hypot(real, imaginary)) / samples.length;
+    });
+    return Math.max(...levels);
+  }
+
+  // How many cents above `hertz` the strongest tone is. This tries each semitone for two octaves
+  // either way, and every second cent nearby.
+  mistuning(hertz, start, end) {
+    const steps = Array.from({ length: 49 }, (_, at) => at - 24);
+    const cents = steps.flatMap((step) => [2 * step, 100 * step]);
+    const levels = cents.map((off) => this.level(hertz * 2 ** (off / 1200), start, end));
+    return cents[levels.indexOf(Math.max(...levels))];
+  }
+}
