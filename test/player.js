@@ -75,6 +75,19 @@ class Player {
     });
   }
 
+  // The [x, y] of each pixel that has both inks in it. Paper and pink are high in red, and blue has
+  // more green than red, so that's any other pixel.
+  purplePixels() {
+    const { width, height } = this.canvas;
+    const { data } = this.canvas.getContext("2d").getImageData(0, 0, width, height);
+    const found = [];
+    for (let pixel = 0; pixel < width * height; pixel++) {
+      const [red, green] = [data[4 * pixel], data[4 * pixel + 1]];
+      if (red < 235 && green < red - 8) found.push([pixel % width, Math.floor(pixel / width)]);
+    }
+    return found;
+  }
+
   // Gives the page a loudspeaker, and returns the Tape that will have all that it plays.
   record(seconds) {
     const tape = (this.#tape = new Tape(seconds));

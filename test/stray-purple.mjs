@@ -1,0 +1,56 @@
+#!/usr/bin/env node
+// Plays a tune with no shared moment until its last round, and looks for purple in every pixel of
+// every frame, as ink flies and spreads and as the pipers rest.
+import assert from "node:assert/strict";
+import { describe, test } from "node:test";
+import { visit } from "./chromium.mjs";
+
+const screens = {
+  "a phone": { width: 390, height: 740, pixelRatio: 3, seed: 1 },
+  "a small, coarse phone": { width: 320, height: 520, seed: 2 },
+  "a phone on its side": { width: 740, height: 340, seed: 3 },
+  "a laptop": { width: 1280, height: 800, seed: 4 },
+};
+
+describe("there's no purple until a moment is shared", { concurrency: true }, () => {
+  for (const [name, screen] of Object.entries(screens)) {
+    test(`on ${name}`, async () => {
+      const seen = await visit(screen, playApart);
+      assert.deepEqual(seen.strays, []);
+      assert.match(seen.adviceAtRest, /^Out of air/);
+      assert.match(seen.description, /62 of 64 notes played and 0 shared moments/);
+      assert(seen.onceShared > 0, "the last round's mark wasn't seen as purple");
+    });
+  }
+});
+
+async function playApart(player) {
+  const strays = [];
+  async function watch(place, milliseconds, frameTime) {
+    player.point(place);
+    for (let done = 0; done < milliseconds; done += frameTime) {
+      await player.frame(frameTime);
+      const [pixel] = player.purplePixels();
+      if (pixel) strays.push(`at ${pixel} after ${player.now} ms`);
+    }
+  }
+
+  // Ink flies for 1,300 ms and spreads for 650, so each piece is seen doing both several times.
+  let adviceAtRest;
+  for (let round = 0; round < 31; round++) {
+    await watch(30, round % 8 === 0 ? 2000 : 330, 110);
+    if (round === 2 || round === 28) {
+      await watch(30, 5000, 110);
+      adviceAtRest = document.querySelector("footer p").textContent;
+    }
+    await watch(-330, 220, 110);
+  }
+  await watch(-210, 3000, 110);
+
+  const { description } = player;
+  player.point(60);
+  await player.wait(500);
+  player.point(-170);
+  await player.wait(500);
+  return { strays, adviceAtRest, description, onceShared: player.purplePixels().length };
+}
