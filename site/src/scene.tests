@@ -1,5 +1,7 @@
+import random
 import ./playing { hold, jerk, rock }
 import ./print/drawing { Ink, Tone }
+import ./showing
 
 fn inks(stamps: [Stamp]) -> List<Ink> { stamps.map(stamp => stamp.ink) }
 
@@ -54,6 +56,44 @@ test "each gentle round leaves one bird or terrace, and no other round does" (mo
     == gentle.filter(round => round % 2 == 0)
   expect overprinted_rounds(backdrop(show.duet, plan, show.duet.now))
     == gentle.filter(round => round % 2 == 1)
+}
+
+fn whole_sheet(show: Performance, plan: Landscape) -> List<Stamp> {
+  backdrop(show.duet, plan, show.duet.now) + aloft(show, plan) + foreground(show)
+}
+
+test "each shared moment has just one mark, from when it forms until after it lands" {
+  var show = Performance(7, 1600.0)
+  plan = Landscape(7, 1600.0)
+  for time in 0..7000 by 10 {
+    show.advance(10, if time < 4000 and time % 1000 < 400 { :lean_in } else { :sway_back })
+    expect overprinted_rounds(whole_sheet(show, plan)).sorted()
+      == show.duet.overlaps().map(overlap => overlap.round)
+  }
+
+  expect show.duet.overlaps().size == 4
+}
+
+type Width = Int where 700 <= it <= 2200
+
+// A terrace may lose half of its length to the margin and the houses.
+test "a full print shows over a third of each of its 32 marks" (seed: u32, width: Width) {
+  var show = Performance(seed, F64(width)), rng = random.new(seed)
+
+  // The tune may be played anywhere on the hillside, even in front of the terraces.
+  hold(edit show, :toward(F64(width) * rng.float()), 15_000)
+  show = show.from_the_top(360.0)
+
+  // The smallest marks are mixed with the largest, which are the likeliest to hide them.
+  for _ in 0..32 {
+    hold(edit show, :lean_in, 400)
+    hold(edit show, :toward(show.walk.her - 300.0), if rng.chance(0.3) { 100 } else { 800 })
+    hold(edit show, :toward(show.walk.her - 420.0), 300)
+  }
+
+  hold(edit show, :stand_still, 20_000)
+  shares = showing.shares_of_marks(whole_sheet(show, Landscape(seed, F64(width))), F64(width))
+  expect shares.size == 32 and shares.all(share => share > 1.0 / 3.0)
 }
 
 // The length of the bird and the thickness of the terrace that two rounds print.

@@ -1,0 +1,91 @@
+// Works out how much of a stamp can still be seen, once others have been printed over it.
+import ./print/drawing { Drawing, Stamp }
+import ./print/outline { Point, box, mix }
+
+// A shape hides what's inside it, if it's filled, and what's within `reach` of its outline.
+type Cover { points: [Point], is_filled: Bool, reach: F64, low: Point, high: Point }
+
+// The share of each overprinted stamp's main shape that the stamps after it leave showing.
+pub fn shares_of_marks(stamps: [Stamp], width: F64) -> List<F64> {
+  var in_front = List<Cover>(), shares = List<F64>()
+  for stamp in reverse stamps {
+    own = covers(stamp)
+    if stamp.ink is :both(_) { shares.push(share_showing(own[0], in_front, width)) }
+    in_front.append(own)
+  }
+
+  shares
+}
+
+fn covers(stamp: Stamp) -> List<Cover> {
+  var found = List<Cover>()
+  for shape in stamp.drawing.shapes {
+    reach = stamp.halo + (if shape.form is :line(width) { width / 2.0 } else { 0.0 })
+    var low = shape.points[0], high = shape.points[0]
+    for point in shape.points {
+      low = Point(min(low.x, point.x - reach), min(low.y, point.y - reach))
+      high = Point(max(high.x, point.x + reach), max(high.y, point.y + reach))
+    }
+
+    found.push(Cover { points: shape.points, is_filled: shape.form is :area, reach, low, high })
+  }
+
+  found
+}
+
+fn share_showing(mark: Cover, in_front: [Cover], width: F64) -> F64 {
+  nearby = in_front.filter(cover => cover.may_touch(mark.low, mark.high))
+  grid = List.filled_by(256, at => {
+    (across, down) = (F64(at % 16) / 15.0, F64(at / 16) / 15.0)
+    Point(mix(mark.low.x, mark.high.x, across), mix(mark.low.y, mark.high.y, down))
+  })
+
+  inked = grid.filter(point => mark.encloses(point))
+  seen = inked.count(point => 0.0 < point.x < width and not nearby.any(cover => cover.hides(point)))
+  F64(seen) / F64(inked.size)
+}
+
+fn Cover.may_touch(self, low: Point, high: Point) -> Bool {
+  @low.x <= high.x and low.x <= @high.x and @low.y <= high.y and low.y <= @high.y
+}
+
+fn Cover.hides(self, point: Point) -> Bool {
+  if not @may_touch(point, point) { return false }
+  if @is_filled and @encloses(point) { return true }
+  for at in 0..@points.size - (if @is_filled { 0 } else { 1 }) {
+    if distance(point, @points[at], @points[(at + 1) % @points.size]) <= @reach { return true }
+  }
+
+  false
+}
+
+// A line that sets out from inside an outline crosses it an odd number of times.
+fn Cover.encloses(self, point: Point) -> Bool {
+  var crossings = 0
+  for at, from in @points {
+    to = @points[(at + 1) % @points.size]
+    if (from.y > point.y) == (to.y > point.y) { continue }
+    if point.x < mix(from.x, to.x, (point.y - from.y) / (to.y - from.y)) { crossings += 1 }
+  }
+
+  crossings % 2 == 1
+}
+
+fn distance(point: Point, from: Point, to: Point) -> F64 {
+  (edge, offset) = (to - from, point - from)
+  if from == to { return offset.length() }
+  along = (offset.x * edge.x + offset.y * edge.y) / (edge.x * edge.x + edge.y * edge.y)
+  (offset - edge * along.clamp(0.0, 1.0)).length()
+}
+
+test "a square is hidden by an area, by a wide line and by the edge of the sheet" {
+  var drawing = Drawing {}
+  drawing.fill(box(0, 0, 100, 100), :solid)
+  drawing.fill(box(0, 0, 100, 47), :solid)
+  drawing.line([Point(0, 75), Point(100, 75)], 44.0, :solid)
+  stamp = drawing.inked(:pink)
+  shapes = covers(stamp)
+  expect share_showing(shapes[0], [], 100.0) == 1.0 and share_showing(shapes[0], [], 50.0) == 0.5
+  expect share_showing(shapes[0], shapes[1..2], 100.0) == 0.5
+  expect share_showing(shapes[0], shapes[1..], 100.0) == 0.0
+}
