@@ -106,7 +106,7 @@ pub fn Duet.overlap(self, round: Int) -> Overlap? {
   spec hers = @answers[round]
   spec first = max(yours.start, hers.start)
   spec last = min(yours.end, hers.end)
-  claim (result is not none) == (last - first >= shortest_overlap)
+  claim (result is not none) == (last - first >= 80)
   claim if result is some(it) { it.round == round and it.start == first and it.end == last }
 
   start = @answers[round].start

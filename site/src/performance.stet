@@ -65,6 +65,12 @@ pub fn Performance.advance(edit self, elapsed: Tick, aim: Aim) {
     @walk.you > old @walk.you and aim is not :stand_still | :sway_back | :walk_off
   }
 
+  // Your note ends if you're far from her, and lingers if you've swayed only a little way back.
+  claim if @walk.gap() >= 370.0 { not @duet.phase.pink_sounds }
+  claim if old @duet.phase == :calling and @walk.stance == :between and @duet.air > 0 {
+    @duet.phase == :sharing
+  }
+
   seconds = F64(elapsed) / 1000.0
   heading = if @duet.is_finished() { Aim.stroll_home } else { aim }
   @walk.advance(seconds, heading, is_shoulder_to_shoulder(@duet))

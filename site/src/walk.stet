@@ -46,6 +46,7 @@ pub fn Walk.gap(self) -> F64 { @her - @you }
 // Keeps the gap if it fits, so that a new size of window doesn't play a note.
 pub fn Walk.fit_to(edit self, width: Width) {
   claim @stance == old @stance
+  claim if @stance == :near { @gap() < 249.0 }
 
   // A unit to spare keeps rounding from carrying you over the edge of leaning in.
   gap = if @stance == :near {
@@ -87,6 +88,7 @@ pub fn Walk.advance(edit self, seconds: F64, aim: Aim, is_resting: Bool) {
   claim if @stance == :near and old @stance != :near { @you > old @you }
   claim if aim is :stand_still | :sway_back | :walk_off { @you <= old @you }
 
+  // Your stance goes by the gap.
   claim (@stance == :near) == (@gap() < 235.0 or (old @stance == :near and @gap() < 249.0))
   claim (@stance == :away) == (@gap() >= 370.0)
 
