@@ -77,6 +77,21 @@ test "a finger that's lifted or interrupted sways you back" {
   expect progress(tab) == "4 of 64 notes played and 2 shared moments"
 }
 
+test "a thumb that rests on the picture doesn't break into your note" {
+  set_time_limit(2m)
+  tab = start()
+  tab.finger_down(canvas(), 200, 450, finger: 1)
+  tab.finger_down(canvas(), 430, 400, finger: 2)
+  for tremor in [1.0, 2.0, 3.0] {
+    wait(250ms)
+    tab.finger_move(canvas(), 200.0 + tremor, 450, finger: 1)
+    wait(250ms)
+    tab.finger_move(canvas(), 430.0 + tremor, 400, finger: 2)
+  }
+
+  expect progress(tab) == "1 of 64 notes played and 0 shared moments"
+}
+
 test "a pointer that leaves the picture sways you back" {
   set_time_limit(2m)
   tab = start()
