@@ -6,9 +6,10 @@ pub type Arrow = left | right
 
 type Pointer { id: Int, x: F64? }
 
-// `held` ends with the key that was pressed last.
+// `present` has the ids of the pointers that are on the picture. It and `held` end with the latest.
 pub type Controls {
   pointer: Pointer? = none,
+  present: List<Int> = [],
   held: List<Arrow> = [],
   is_lean_promised: Bool = false,
 }
@@ -22,8 +23,10 @@ pub fn Controls.aim(self) -> Aim {
   if pointer.x is some(x) { :toward(x) } else { :stand_still }
 }
 
+// Only the latest pointer leads, or two trembling fingers would throw you from one to the other.
 pub fn Controls.point(edit self, id: Int, x: F64) {
-  if @held.is_empty() { @pointer = Pointer { id, x } }
+  if not @present.has(id) { @present.push(id) }
+  if @held.is_empty() and @present.last() == id { @pointer = Pointer { id, x } }
 }
 
 // The pointer's last place means nothing on a sheet of another width, so you stand still until it
@@ -35,6 +38,7 @@ pub fn Controls.forget_place(edit self) {
 }
 
 pub fn Controls.lift(edit self, id: Int) {
+  @present.retain(other => other != id)
   if @pointer?.id == id { @pointer = none }
 }
 
