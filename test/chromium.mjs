@@ -11,7 +11,16 @@ const contentTypes = { ".html": "text/html", ".js": "text/javascript", ".css": "
 
 // Runs `steps` inside the page, where it's passed the Player of player.js and then `input`.
 // It can use nothing else from the script that it's written in.
-export async function visit({ width, height, pixelRatio = 1, seed = 1 }, steps, input) {
+export function visit(screen, steps, input) {
+  return open(screen, async ({ run }) => {
+    await run((player) => player.click("Begin"));
+    return run(steps, input);
+  });
+}
+
+// Calls `use` once the welcome has been drawn. It's given `send`, for a command of the DevTools
+// protocol, and `run`, which takes steps and their input as `visit` does.
+export async function open({ width, height, pixelRatio = 1, seed = 1 }, use) {
   const server = await serve(process.env.SITE);
   const browser = await launch();
   try {
@@ -27,13 +36,18 @@ export async function visit({ width, height, pixelRatio = 1, seed = 1 }, steps, 
     });
     await send("Page.navigate", { url: `http://127.0.0.1:${server.address().port}/` });
 
-    const { result, exceptionDetails } = await send("Runtime.evaluate", {
-      expression: `player.begin().then(() => (${steps})(player, ${JSON.stringify(input)}))`,
-      awaitPromise: true,
-      returnByValue: true,
-    });
-    if (exceptionDetails) throw new Error(exceptionDetails.exception.description);
-    return result.value;
+    async function run(steps, input) {
+      const { result, exceptionDetails } = await send("Runtime.evaluate", {
+        expression: `(${steps})(player, ${JSON.stringify(input)})`,
+        awaitPromise: true,
+        returnByValue: true,
+      });
+      if (exceptionDetails) throw new Error(exceptionDetails.exception.description);
+      return result.value;
+    }
+
+    await run((player) => player.frame(0));
+    return await use({ send, run });
   } finally {
     await browser.close();
     server.close();
@@ -56,6 +70,7 @@ async function launch() {
   const profile = await mkdtemp(join(tmpdir(), "breathe-"));
   const flags = ["--headless", "--disable-gpu", "--remote-debugging-pipe"];
   flags.push(`--user-data-dir=${profile}`);
+  flags.push("--autoplay-policy=document-user-activation-required");
   if (process.getuid?.() === 0) flags.push("--no-sandbox"); // Chromium has no sandbox for root.
   const program = process.env.CHROME ?? process.env.CHROME_PATH ?? "chromium";
   const child = spawn(program, flags, { stdio: ["ignore", "ignore", "ignore", "pipe", "pipe"] });

@@ -4,6 +4,8 @@ class Player {
   now = 0;
   #frameCallbacks = [];
   #tape;
+  #LiveAudio = window.AudioContext;
+  #loudspeaker;
 
   constructor(seed) {
     window.requestAnimationFrame = (callback) => this.#frameCallbacks.push(callback);
@@ -22,11 +24,6 @@ class Player {
 
   get description() {
     return this.canvas.ariaLabel;
-  }
-
-  async begin() {
-    await this.frame(0);
-    this.click("Begin");
   }
 
   click(label) {
@@ -86,6 +83,23 @@ class Player {
       if (red < 235 && green < red - 8) found.push([pixel % width, Math.floor(pixel / width)]);
     }
     return found;
+  }
+
+  // Gives the page the browser's own loudspeaker, which needs the browser's permission to play.
+  plugIn() {
+    const player = this;
+    window.AudioContext = function () {
+      return (player.#loudspeaker = new player.#LiveAudio());
+    };
+  }
+
+  // A loudspeaker takes a moment to start, so this gives it ten seconds.
+  async isAudible() {
+    for (let tries = 0; tries < 200; tries++) {
+      if (this.#loudspeaker?.state === "running") return true;
+      await new Promise((resolve) => setTimeout(resolve, 50));
+    }
+    return false;
   }
 
   // Gives the page a loudspeaker, and returns the Tape that will have all that it plays.
