@@ -16,3 +16,45 @@ test("a finger that lands on the welcome plays no silent note", () =>
     await run((player) => player.wait(500));
     assert.match(await run((player) => player.description), / 0 of 64 notes/);
   }));
+
+const click = (pointerType) => (place) =>
+  ["mousePressed", "mouseReleased"].map((type) => [
+    "Input.dispatchMouseEvent",
+    { type, pointerType, button: "left", clickCount: 1, ...place },
+  ]);
+
+const gestures = {
+  "a finger": (place) => [touch("touchStart", place), touch("touchEnd")],
+  "a pen": click("pen"),
+  "a mouse": click("mouse"),
+};
+
+for (const [name, gesture] of Object.entries(gestures)) {
+  for (const target of ["canvas", ".welcome button"]) {
+    test(`${name} on the ${target} begins the tune, and not before there's sound`, () =>
+      open(screen, async (page) => begin(page, gesture(await page.run(middleOf, target)))));
+  }
+}
+
+test("an arrow key begins the tune, and not before there's sound", () => {
+  const key = { type: "rawKeyDown", key: "ArrowRight", windowsVirtualKeyCode: 39 };
+  return open(screen, (page) => begin(page, [["Input.dispatchKeyEvent", key]]));
+});
+
+async function begin({ send, run }, commands) {
+  const hasBegun = () => run(() => !document.querySelector(".welcome"));
+  await run((player) => player.plugIn());
+  for (const [method, event] of commands) {
+    await send(method, event);
+    await run((player) => player.wait(500));
+    if (await hasBegun()) {
+      assert(await run((player) => player.isAudible()), `it began in silence at ${event.type}`);
+    }
+  }
+  assert(await hasBegun(), "it never began");
+}
+
+function middleOf(player, selector) {
+  const { x, y, width, height } = document.querySelector(selector).getBoundingClientRect();
+  return { x: x + width / 2, y: y + height / 2 };
+}
