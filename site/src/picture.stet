@@ -30,16 +30,15 @@ fn follow_pointer(event: PointerEvent) {
   session.point(event.id, sheet.across(event.x, event.width, event.height))
 }
 
+// A press only begins the tune as it ends, since a browser allows no sound until a finger lifts.
 pub view Picture() {
   <canvas
     id="picture"
     role="img"
     aria-label={guide.description(session.show.duet)}
     on.mount={await animate(element)}
-    on.pointerdown={
-      session.begin()
-      follow_pointer(event)
-    }
+    on.pointerdown={follow_pointer(event)}
+    on.pointerup={session.begin()}
     on.pointermove={follow_pointer(event)}
     on.pointerleave={session.lift(event.id)}
   ></canvas>
