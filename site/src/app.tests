@@ -238,6 +238,18 @@ test "a tune with no shared moment is heard in full, and prints no purple" with 
   expect notes == rounds.flat_map(round => [(Piper.pink, round.call), (Piper.blue, round.answer)])
 }
 
+test "a new tune asks before it clears a finished print" {
+  set_time_limit(5m)
+  tab = start()
+  tab.resize(640, 464)
+  for _ in 0..32 { play_round(tab, false) }
+  wait(5s)
+  tab.click("New tune")
+  expect progress(tab) == "64 of 64 notes played and 0 shared moments"
+  tab.click("Keep it")
+  expect tab.is_visible("Save print")
+}
+
 test "two shared moments print two purple marks, and an encore adds none" with Speaker = Ear {} {
   set_time_limit(5m)
   tab = start()
