@@ -1,4 +1,5 @@
 // The page: a picture, a line of advice and a few buttons.
+import widgets/dialog
 import ./buttons { Buttons }
 import ./controls { Arrow }
 import ./guide
@@ -8,6 +9,11 @@ import ./sound/listener
 import ./sound/speaker { BrowserSpeaker, Speaker }
 
 with Speaker = BrowserSpeaker {}
+
+// Nothing on the page clears a sheet that has ink on it, unless the player has agreed.
+claim before session.start_new_tune() {
+  session.is_blank returned true or dialog.confirm returned true
+}
 
 table arrow_for(key: Str) -> Arrow? {
   "ArrowLeft"  => :left

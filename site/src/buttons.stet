@@ -10,7 +10,7 @@ action ask_for_new_tune() {
 
   // The question would swallow the release of a key that's being held.
   session.let_go()
-  if session.show.duet.place() > 0 and not session.show.duet.is_finished() {
+  if not session.is_blank() and not session.show.duet.is_finished() {
     detail = "She can keep your place for as long as you like. A new tune starts on a clean sheet."
     is_sure = await dialog.confirm(
       "Leave this print unfinished?",

@@ -21,6 +21,8 @@ pub fn toggle_encore() {
   @replay = if @is_replaying { none } else { encore.after(@show) }
 }
 
+pub fn is_blank() -> Bool { @show.duet.place() == 0 }
+
 // The new seed is never the same as the old one.
 pub fn start_new_tune() {
   seed = (@show.seed + 1 + Random.below(seed_count - 1)) % seed_count
