@@ -175,6 +175,13 @@ test "a trembling pointer plays no note because the window changed size" with Sp
   expect heard() == "pink on, pink off, blue on, blue off"
 }
 
+test "a blank sheet is given a new tune with no question" {
+  set_time_limit(2m)
+  tab = start()
+  tab.click("New tune")
+  expect not tab.is_visible("Start again")
+}
+
 test "a new tune asks before it clears an unfinished print" {
   set_time_limit(2m)
   tab = start()
@@ -275,6 +282,7 @@ test "two shared moments print two purple marks, and an encore adds none" with S
   expect heard() == stopped and stopped.ends_with("off")
   tab.click("Listen")
   tab.click("New tune")
+  tab.click("Start again")
   wait(2s)
   expect heard() == stopped and advice(tab) == "Lean toward her to blow your first note."
 }

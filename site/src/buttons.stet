@@ -10,18 +10,23 @@ action ask_for_new_tune() {
 
   // The question would swallow the release of a key that's being held.
   session.let_go()
-  if not session.is_blank() and not session.show.duet.is_finished() {
-    detail = "She can keep your place for as long as you like. A new tune starts on a clean sheet."
-    is_sure = await dialog.confirm(
+  if session.is_blank() or await is_sure_to_leave() { session.start_new_tune() }
+}
+
+// This asks even after a save, since a page can't tell whether its download was kept.
+fn is_sure_to_leave() -> Bool {
+  (title, reminder, decline) = if session.show.duet.is_finished() {
+    ("Leave this print behind?", "Unless you have saved it, it will be gone.", "Keep it")
+  } else {
+    (
       "Leave this print unfinished?",
-      detail: detail,
-      accept: "Start again",
-      decline: "Keep playing",
+      "She can keep your place for as long as you like.",
+      "Keep playing",
     )
-    if not is_sure { return }
   }
 
-  session.start_new_tune()
+  detail = "{reminder} A new tune starts on a clean sheet."
+  await dialog.confirm(title, detail: detail, accept: "Start again", decline: decline)
 }
 
 action save_print() {
