@@ -287,6 +287,44 @@ test "two shared moments print two purple marks, and an encore adds none" with S
   expect heard() == stopped and advice(tab) == "Lean toward her to blow your first note."
 }
 
+// Plays a tune in front of the terraces, on the widest sheet, and waits until it can be saved. The
+// stroll to the middle has 13 seconds still to go.
+fn finish_at_the_side() -> BrowserTab {
+  tab = start()
+  tab.resize(640, 264)
+  tab.key_down("left")
+  wait(10s)
+  tab.key_up("left")
+  for _ in 0..32 {
+    tab.press("right")
+    wait(750ms)
+  }
+
+  wait(5s)
+  tab
+}
+
+// Saves the print, and gives its pixels below the birds, which never keep still.
+fn saved_land(tab: BrowserTab) -> List<u8> {
+  earlier = tab.downloads().size
+  tab.click("Save print")
+  expect becomes_true(5s, () => tab.downloads().size > earlier)
+  image = png.decode(tab.downloads()[earlier].body)
+  image.bytes[image.bytes.size * 2 / 5..]
+}
+
+fn differences(a: [u8], b: [u8]) -> Int {
+  List.filled_by(max(a.size, b.size), at => a.get(at) != b.get(at)).count(differs => differs)
+}
+
+test "a print that's saved at once is the one that you'd get by waiting" {
+  set_time_limit(5m)
+  tab = finish_at_the_side()
+  early = saved_land(tab)
+  wait(20s)
+  expect differences(early, saved_land(tab)) == 0
+}
+
 test "the welcome fits a small phone, whichever way it's held" {
   set_time_limit(2m)
   tab = visit()
