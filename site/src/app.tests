@@ -1,3 +1,4 @@
+import random
 import test_tabs { BrowserTab, becomes_true, css, role, wait }
 import ./png
 import ./siku { Piper, Pitch }
@@ -323,6 +324,23 @@ test "a print that's saved at once is the one that you'd get by waiting" {
   early = saved_land(tab)
   wait(20s)
   expect differences(early, saved_land(tab)) == 0
+}
+
+test "whatever the pipers are doing when it's saved, the print is the same" {
+  set_time_limit(5m)
+  tab = finish_at_the_side()
+  var rng = random.new(1), saved = List<List<u8>>()
+  for _ in 0..3 {
+    for button in ["Listen", "Stop"] {
+      tab.click(button)
+      wait(Duration.from_ms(250 + rng.below(5000)))
+      saved.push(saved_land(tab))
+    }
+  }
+
+  wait(20s)
+  finished = saved_land(tab)
+  expect saved.map(land => differences(land, finished)) == [0, 0, 0, 0, 0, 0]
 }
 
 test "the welcome fits a small phone, whichever way it's held" {
