@@ -20,6 +20,7 @@ describe("there's no purple until a moment is shared", { concurrency: true }, ()
       assert.match(seen.adviceAtRest, /^Out of air/);
       assert.match(seen.description, /62 of 64 notes played and 0 shared moments/);
       assert(seen.onceShared > 0, "the last round's mark wasn't seen as purple");
+      assert(seen.highestInEncore > 0.65, "the encore printed purple above the one terrace");
     });
   }
 });
@@ -52,5 +53,11 @@ async function playApart(player) {
   await player.wait(500);
   player.point(-170);
   await player.wait(500);
-  return { strays, adviceAtRest, description, onceShared: player.purplePixels().length };
+  const onceShared = player.purplePixels().length;
+
+  await player.wait(5000);
+  player.click("Listen");
+  await player.wait(3500);
+  const highestInEncore = player.purplePixels()[0][1] / player.canvas.height;
+  return { strays, adviceAtRest, description, onceShared, highestInEncore };
 }

@@ -2,6 +2,7 @@
 import browser
 import icons { Icon }
 import widgets/dialog
+import ./easel
 import ./session
 import ./sound/listener
 
@@ -33,7 +34,7 @@ action save_print() {
   skip if running
 
   name = "breathe-while-i-play-{session.show.seed}.png"
-  canvas = document.element("canvas#picture")
+  canvas = easel.fair_copy(session.show, easel.measure(document.element("canvas#picture")))
   picture = await canvas.blob("image/png") else panic("the picture is never empty")
   Files.download(File([picture], name, type: "image/png"))
 }

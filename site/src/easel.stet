@@ -57,6 +57,17 @@ pub fn Easel.paint(edit self, show: Performance, on_stage: Performance) {
   @press.print(@pen, scene.foreground(on_stage))
 }
 
+// The finished print, on a canvas of its own, whatever the pipers on the page are doing.
+pub fn fair_copy(finished: Performance, fit: Fit) -> HTMLCanvasElement {
+  canvas = document.create_element("canvas")
+  var show = finished
+  show.fit_to(fit.width)
+  show = show.come_to_rest()
+  var stand = Easel(canvas, fit, show.seed)
+  stand.paint(show, show)
+  canvas
+}
+
 fn Easel.update_plates(edit self, duet: Duet) {
   dry_time = duet.now - drift.spreading_time
 

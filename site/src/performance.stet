@@ -7,6 +7,9 @@ import ./siku { Piper }
 import ./tune
 import ./walk { Aim, Walk, away_gap, closest_gap, resting_gap }
 
+// This many milliseconds is enough to reach the middle of the widest sheet, and settle there.
+const longest_stroll = 30_000
+
 pub type Performance {
   pub readonly seed: Int,
   pub readonly duet: Duet,
@@ -48,6 +51,15 @@ pub fn Performance.stood_at(self, piper: Piper, round: Int) -> F64 {
 pub fn Performance.is_dry(self) -> Bool {
   last = @duet.answers.last() else return false
   @duet.is_finished() and drift.has_landed(last.end, @duet.now - drift.spreading_time)
+}
+
+// A finished performance as it will be once the pipers have strolled to the middle, where they hide
+// no terrace.
+pub fn Performance.come_to_rest(take self) -> Performance {
+  require @duet.is_finished()
+
+  for _ in 0..longest_stroll / 100 { @advance(100, :stand_still) }
+  self
 }
 
 pub fn Performance.fit_to(edit self, width: F64) {

@@ -91,7 +91,8 @@ test "a full print shows over a third of each of its 32 marks" (seed: u32, width
     hold(edit show, :toward(show.walk.her - 420.0), 300)
   }
 
-  hold(edit show, :stand_still, 20_000)
+  hold(edit show, :stand_still, 2600)
+  show = show.come_to_rest()
   shares = showing.shares_of_marks(whole_sheet(show, Landscape(seed, F64(width))), F64(width))
   expect shares.size == 32 and shares.all(share => share > 1.0 / 3.0)
 }
