@@ -8,6 +8,12 @@ import { tmpdir } from "node:os";
 import { extname, join } from "node:path";
 
 const contentTypes = { ".html": "text/html", ".js": "text/javascript", ".css": "text/css" };
+const softwareGpu = [
+  "--use-angle=swiftshader",
+  "--enable-unsafe-swiftshader",
+  "--ignore-gpu-blocklist",
+  "--enable-gpu-rasterization",
+];
 
 // Runs `steps` inside the page, where it's passed the Player of player.js and then `input`.
 // It can use nothing else from the script that it's written in.
@@ -20,9 +26,9 @@ export function visit(screen, steps, input) {
 
 // Calls `use` once the welcome has been drawn. It's given `send`, for a command of the DevTools
 // protocol, and `run`, which takes steps and their input as `visit` does.
-export async function open({ width, height, pixelRatio = 1, seed = 1 }, use) {
+export async function open({ width, height, pixelRatio = 1, seed = 1, hasGpu = false }, use) {
   const server = await serve(process.env.SITE);
-  const browser = await launch();
+  const browser = await launch(hasGpu);
   try {
     const { targetId } = await browser.send("Target.createTarget", { url: "about:blank" });
     const { sessionId } = await browser.send("Target.attachToTarget", { targetId, flatten: true });
@@ -66,9 +72,10 @@ async function serve(folder) {
 }
 
 // Speaks the DevTools protocol over a pair of pipes, on which each message ends with a zero byte.
-async function launch() {
+async function launch(hasGpu) {
   const profile = await mkdtemp(join(tmpdir(), "breathe-"));
-  const flags = ["--headless", "--disable-gpu", "--remote-debugging-pipe"];
+  const flags = ["--headless", "--remote-debugging-pipe"];
+  flags.push(...(hasGpu ? softwareGpu : ["--disable-gpu"]));
   flags.push(`--user-data-dir=${profile}`);
   flags.push("--autoplay-policy=document-user-activation-required");
   if (process.getuid?.() === 0) flags.push("--no-sandbox"); // Chromium has no sandbox for root.

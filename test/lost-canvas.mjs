@@ -1,0 +1,37 @@
+#!/usr/bin/env node
+// A browser wipes its canvases when it loses the GPU, as it may while a device sleeps.
+import assert from "node:assert/strict";
+import { test } from "node:test";
+import { open } from "./chromium.mjs";
+
+const screen = { width: 640, height: 464, hasGpu: true };
+
+test("the picture comes back if the GPU is lost during a pause", () =>
+  open(screen, async (page) => {
+    await page.run(playRound);
+    await page.run((player) => player.wait(4000));
+    await assertOutlastsGpu(page);
+  }));
+
+async function playRound(player) {
+  player.point(30);
+  await player.wait(250);
+  player.point(-80);
+  await player.wait(250);
+}
+
+// No time passes for the pipers, so the screen should be the same to the pixel. This takes
+// screenshots, since a canvas that's read by a script may be moved off the GPU.
+async function assertOutlastsGpu({ send, run }) {
+  const before = await send("Page.captureScreenshot");
+  await run((player) => {
+    window.restored = new Promise((resolve, reject) => {
+      player.canvas.addEventListener("contextrestored", () => resolve());
+      setTimeout(() => reject(new Error("the canvas was never lost and restored")), 60_000);
+    });
+  });
+  await send("Browser.crashGpuProcess");
+  await run((player) => window.restored.then(() => player.frame(0)));
+  const after = await send("Page.captureScreenshot");
+  assert(after.data === before.data, "the picture has changed");
+}
