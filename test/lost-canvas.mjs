@@ -13,6 +13,21 @@ test("the picture comes back if the GPU is lost during a pause", () =>
     await assertOutlastsGpu(page);
   }));
 
+// Between them these use all that's kept from frame to frame: both plates, and each kind of ink.
+// Chromium gives up on a GPU that's lost three times.
+const moments = { gathers: 0, flies: 1000, spreads: 2250, dries: 4000 };
+
+for (const [moment, milliseconds] of Object.entries(moments)) {
+  test(`it comes back each time that the GPU is lost as the ink ${moment}`, () =>
+    open(screen, async (page) => {
+      for (let round = 0; round < 2; round++) {
+        await page.run(playRound);
+        await page.run((player, time) => player.wait(time), milliseconds);
+        await assertOutlastsGpu(page);
+      }
+    }));
+}
+
 async function playRound(player) {
   player.point(30);
   await player.wait(250);
