@@ -8,11 +8,16 @@ import ./session
 // A hidden tab gets no frames, so a longer gap than this many milliseconds counts as a pause.
 const longest_frame = 250
 
+// A browser that loses its GPU wipes every canvas, including the easel's plates and inks.
+var is_wiped = false
+
 fn animate(canvas: HTMLCanvasElement) {
+  canvas.on_contextrestored(_ => @is_wiped = true)
   var stand = set_up(canvas)
   var last_frame = (await Window.next_frame()).round()
   loop {
-    if measure(canvas) != stand.fit or session.show.seed != stand.seed { stand = set_up(canvas) }
+    is_stale = @is_wiped or measure(canvas) != stand.fit or session.show.seed != stand.seed
+    if is_stale { stand = set_up(canvas) }
     stand.paint(session.show, session.on_stage)
     now = (await Window.next_frame()).round()
     session.advance((now - last_frame).to_int_clamped(0, longest_frame))
@@ -21,6 +26,7 @@ fn animate(canvas: HTMLCanvasElement) {
 }
 
 fn set_up(canvas: HTMLCanvasElement) -> Easel {
+  @is_wiped = false
   fit = measure(canvas)
   session.fit_to(fit.width)
   Easel(canvas, fit, session.show.seed)
