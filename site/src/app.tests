@@ -63,6 +63,15 @@ test "a tap of the key plays a whole round" {
   expect progress(tab) == "2 of 64 notes played and 1 shared moment"
 }
 
+test "the up arrow walks you both up the hill" {
+  set_time_limit(2m)
+  tab = start()
+  expect tab.color_at(canvas(), 625, 395).r == 250
+  tab.key_down("up")
+  wait(3500ms)
+  expect tab.color_at(canvas(), 625, 395).r < 235  // This is her skirt.
+}
+
 test "a finger that's lifted or interrupted sways you back" {
   set_time_limit(2m)
   tab = start()
@@ -124,6 +133,18 @@ test "your note is heard lingering into hers" with Speaker = Ear {} {
   tab.press("right")
   wait(2s)
   expect heard() == "pink on, blue on, pink off, blue off"
+}
+
+test "the down arrow has your note linger" with Speaker = Ear {} {
+  set_time_limit(2m)
+  tab = start()
+  tab.key_down("right")
+  wait(1s)
+  tab.key_up("right")
+  wait(250ms)
+  tab.key_down("down")
+  wait(500ms)
+  expect heard() == "pink on, blue on"
 }
 
 test "turning the sound off or hiding the tab ends a note, and the printing goes on"
