@@ -18,6 +18,8 @@ claim before session.start_new_tune() {
 table arrow_for(key: Str) -> Arrow? {
   "ArrowLeft"  => :left
   "ArrowRight" => :right
+  "ArrowUp"    => :up
+  "ArrowDown"  => :down
   else         => none
 }
 
@@ -68,7 +70,7 @@ view Welcome() {
     </p>
     <div class="row">
       <button class="primary" on.click={begin()}>"Begin"</button>
-      <small>"Use the pointer, a finger or the → key."</small>
+      <small>"Use the pointer, a finger or the arrow keys."</small>
     </div>
   </div>
 }

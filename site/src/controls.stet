@@ -2,7 +2,14 @@
 import ./duet { Stance }
 import ./walk { Aim }
 
-pub type Arrow = left | right
+pub type Arrow = left | right | up | down
+
+table aim_for(arrow: Arrow) -> Aim {
+  :left  => :walk_off
+  :right => :lean_in
+  :up    => :press_on
+  :down  => :stand_still
+}
 
 type Pointer { id: Int, x: F64? }
 
@@ -17,8 +24,8 @@ pub type Controls {
 pub fn Controls.new() -> Controls { Controls {} }
 
 pub fn Controls.aim(self) -> Aim {
-  if @held.last() == :left { return :walk_off }
-  if @held.last() == :right or @is_lean_promised { return :lean_in }
+  if @held.last() is some(arrow) { return aim_for(arrow) }
+  if @is_lean_promised { return :lean_in }
   pointer = @pointer else return :sway_back
   if pointer.x is some(x) { :toward(x) } else { :stand_still }
 }

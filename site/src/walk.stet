@@ -20,9 +20,15 @@ const her_speed = 60.0
 const leaning_speed = 900.0
 const swaying_speed = 420.0
 
-// Where you're trying to go. A pointer gives the first two, and keys give the next three. When the
-// tune is over, you both stroll to the middle of the picture.
-pub type Aim = toward(x: F64) | stand_still | lean_in | sway_back | walk_off | stroll_home
+// Where you're trying to go. When the tune is over, you both stroll to the middle of the picture.
+pub type Aim =
+  | toward(x: F64)
+  | stand_still
+  | lean_in
+  | press_on
+  | sway_back
+  | walk_off
+  | stroll_home
 
 // Every sheet has room to rock. The upper limit is far above any sheet's, and bounds the rounding.
 type Width = F64 where 700.0 <= it <= 1e4
@@ -122,7 +128,7 @@ fn Walk.your_next_place(self, seconds: F64, aim: Aim, is_resting: Bool) -> F64 {
   wanted = match aim {
     :toward(x) => ease_toward(@you, x, seconds / 0.07)
     :stand_still => @you
-    :lean_in => @you + leaning_speed * seconds
+    :lean_in | :press_on => @you + leaning_speed * seconds
     :sway_back => step_toward(@you, min(@you, @her - away_gap - slack), swaying_speed * seconds)
     :walk_off => @you - swaying_speed * seconds
     :stroll_home => step_toward(@you, (@width - resting_gap) / 2.0, her_speed * seconds)
@@ -141,6 +147,7 @@ fn Walk.her_next_place(self, you: F64, seconds: F64, aim: Aim, is_resting: Bool)
 
   goal = match aim {
     :toward(x) if x > @her - closest_gap / 2.0 and not is_resting => @width
+    :press_on if not is_resting => @width
     :stroll_home => you + (near_gap + away_gap) / 2.0
     else => min(@her, you + widest_gap)
   }

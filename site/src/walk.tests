@@ -28,10 +28,11 @@ test "she follows you down the hill, without coming near enough to start your no
 }
 
 test "she walks ahead when you press on, unless she's resting with you" {
+  aim = each(Aim.toward(1500.0), Aim.press_on)
   var walk = Walk(1600.0)
-  hold(edit walk, :toward(1500.0), 100)
+  hold(edit walk, aim, 100)
   expect walk.her.is_near(1080.0, 0.1)
-  walk.advance(0.1, :toward(1500.0), true)
+  walk.advance(0.1, aim, true)
   expect walk.her.is_near(1080.0, 0.1)
 }
 
@@ -49,12 +50,13 @@ test "you can't drag her across the hill while you rest" {
   expect walk.you == 580.0 and walk.stance == :away
 }
 
-type Move = point(u8) | lean | sway | leave | resize(u8)
+type Move = point(u8) | lean | press_on | sway | leave | resize(u8)
 
 fn make_move(edit walk: Walk, move: Move) {
   match move {
     :point(x) => hold(edit walk, :toward(F64(x) * 10.0 - 200.0), 90)
     :lean => hold(edit walk, :lean_in, 90)
+    :press_on => hold(edit walk, :press_on, 90)
     :sway => hold(edit walk, :sway_back, 90)
     :leave => hold(edit walk, :walk_off, 90)
     :resize(width) => walk.fit_to(700.0 + F64(width) * 6.0)
