@@ -70,6 +70,10 @@ pub fn Performance.fit_to(edit self, width: F64) {
 }
 
 pub fn Performance.advance(edit self, elapsed: Tick, aim: Aim) {
+  // However long you pause, it's the same tune, and no note of it is taken back.
+  claim identical(@duet.tune, old @duet.tune) and @duet.now == old @duet.now + elapsed
+  claim old @duet.place() <= @duet.place() <= old @duet.place() + 1
+
   // The duet goes by where you stand, so your note takes a step that the player asked for.
   spec is_your_turn = not old @duet.phase.is_answer_owed and old @duet.calls.size < tune.round_count
   claim (@duet.calls.size > old @duet.calls.size) == (@walk.stance == :near and is_your_turn)
