@@ -197,6 +197,16 @@ test "a trembling pointer plays no note because the window changed size" with Sp
   expect heard() == "pink on, pink off, blue on, blue off"
 }
 
+test "she keeps the place when the page is reloaded" {
+  set_time_limit(2m)
+  tab = start()
+  tab.press("right")
+  wait(2s)
+  tab.reload()
+  wait(500ms)
+  expect progress(tab) == "2 of 64 notes played and 1 shared moment"
+}
+
 test "a blank sheet is given a new tune with no question" {
   set_time_limit(2m)
   tab = start()
