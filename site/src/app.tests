@@ -207,6 +207,29 @@ test "she keeps the place when the page is reloaded" {
   expect progress(tab) == "2 of 64 notes played and 1 shared moment"
 }
 
+test "a reload at any point of a round loses no note and no shared moment" {
+  set_time_limit(5m)
+  tab = start()
+  var rng = random.new(1)
+  for _ in 0..12 {
+    // This stops in your note, in a rest, in a shared moment, in her note or in a pause.
+    tab.key_down("right")
+    wait(if rng.chance(0.25) { 5s } else { 500ms })
+    tab.key_up("right")
+    wait([0ms, 250ms, 500ms, 2s][rng.below(4)])
+
+    before = progress(tab)
+    tab.reload()
+    tab.set_frame_rate(4)
+    wait(1s)
+    expect progress(tab) == before
+    tab.press("down")
+    wait(1s)
+  }
+
+  expect progress(tab).starts_with("24 of 64 notes")
+}
+
 test "a blank sheet is given a new tune with no question" {
   set_time_limit(2m)
   tab = start()
