@@ -76,6 +76,60 @@ pub type Duet {
 
 pub fn Duet.new(take tune: Tune) -> Duet { Duet { tune } }
 
+// When a note started and ended.
+pub type Span = (Int, Int)
+
+// Takes up a duet whose notes have all ended by `now`, unless no duet could have played them so.
+// If she still owes you an answer, she's resting with you.
+pub fn resumed(take tune: Tune, calls: [Span], answers: [Span], now: Int) -> Duet? {
+  claim if result is some(duet) {
+    identical(duet.tune, old tune)
+      and has_spans(duet.calls, calls)
+      and has_spans(duet.answers, answers)
+  }
+
+  if not could_be_played(calls, answers, now) { return none }
+  yours = List.filled_by(calls.size, i => {
+    Breath { pitch: tune.rounds[i].call, start: calls[i].0, end: calls[i].1 }
+  })
+
+  hers = List.filled_by(answers.size, i => {
+    Breath { pitch: tune.rounds[i].answer, start: answers[i].0, end: answers[i].1 }
+  })
+
+  phase = if calls.size > answers.size { Phase.resting } else { :waiting }
+  Duet { tune, now, phase, calls: yours, answers: hers }
+}
+
+fn could_be_played(calls: [Span], answers: [Span], now: Int) -> Bool {
+  if now < 0 or not (answers.size <= calls.size <= min(answers.size + 1, round_count)) {
+    return false
+  }
+
+  for i, (start, end) in calls {
+    if not (0 <= start <= end <= now) or (i > 0 and start < answers[i - 1].1) { return false }
+  }
+
+  for i, (start, end) in answers {
+    if not (calls[i].0 <= start <= end <= now) or end < calls[i].1 { return false }
+  }
+
+  true
+}
+
+spec fn has_spans(breaths: [Breath], spans: [Span]) -> Bool {
+  breaths.size == spans.size and every i in 0..spans.size {
+    breaths[i].start == spans[i].0 and breaths[i].end == spans[i].1
+  }
+}
+
+// A duet can be taken up wherever it was left.
+pub proof fn every_duet_resumes(duet: Duet, calls: [Span], answers: [Span], now: Int) {
+  claim if has_spans(duet.calls, calls) and has_spans(duet.answers, answers) and now >= duet.now {
+    resumed(duet.tune, calls, answers, now) is not none
+  }
+}
+
 pub fn Duet.breaths(self, piper: Piper) -> [Breath] {
   if piper == :pink { @calls } else { @answers }
 }

@@ -1,6 +1,7 @@
 // One playing of one tune. It joins the walk to the duet, and moves the pipers' bodies to match.
+import json { Json }
 import ./drift
-import ./duet { Duet, Tick }
+import ./duet { Duet, Span, Tick }
 import ./pose { Pose, is_shoulder_to_shoulder }
 import ./print/outline { mix }
 import ./siku { Piper }
@@ -31,6 +32,42 @@ pub fn Performance.new(seed: Int, width: F64) -> Performance {
   }
 }
 
+// What it takes to carry on after a reload. `spot` is where the note's piper stood.
+pub data Bookmark is Json {
+  seed: Int = 0,
+  calls: List<KeptNote> = [],
+  answers: List<KeptNote> = [],
+}
+
+pub data KeptNote { start: Size, end: Size, spot: F64 }
+
+pub fn Performance.bookmark(self) -> Bookmark {
+  Bookmark { seed: @seed, calls: @kept_notes(:pink), answers: @kept_notes(:blue) }
+}
+
+fn Performance.kept_notes(self, piper: Piper) -> List<KeptNote> {
+  var notes = List<KeptNote>()
+  for round, breath in @duet.breaths(piper) {
+    notes.push(KeptNote { start: breath.start, end: breath.end, spot: @spot(piper, round) })
+  }
+
+  notes
+}
+
+// The performance that was bookmarked, with its ink dry. This is none if it had no notes yet, or
+// the bookmark is damaged.
+pub fn Bookmark.resume(self, width: F64) -> Performance? {
+  last_end = try (@calls + @answers).map(note => note.end).max()
+  now = last_end + drift.flight_time + drift.spreading_time
+  var show = Performance(@seed, width)
+  show.duet = try duet.resumed(show.duet.tune, spans(@calls), spans(@answers), now)
+  for round, note in @calls { show.spots[(Piper.pink, round)] = note.spot }
+  for round, note in @answers { show.spots[(Piper.blue, round)] = note.spot }
+  show
+}
+
+fn spans(notes: [KeptNote]) -> List<Span> { notes.map(note => (Int(note.start), Int(note.end))) }
+
 // The same pipers, standing `gap` apart, with the same tune still to play.
 pub fn Performance.from_the_top(take self, gap: F64) -> Performance {
   @duet = Duet(@duet.tune)
@@ -44,7 +81,11 @@ pub fn Performance.pose(self, piper: Piper) -> Pose {
 }
 
 pub fn Performance.stood_at(self, piper: Piper, round: Int) -> F64 {
-  @walk.width * (@spots.get((piper, round)) else panic("that note hasn't been played"))
+  @walk.width * @spot(piper, round)
+}
+
+fn Performance.spot(self, piper: Piper, round: Int) -> F64 {
+  @spots.get((piper, round)) else panic("that note hasn't been played")
 }
 
 // Whether the tune is over, and the last of its ink has settled.

@@ -1,5 +1,7 @@
 import math
+import ./landscape { Landscape }
 import ./playing { hold, rock }
+import ./scene
 
 test "leaning in brings your note's pipe to your lips, and empties your poncho" {
   var show = Performance(7, 1600.0)
@@ -64,4 +66,33 @@ test "a sheet that shrinks at the foot of the hill doesn't have her walk out on 
   show.fit_to(700.0)
   hold(edit show, :stand_still, 3000)
   expect show.duet.place() == 1 and show.duet.phase == :calling
+}
+
+test "a bookmark gives back the tune, its notes and its landscape" (
+  seed: u16,
+  moves: List<(u8, u8)>,
+) {
+  var show = Performance(seed, 1600.0)
+  hold(edit show, :lean_in, 300)
+  for (gap, ticks) in moves {
+    hold(edit show, :toward(show.walk.her - 150.0 - F64(gap)), 20 * Int(ticks))
+  }
+
+  kept = json.decode<Bookmark>(json.encode(show.bookmark()))
+  again = kept.resume(1600.0) else panic("the bookmark was refused")
+  expect again.duet.tune == show.duet.tune and again.spots == show.spots
+  expect again.duet.calls == show.duet.calls and again.duet.answers == show.duet.answers
+  expect scene.backdrop(again.duet, Landscape(again.seed, 1600.0), again.duet.now)
+    == scene.backdrop(show.duet, Landscape(seed, 1600.0), show.duet.now + 5000)
+}
+
+test "a bookmark that's empty or out of order is refused" {
+  var show = Performance(7, 1600.0)
+  expect show.bookmark().resume(1600.0) is none
+  for _ in 0..2 { rock(edit show) }
+  kept = show.bookmark()
+  expect kept.resume(1600.0) is not none
+  expect Bookmark { ..kept, answers: [] }.resume(1600.0) is none
+  expect Bookmark { ..kept, calls: kept.calls.reversed() }.resume(1600.0) is none
+  expect Bookmark { ..kept, calls: kept.answers, answers: kept.calls }.resume(1600.0) is none
 }
