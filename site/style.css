@@ -66,6 +66,14 @@ h1 span {
   letter-spacing: -0.03em;
 }
 
+.welcome.back {
+  justify-items: start;
+}
+
+.welcome.back button {
+  border-color: var(--paper);
+}
+
 .welcome small {
   color: inherit;
   font-size: 0.8em;

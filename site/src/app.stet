@@ -47,14 +47,18 @@ view Page() {
   >
     <div class="stage">
       <Picture/>
-      if not session.has_begun { <Welcome/> }
+      if not session.has_begun {
+        if session.is_blank() { <Welcome/> } else { <WelcomeBack/> }
+      }
     </div>
     <footer>
       <p role="status">
         if session.has_begun {
           {guide.advice(session.show.duet)}
-        } else {
+        } else if session.is_blank() {
           "Andean siku players share one melody between two sets of pipes."
+        } else {
+          "She has kept your place."
         }
       </p>
       <Buttons/>
@@ -72,5 +76,12 @@ view Welcome() {
       <button class="primary" on.click={begin()}>"Begin"</button>
       <small>"Use the pointer, a finger or the arrow keys."</small>
     </div>
+  </div>
+}
+
+// The sky has ink in it by now, so there's no room for words.
+view WelcomeBack() {
+  <div class="welcome back">
+    <button class="primary" on.click={begin()}>"Carry on"</button>
   </div>
 }

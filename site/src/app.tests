@@ -205,6 +205,28 @@ test "she keeps the place when the page is reloaded" {
   tab.reload()
   wait(500ms)
   expect progress(tab) == "2 of 64 notes played and 1 shared moment"
+  expect advice(tab) == "She has kept your place."
+
+  // A print that's been left behind doesn't come back.
+  tab.click("Carry on")
+  tab.click("New tune")
+  tab.click("Start again")
+  tab.reload()
+  expect tab.is_visible("Begin") and progress(tab) == "0 of 64 notes played and 0 shared moments"
+}
+
+test "the tune can be played if its bookmark is damaged, and if none can be kept" {
+  set_time_limit(2m)
+  tab = start()
+  tab.press("right")
+  wait(2s)
+  tab.store(:tab, "bookmark", "torn", is_heard: false)
+  tab.set_storage_full(true)
+  tab.reload()
+  expect tab.is_visible("Begin")
+  tab.press("right")
+  wait(1s)
+  expect progress(tab) == "2 of 64 notes played and 1 shared moment"
 }
 
 test "a reload at any point of a round loses no note and no shared moment" {
@@ -300,7 +322,7 @@ test "a tune with no shared moment is heard in full, and prints no purple" with 
   expect notes == rounds.flat_map(round => [(Piper.pink, round.call), (Piper.blue, round.answer)])
 }
 
-test "a new tune asks before it clears a finished print" {
+test "a new tune asks before it clears a finished print, and a reload keeps it" {
   set_time_limit(5m)
   tab = start()
   tab.resize(640, 464)
@@ -309,6 +331,9 @@ test "a new tune asks before it clears a finished print" {
   tab.click("New tune")
   expect progress(tab) == "64 of 64 notes played and 0 shared moments"
   tab.click("Keep it")
+  expect tab.is_visible("Save print")
+  tab.reload()
+  tab.click("Carry on")
   expect tab.is_visible("Save print")
 }
 

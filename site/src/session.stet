@@ -1,15 +1,33 @@
 // The page's state: the performance that's under way, and what the player is asking of it.
+import storage
 import ./controls { Arrow, Controls }
 import ./encore
-import ./performance { Performance }
+import ./performance { Bookmark, Performance }
 
 // Time passes in steps no longer than this, so that a slow screen gives the same music.
 const longest_step = 10
 
 const seed_count = 1_000_000
 
+// The sheet has this width until the canvas has been measured.
+const first_width = 1600.0
+
+// A browser may reload a tab that's been left for a while. Each tab has a tune of its own, and
+// plays on even if the browser won't keep it.
+live kept = storage.slot("bookmark", Bookmark {}, area: :tab, shows_notice: false)
+live bookmark = @show.bookmark()
+
+task keep_the_place {
+  restart on @bookmark
+
+  @kept.set(@bookmark)
+}
+
 pub var has_begun = false
-pub var show = Performance(Random.below(seed_count), 1600.0)
+
+pub var show =
+  @kept.value.resume(first_width) else Performance(Random.below(seed_count), first_width)
+
 var input = Controls()
 
 // An encore is played in front of the finished print, and adds nothing to it.
@@ -58,6 +76,9 @@ pub fn fit_to(width: F64) {
 }
 
 pub fn advance(milliseconds: Int) {
+  // After a reload she may owe you an answer, which has to wait until it can be heard.
+  if not @has_begun and not is_blank() { return }
+
   for done in 0..milliseconds by longest_step {
     step = min(milliseconds - done, longest_step)
     if edit @replay is some(replay) { replay.advance(step, encore.aim(replay)) }
