@@ -1,6 +1,6 @@
 #!/usr/bin/env node
-// Plays a tune with no shared moment until its last round, and looks for purple in every pixel of
-// every frame, as ink flies and spreads and as the pipers rest.
+// Looks for purple that no shared moment made, in every pixel of every frame, as ink flies and
+// spreads and as the pipers rest.
 import assert from "node:assert/strict";
 import { describe, test } from "node:test";
 import { visit } from "./chromium.mjs";
@@ -60,4 +60,27 @@ async function playApart(player) {
   await player.wait(3500);
   const highestInEncore = player.purplePixels()[0][1] / player.canvas.height;
   return { strays, adviceAtRest, description, onceShared, highestInEncore };
+}
+
+test("birds and terraces make no purple with what they pass over or land on", async () => {
+  const seen = await visit(screens["a phone"], playWithoutGlaze);
+  assert.deepEqual(seen.strays, []);
+  assert.match(seen.description, /64 of 64 notes played and 32 shared moments/);
+});
+
+// This holds back the blue that's laid over each mark, so any purple that's left is a stray.
+async function playWithoutGlaze(player) {
+  const { fill } = CanvasRenderingContext2D.prototype;
+  CanvasRenderingContext2D.prototype.fill = function () {
+    if (this.globalCompositeOperation !== "multiply") fill.call(this);
+  };
+
+  const strays = [];
+  for (let frame = 0; frame < 36 * 6; frame++) {
+    player.point(frame % 6 < 3 ? 30 : -80);
+    await player.frame(110);
+    const [pixel] = player.purplePixels();
+    if (pixel) strays.push(`at ${pixel} after ${player.now} ms`);
+  }
+  return { strays, description: player.description };
 }
