@@ -1,5 +1,5 @@
 // Opens the built site in Chromium, for the scripts beside this file. They check what a page test
-// can't reach: the samples of the sound, and all the pixels of a frame.
+// can't reach: the sound, all the pixels of a frame, and a 2D canvas that loses its GPU.
 import { spawn } from "node:child_process";
 import { once } from "node:events";
 import { mkdtemp, readFile, rm } from "node:fs/promises";

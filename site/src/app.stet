@@ -10,7 +10,7 @@ import ./sound/speaker { BrowserSpeaker, Speaker }
 
 with Speaker = BrowserSpeaker {}
 
-// Nothing on the page clears a sheet that has ink on it, unless the player has agreed.
+// A new tune never clears a sheet that has ink on it, unless the player has agreed.
 claim before session.start_new_tune() {
   session.is_blank returned true or dialog.confirm returned true
 }

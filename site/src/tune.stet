@@ -7,7 +7,7 @@ import ./siku { Pitch, owner }
 pub const round_count = 32
 pub const rounds_in_phrase = 4
 
-// The melody never moves by more than this many steps of the scale, which is about a fifth.
+// Within a phrase, no leap is wider than this many steps of the scale, which is about a fifth.
 const widest_leap = 3
 
 // One of your notes, and the one of hers that follows it.
