@@ -154,6 +154,11 @@ fn Walk.her_next_place(self, you: F64, seconds: F64, aim: Aim, is_resting: Bool)
 
   // She hurries if you've left her far behind.
   pace = her_speed + max(@her - you - widest_gap, 0.0) / 3.0
+
+  // She only steps toward you if her goal is well clear of you. Saying so shortens the search.
+  prove goal >= @her or goal - you > 301.0
+  prove pace * seconds >= 0.0
+  prove with_room(goal, @width) >= min(goal, @her)
   step_toward(@her, with_room(goal, @width), pace * seconds)
 }
 
