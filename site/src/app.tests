@@ -41,6 +41,18 @@ test "the advice walks a new player through a round with the pointer" {
   expect progress(tab) == "2 of 64 notes played and 1 shared moment"
 }
 
+test "the sign is on the path, and a note takes a step past it" {
+  set_time_limit(2m)
+  tab = start()
+  expect tab.color_at(canvas(), 398, 439).r > 245 and green_at(tab, 398, 439) < 200
+  tab.point_at(canvas(), 390, 400)
+  wait(2s)
+  expect progress(tab).starts_with("0 of 64")
+  tab.point_at(canvas(), 395, 400)
+  wait(500ms)
+  expect progress(tab).starts_with("1 of 64")
+}
+
 test "holding the key runs you out of air, and the tune goes on after a rest" {
   set_time_limit(2m)
   tab = visit()

@@ -55,6 +55,7 @@ pub fn Easel.paint(edit self, show: Performance, on_stage: Performance) {
   @paint_wet_ink(scene.wet_streaks(show.duet, @plan))
   @press.print(@pen, scene.aloft(show, @plan))
   @press.print(@pen, scene.foreground(on_stage))
+  @press.print(@pen, scene.signs(show))
 }
 
 // The finished print, on a canvas of its own, whatever the pipers on the page are doing.

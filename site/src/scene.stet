@@ -80,6 +80,12 @@ pub fn foreground(show: Performance) -> List<Stamp> {
   pipers + [sheet.margins(width)] + Piper.all.map(piper => score.stamp(show.duet, piper, width))
 }
 
+// The sign on the path, where your next note would begin. It goes in front of your feet.
+pub fn signs(show: Performance) -> List<Stamp> {
+  if show.duet.is_finished() { return [] }
+  [hillside.sign(show.walk.threshold(), show.walk.width)]
+}
+
 fn puffs(show: Performance, plan: Landscape, piper: Piper) -> List<Stamp> {
   now = show.duet.now
   var stamps = List<Stamp>()

@@ -118,3 +118,35 @@ test "a longer moment prints a larger bird and a thicker terrace" {
   expect long.0.is_near(65.0, 0.1) and long.1.is_near(19.0, 0.1)
   expect brief.0 < 40.0 and brief.1 < 12.0
 }
+
+fn sign_place(show: Performance) -> F64 {
+  points = signs(show)[0].drawing.points()
+  points.sum(point => point.x) / F64(points.size)
+}
+
+test "your note begins just as you reach the sign, wherever she has followed you" (width: Width) {
+  var show = Performance(7, F64(width))
+  for round in 0..2 {
+    while show.pink.x <= sign_place(show) {
+      expect show.duet.calls.size == round
+      hold(edit show, :toward(show.walk.you + 5.0), 10)
+    }
+
+    expect show.duet.calls.size == round + 1 and show.duet.phase == :calling
+    for _ in 0..150 {
+      hold(edit show, :walk_off, 100)
+      expect (show.blue.x - sign_place(show)).is_near(235.0, 0.001)
+    }
+  }
+}
+
+test "the sign is in one ink, and is gone once the tune ends" {
+  var show = Performance(7, 1600.0)
+  for _ in 0..32 {
+    expect inks(signs(show)) == [:one(:pink)]
+    rock(edit show)
+  }
+
+  hold(edit show, :sway_back, 2600)
+  expect signs(show).is_empty()
+}

@@ -49,6 +49,9 @@ pub fn Walk.new(width: Width) -> Walk {
 
 pub fn Walk.gap(self) -> F64 { @her - @you }
 
+// Step past this place, and you're leaning in.
+pub fn Walk.threshold(self) -> F64 { @her - near_gap }
+
 // Keeps the gap if it fits, so that a new size of window doesn't play a note.
 pub fn Walk.fit_to(edit self, width: Width) {
   claim @stance == old @stance

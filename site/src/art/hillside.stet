@@ -26,6 +26,14 @@ pub fn stamp(width: F64) -> Stamp {
   drawing.inked(:blue)
 }
 
+// A stepping stone that shows how far to lean.
+pub fn sign(x: F64, width: F64) -> Stamp {
+  var drawing = Drawing {}
+  drawing.fill(corners([(-21, 0), (0, -11), (21, 0), (0, 11)]), :solid)
+  drawing.fill(corners([(-8, 0), (0, -4), (8, 0), (0, 4)]), :paper)
+  drawing.placed(Point(x, path_at(x, width) + 6.0)).inked(:pink, halo: 2.0)
+}
+
 fn ground_below(depth: F64, width: F64) -> List<Point> {
   edge = traced(60, share => {
     x = share * width
