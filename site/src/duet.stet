@@ -137,6 +137,11 @@ pub fn Duet.breaths(self, piper: Piper) -> [Breath] {
 // How many of the tune's notes have been played.
 pub fn Duet.place(self) -> Int { @calls.size + @answers.size }
 
+// Notes end in the order that they began, so these are the first of the tune.
+pub fn Duet.notes_ended(self) -> Int {
+  @place() - [@phase.pink_sounds, @phase.blue_sounds].count(sounds => sounds)
+}
+
 pub fn Duet.is_finished(self) -> Bool { @answers.size == round_count and @phase == :waiting }
 
 // The note that this piper is playing now.

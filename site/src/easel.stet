@@ -2,7 +2,7 @@
 import browser
 import ./drift { Streak }
 import ./duet { Duet }
-import ./landscape { Landscape }
+import ./layout { Layout }
 import ./performance { Performance }
 import ./print/press { Press }
 import ./print/sheet
@@ -29,20 +29,20 @@ pub type Easel {
   pub readonly seed: Int,
   pen: CanvasRenderingContext2D,
   press: Press,
-  plan: Landscape,
+  laid: Layout,
   dry: Plate,
   wet: Plate,
 }
 
-pub fn Easel.new(canvas: HTMLCanvasElement, fit: Fit, seed: Int) -> Easel {
+pub fn Easel.new(canvas: HTMLCanvasElement, fit: Fit, show: Performance) -> Easel {
   canvas.width = (fit.width * fit.scale).round()
   canvas.height = (sheet.height * fit.scale).round()
   Easel {
     fit,
-    seed,
+    seed: show.seed,
     pen: canvas.get_context("2d") else panic("the canvas has no other context"),
     press: Press(fit.scale),
-    plan: Landscape(seed, fit.width),
+    laid: Layout(show),
     dry: Plate { pen: press.new_canvas(canvas.width, canvas.height) },
     wet: Plate { pen: press.new_canvas(canvas.width, canvas.height) },
   }
@@ -50,10 +50,11 @@ pub fn Easel.new(canvas: HTMLCanvasElement, fit: Fit, seed: Int) -> Easel {
 
 // The ink is that of `show`, and the pipers are those of `on_stage`, which differs in an encore.
 pub fn Easel.paint(edit self, show: Performance, on_stage: Performance) {
+  @laid.catch_up(show)
   @update_plates(show.duet)
   @pen.draw_image(@dry.pen.canvas, 0, 0)
-  @paint_wet_ink(scene.wet_streaks(show.duet, @plan))
-  @press.print(@pen, scene.aloft(show, @plan))
+  @paint_wet_ink(scene.wet_streaks(show.duet, @laid))
+  @press.print(@pen, scene.aloft(show, @laid))
   @press.print(@pen, scene.foreground(on_stage))
   @press.print(@pen, scene.signs(show))
 }
@@ -64,7 +65,7 @@ pub fn fair_copy(finished: Performance, fit: Fit) -> HTMLCanvasElement {
   var show = finished
   show.fit_to(fit.width)
   show = show.come_to_rest()
-  var stand = Easel(canvas, fit, show.seed)
+  var stand = Easel(canvas, fit, show)
   stand.paint(show, show)
   canvas
 }
@@ -82,7 +83,7 @@ fn Easel.brought_up_to(self, plate: Plate, duet: Duet, time: Int) -> Plate {
   landings = scene.landings(duet, time)
   if plate.landings != landings {
     press.clear(plate.pen)
-    @press.print(plate.pen, scene.backdrop(duet, @plan, time))
+    @press.print(plate.pen, scene.backdrop(duet, @laid, time))
   }
 
   Plate { pen: plate.pen, landings }

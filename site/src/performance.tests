@@ -1,5 +1,5 @@
 import math
-import ./landscape { Landscape }
+import ./layout { Layout }
 import ./playing { hold, rock }
 import ./scene
 
@@ -82,8 +82,12 @@ test "a bookmark gives back the tune, its notes and its landscape" (
   again = kept.resume(1600.0) else panic("the bookmark was refused")
   expect again.duet.tune == show.duet.tune and again.spots == show.spots
   expect again.duet.calls == show.duet.calls and again.duet.answers == show.duet.answers
-  expect scene.backdrop(again.duet, Landscape(again.seed, 1600.0), again.duet.now)
-    == scene.backdrop(show.duet, Landscape(seed, 1600.0), show.duet.now + 5000)
+
+  // A note that was sounding has ended, and has its piece too.
+  (before, after) = (Layout(show).patches, Layout(again).patches)
+  expect after.size == show.duet.place() and after[..before.size] == before
+  expect scene.backdrop(again.duet, Layout(again), show.duet.now)
+    == scene.backdrop(show.duet, Layout(show), show.duet.now)
 }
 
 test "a bookmark that's empty or out of order is refused" {

@@ -29,7 +29,7 @@ fn set_up(canvas: HTMLCanvasElement) -> Easel {
   @is_wiped = false
   fit = measure(canvas)
   session.fit_to(fit.width)
-  Easel(canvas, fit, session.show.seed)
+  Easel(canvas, fit, session.show)
 }
 
 fn follow_pointer(event: PointerEvent) {

@@ -1,5 +1,5 @@
 // Ways to play a performance, which several files of tests share.
-import ./performance { Performance }
+import ./performance { Bookmark, KeptNote, Performance }
 import ./walk { Aim }
 
 pub fn hold(edit show: Performance, aim: Aim, milliseconds: Int) {
@@ -18,4 +18,17 @@ pub fn jerk(edit show: Performance) {
 pub fn rock(edit show: Performance) {
   hold(edit show, :lean_in, 600)
   hold(edit show, :sway_back, 600)
+}
+
+// A whole tune whose notes last this long, each of hers starting `shared` before yours ends.
+pub fn steady(seed: Int, width: F64, yours: Size, hers: Size, shared: Size = 0) -> Performance {
+  var kept = Bookmark { seed }
+  for round in 0..32 {
+    start = round * (yours + hers)
+    cue = start + yours - shared
+    kept.calls.push(KeptNote { start, end: start + yours, spot: 0.5 - 150.0 / width })
+    kept.answers.push(KeptNote { start: cue, end: cue + hers, spot: 0.5 + 220.0 / width })
+  }
+
+  kept.resume(width) else panic("no duet has such notes")
 }

@@ -7,7 +7,8 @@ import ./art/puff
 import ./art/score
 import ./drift { Streak, has_landed }
 import ./duet { Duet, Overlap, longest_overlap }
-import ./landscape { Depth, Landscape, Piece }
+import ./landscape { Depth, Piece }
+import ./layout { Layout }
 import ./performance { Performance }
 import ./print/drawing { Drawing, Stamp }
 import ./print/outline { Point, mix }
@@ -15,31 +16,23 @@ import ./print/sheet
 import ./siku { Piper }
 
 // The landscape, with all the ink that had landed by `time`.
-pub fn backdrop(duet: Duet, plan: Landscape, time: Int) -> List<Stamp> {
-  var layers: List<(Depth, Stamp)> = [(Depth.hillside, hillside.stamp(plan.width))]
-  for piper in Piper.all {
-    for round, breath in duet.breaths(piper) {
-      if not has_landed(breath.end, time) { continue }
-      piece = plan.piece(piper, round)
-      layers.push((piece.depth, piece.drawing.darkened(weight(breath.length())).inked(piper)))
-    }
+pub fn backdrop(duet: Duet, laid: Layout, time: Int) -> List<Stamp> {
+  var layers: List<((Int, Int), Stamp)> = [
+    ((Int(Depth.hillside), 0), hillside.stamp(laid.plan.width)),
+  ]
+  for patch in laid.patches {
+    if has_landed(patch.released, time) { layers.push((patch.piece.nearness(), patch.stamp())) }
   }
 
   for overlap in duet.overlaps() {
-    if has_landed(overlap.end, time) and plan.keepsakes[overlap.round] is :terrace(hill, level) {
+    if has_landed(overlap.end, time)
+        and laid.plan.keepsakes[overlap.round] is :terrace(hill, level) {
       piece = terrace(hill, level, overlap)
-      layers.push((piece.depth, Stamp { ink: :both(overlap), drawing: piece.drawing }))
+      layers.push((piece.nearness(), Stamp { ink: :both(overlap), drawing: piece.drawing }))
     }
   }
 
-  layers.sorted_by(layer => Int(layer.0)).map(layer => layer.1)
-}
-
-// A hoot prints paler than a full note does, and a long breath prints darker.
-table weight(milliseconds: Int) -> Int {
-  0..=249    => -1
-  250..=1799 => 0
-  else       => 1
+  layers.sorted_by(layer => layer.0).map(layer => layer.1)
 }
 
 // The backdrop only changes when this count does.
@@ -49,17 +42,11 @@ pub fn landings(duet: Duet, time: Int) -> Int {
 }
 
 // Where the ink that has only just landed shows so far.
-pub fn wet_streaks(duet: Duet, plan: Landscape) -> List<Streak> {
-  var streaks = List<Streak>()
-  for piper in Piper.all {
-    for round, breath in duet.breaths(piper) {
-      streaks.append(drift.streaks(plan.piece(piper, round), breath.end, duet.now))
-    }
-  }
-
+pub fn wet_streaks(duet: Duet, laid: Layout) -> List<Streak> {
+  var streaks = laid.patches.flat_map(patch => drift.streaks(patch.piece, patch.released, duet.now))
   for overlap in duet.overlaps() {
     if has_landed(overlap.end, duet.now - drift.spreading_time) { continue }
-    if plan.keepsakes[overlap.round] is :terrace(hill, level) {
+    if laid.plan.keepsakes[overlap.round] is :terrace(hill, level) {
       streaks.append(drift.streaks(terrace(hill, level, overlap), overlap.end, duet.now))
     }
   }
@@ -68,9 +55,9 @@ pub fn wet_streaks(duet: Duet, plan: Landscape) -> List<Streak> {
 }
 
 // The ink that's in the air.
-pub fn aloft(show: Performance, plan: Landscape) -> List<Stamp> {
-  Piper.all.flat_map(piper => puffs(show, plan, piper))
-    + show.duet.overlaps().filter_map(overlap => flying_keepsake(show, plan, overlap))
+pub fn aloft(show: Performance, laid: Layout) -> List<Stamp> {
+  Piper.all.flat_map(piper => puffs(show, laid, piper))
+    + show.duet.overlaps().filter_map(overlap => flying_keepsake(show, laid, overlap))
 }
 
 // The pipers, the margins and the score.
@@ -86,7 +73,7 @@ pub fn signs(show: Performance) -> List<Stamp> {
   [hillside.sign(show.walk.threshold(), show.walk.width)]
 }
 
-fn puffs(show: Performance, plan: Landscape, piper: Piper) -> List<Stamp> {
+fn puffs(show: Performance, laid: Layout, piper: Piper) -> List<Stamp> {
   now = show.duet.now
   var stamps = List<Stamp>()
   for round, breath in show.duet.breaths(piper) {
@@ -97,7 +84,11 @@ fn puffs(show: Performance, plan: Landscape, piper: Piper) -> List<Stamp> {
 
     var drawing = if breath.end == now { puff.stream(seconds) } else { Drawing {} }
     drawing.add(puff.drawing(radius, seconds))
-    at = drift.along_flight(overhead(show, piper, round), plan.piece(piper, round).heart, flown)
+    var at = overhead(show, piper, round)
+    if laid.patch(piper, round) is some(patch) {
+      at = drift.along_flight(at, patch.piece.heart, flown)
+    }
+
     stamps.push(drawing.facing(figure.side(piper)).placed(at).inked(piper))
   }
 
@@ -112,18 +103,18 @@ fn overhead(show: Performance, piper: Piper, round: Int) -> Point {
 
 // A shared moment takes shape between the two breaths. A terrace then lands, but a bird stays
 // aloft.
-fn flying_keepsake(show: Performance, plan: Landscape, overlap: Overlap) -> Stamp? {
+fn flying_keepsake(show: Performance, laid: Layout, overlap: Overlap) -> Stamp? {
   now = show.duet.now
   start = overhead(show, :pink, overlap.round).toward(overhead(show, :blue, overlap.round), 0.5)
   flown = drift.flown(overlap.end, now)
   scale = mix(0.65, 1.3, fullness(overlap))
-  drawing = match plan.keepsakes[overlap.round] {
+  drawing = match laid.plan.keepsakes[overlap.round] {
     :bird(perch) => {
       seconds = F64(now - overlap.start) / 1000.0
       bird = overprint.bird(0.82 + 0.18 * (seconds * 3.0 + flown * 20.0).sin())
       at = drift.along_flight(start, perch, flown) + Point(0, 5.0 * (seconds * 1.1).sin())
       side = if perch.x < start.x { -1.0 } else { 1.0 }
-      nearness = mix(1.2, plan.size.sqrt(), flown)
+      nearness = mix(1.2, laid.plan.size.sqrt(), flown)
       bird.facing(side).placed(at, scale: scale * nearness, turn: -0.4 * side)
     }
     :terrace(_, _) if has_landed(overlap.end, now) => return none

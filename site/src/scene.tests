@@ -7,18 +7,18 @@ fn inks(stamps: [Stamp]) -> List<Ink> { stamps.map(stamp => stamp.ink) }
 
 test "a breath drifts as a patch, lands, spreads and stays" {
   var show = Performance(7, 1600.0)
-  plan = Landscape(7, 1600.0)
   jerk(edit show)
-  expect puffs(show, plan, :pink).size == 1 and landings(show.duet, show.duet.now) == 0
+  expect puffs(show, Layout(show), :pink).size == 1 and landings(show.duet, show.duet.now) == 0
 
   hold(edit show, :sway_back, 1000)
-  expect puffs(show, plan, :pink).is_empty() and landings(show.duet, show.duet.now) == 1
-  expect not wet_streaks(show.duet, plan).is_empty()
+  expect puffs(show, Layout(show), :pink).is_empty() and landings(show.duet, show.duet.now) == 1
+  expect not wet_streaks(show.duet, Layout(show)).is_empty()
 
   // These are the sun, the highest peak and the hillside.
   hold(edit show, :sway_back, 3000)
-  expect wet_streaks(show.duet, plan).is_empty()
-  expect inks(backdrop(show.duet, plan, show.duet.now)) == [:one(:pink), :one(:blue), :one(:blue)]
+  expect wet_streaks(show.duet, Layout(show)).is_empty()
+  expect inks(backdrop(show.duet, Layout(show), show.duet.now))
+    == [:one(:pink), :one(:blue), :one(:blue)]
 }
 
 test "a longer breath prints a darker piece" {
@@ -26,7 +26,7 @@ test "a longer breath prints a darker piece" {
   var show = Performance(7, 1600.0)
   hold(edit show, :lean_in, milliseconds)
   hold(edit show, :sway_back, 5000)
-  peak = backdrop(show.duet, Landscape(7, 1600.0), show.duet.now)[1]
+  peak = backdrop(show.duet, Layout(show), show.duet.now)[1]
   expect peak.drawing.shapes[0].tone == tone
 }
 
@@ -34,7 +34,7 @@ test "a whole tune prints the whole landscape, half in each ink" {
   var show = Performance(7, 1600.0)
   for _ in 0..32 { jerk(edit show) }
   hold(edit show, :sway_back, 5000)
-  printed = inks(backdrop(show.duet, Landscape(7, 1600.0), show.duet.now))
+  printed = inks(backdrop(show.duet, Layout(show), show.duet.now))
   expect printed.size == 65 and printed.count(ink => ink == :one(:pink)) == 32
 }
 
@@ -51,23 +51,22 @@ test "each gentle round leaves one bird or terrace, and no other round does" (mo
   }
 
   hold(edit show, :sway_back, 5000)
-  plan = Landscape(7, 1600.0)
-  expect overprinted_rounds(aloft(show, plan) + foreground(show))
+  expect overprinted_rounds(aloft(show, Layout(show)) + foreground(show))
     == gentle.filter(round => round % 2 == 0)
-  expect overprinted_rounds(backdrop(show.duet, plan, show.duet.now))
+  expect overprinted_rounds(backdrop(show.duet, Layout(show), show.duet.now))
     == gentle.filter(round => round % 2 == 1)
 }
 
-fn whole_sheet(show: Performance, plan: Landscape) -> List<Stamp> {
-  backdrop(show.duet, plan, show.duet.now) + aloft(show, plan) + foreground(show)
+fn whole_sheet(show: Performance) -> List<Stamp> {
+  laid = Layout(show)
+  backdrop(show.duet, laid, show.duet.now) + aloft(show, laid) + foreground(show)
 }
 
 test "each shared moment has just one mark, from when it forms until after it lands" {
   var show = Performance(7, 1600.0)
-  plan = Landscape(7, 1600.0)
   for time in 0..7000 by 10 {
     show.advance(10, if time < 4000 and time % 1000 < 400 { :lean_in } else { :sway_back })
-    expect overprinted_rounds(whole_sheet(show, plan)).sorted()
+    expect overprinted_rounds(whole_sheet(show)).sorted()
       == show.duet.overlaps().map(overlap => overlap.round)
   }
 
@@ -93,7 +92,7 @@ test "a full print shows over a third of each of its 32 marks" (seed: u32, width
 
   hold(edit show, :stand_still, 2600)
   show = show.come_to_rest()
-  shares = showing.shares_of_marks(whole_sheet(show, Landscape(seed, F64(width))), F64(width))
+  shares = showing.shares_of_marks(whole_sheet(show), F64(width))
   expect shares.size == 32 and shares.all(share => share > 1.0 / 3.0)
 }
 
@@ -106,9 +105,8 @@ fn mark_sizes(lingered: Int) -> (F64, F64) {
     hold(edit show, :toward(580.0), 3000)
   }
 
-  plan = Landscape(7, 1600.0)
-  bird = aloft(show, plan)[0].drawing.points()
-  printed = backdrop(show.duet, plan, show.duet.now).filter(stamp => stamp.ink is :both(_))
+  bird = aloft(show, Layout(show))[0].drawing.points()
+  printed = backdrop(show.duet, Layout(show), show.duet.now).filter(stamp => stamp.ink is :both(_))
   wall = printed[0].drawing.points()
   ((bird[0] - bird[bird.size / 2]).length(), wall[46].y - wall[15].y)
 }

@@ -1,0 +1,54 @@
+// Where each breath's piece lies, and how large it is. That's settled as the breath ends, from the
+// notes up to it alone, so the same notes always give the same picture.
+import ./growth
+import ./landscape { Landscape, Piece }
+import ./performance { Performance }
+import ./print/drawing { Stamp }
+import ./siku { Piper }
+
+// One breath's ink, which left the pipes at `released`.
+pub data Patch { piper: Piper, released: Int, piece: Piece }
+
+pub fn Patch.stamp(self) -> Stamp {
+  claim result.ink == :one(@piper)
+
+  @piece.drawing.inked(@piper)
+}
+
+// The patches are in the order of the tune's notes.
+pub type Layout { pub readonly plan: Landscape, pub readonly patches: List<Patch> = [] }
+  claim every note, patch in @patches { (patch.piper == :pink) == (note % 2 == 0) }
+
+pub fn Layout.new(show: Performance) -> Layout {
+  var laid = Layout { plan: Landscape(show.seed, show.walk.width) }
+  laid.catch_up(show)
+  laid
+}
+
+// Lays out the breaths that have ended since the last call.
+pub fn Layout.catch_up(edit self, show: Performance) {
+  // Each breath gets just one piece, and those that were there stay as they were.
+  claim @patches.size == max(old @patches.size, show.duet.notes_ended())
+  claim every note in 0..old @patches.size { identical(@patches[note], old @patches[note]) }
+
+  while @patches.size < show.duet.notes_ended() {
+    piper = if @patches.size % 2 == 0 { Piper.pink } else { :blue }
+    round = @patches.size / 2
+    breath = show.duet.breaths(piper)[round]
+    var piece = @plan.motif(piper, round).grown(growth.scale(breath.length()))
+    piece.drawing = piece.drawing.darkened(weight(breath.length()))
+    @patches.push(Patch { piper, released: breath.end, piece })
+  }
+}
+
+// A breath has no patch until it has ended.
+pub fn Layout.patch(self, piper: Piper, round: Int) -> read Patch? {
+  @patches.get(2 * round + Int(piper))
+}
+
+// A hoot prints paler than a full note does, and a long breath prints darker.
+table weight(milliseconds: Int) -> Int {
+  0..=249    => -1
+  250..=1799 => 0
+  else       => 1
+}
