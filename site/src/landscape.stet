@@ -1,36 +1,39 @@
 // Plans the landscape that a tune will print. Each breath has one piece of it waiting, in the ink
 // of whoever blows it.
 import random { Rng }
-import ./art/hillside
 import ./art/land { Hill, horizon }
 import ./art/life
+import ./art/overprint
 import ./art/sky
 import ./keepsakes { Keepsake, Obstacle }
 import ./print/drawing { Drawing, Tone }
 import ./print/outline { Point, mix }
+import ./print/sheet
 import ./siku { Piper }
+import ./sites { Site }
+import ./things { Ground, Thing }
 
 // These go from back to front, whatever order they're printed in.
 pub type Depth =
   | sky
   | sun
-  | cloud
   | peak
+  | cloud
   | lake
-  | afloat
+  | glitter
   | hill
   | terrace
-  | village
   | field
   | hillside
-  | near
+  | small
 
 // The ink lands at `heart`, and spreads from there.
 pub data Piece { depth: Depth, heart: Point, drawing: Drawing }
 
-// The lower of two mountains is in front, so that a tall one never hides a short one.
+// The lower of two small things is in front. So is the lower of two mountains, or a tall one could
+// hide a short one.
 pub fn Piece.nearness(self) -> (Int, Int) {
-  (Int(@depth), if @depth == :peak { @heart.y.to_int_clamped(0, 1000) } else { 0 })
+  (Int(@depth), if @depth is :peak | :small { @heart.y.to_int_clamped(0, 1000) } else { 0 })
 }
 
 // How far the piece extends from its heart.
@@ -38,16 +41,13 @@ pub fn Piece.reach(self) -> F64 {
   @drawing.points().map(point => (point - @heart).length()).max() else 0.0
 }
 
-// What's waiting for a breath. All but the scenery grows from its foot.
-pub type Motif = scenery(Piece) | mountain(Piece, foot: Point) | small(Piece)
+// What's waiting for a breath. Scenery is the same however it's played, a mountain grows from its
+// foot, and a small thing both grows and has to be found a spot.
+pub type Motif = scenery(Piece) | mountain(Piece, foot: Point) | small(Thing, scale: F64)
 
-pub fn Motif.grown(self, scale: F64) -> Piece {
-  match self {
-    :scenery(piece) => piece
-    :mountain(piece, foot) => piece.grown(foot, scale)
-    :small(piece) => piece.grown(piece.heart, scale)
-  }
-}
+// Somewhere to stand, where things look `scale` times their size. The ground there goes from `left`
+// to `right`.
+pub data Spot { ground: Ground, at: Point, scale: F64, left: F64, right: F64 }
 
 pub fn Piece.grown(self, foot: Point, scale: F64) -> Piece {
   drawing = @drawing.placed(foot * (1.0 - scale), scale: scale)
@@ -60,13 +60,16 @@ pub type Landscape {
   pink: List<Motif>,
   blue: List<Motif>,
   pub readonly keepsakes: List<Keepsake>,
+  spots: List<Spot>,
 }
 
 pub fn Landscape.new(seed: Int, width: F64) -> Landscape {
   var survey = Survey(seed, width)
   (pink, blue) = (survey.pink_pieces(), survey.blue_pieces())
-  in_sky =
-    (pink + blue).map(motif => motif.grown(1.0)).filter(piece => piece.depth is :sun | :cloud)
+  in_sky = (pink + blue).filter_map(motif => {
+    if motif is :scenery(piece) and piece.depth is :sun | :cloud { some(piece) } else { none }
+  })
+
   obstacles = in_sky.map(piece => {
     // Clouds are flat, so birds can come closer to their middles.
     Obstacle {
@@ -81,11 +84,41 @@ pub fn Landscape.new(seed: Int, width: F64) -> Landscape {
     pink,
     blue,
     keepsakes: keepsakes.plan(seed, width, [survey.town, survey.wood], obstacles),
+    spots: survey.field_spots() + survey.water_spots() + survey.ridge_spots(),
   }
 }
 
 pub fn Landscape.motif(self, piper: Piper, round: Int) -> read Motif {
   if piper == :pink { @pink[round] } else { @blue[round] }
+}
+
+// Wherever a thing could stand, inside the picture and clear of the middle of every terrace. It
+// faces the middle of the sheet, where the pipers end up.
+pub fn Landscape.sites(self, thing: Thing, scale: F64) -> List<Site> {
+  own = thing.drawing().bounds()
+  walls = @keepsakes.filter_map(keepsake => {
+    if keepsake is :terrace(hill, level) {
+      some(overprint.middle_of_terrace(hill, level))
+    } else {
+      none
+    }
+  })
+
+  var found = List<Site>()
+  for spot in @spots {
+    if not things.suits(thing, spot.ground) { continue }
+    side = if spot.at.x < @width / 2.0 { 1.0 } else { -1.0 }
+    room = own.facing(side).placed(spot.at, scale * spot.scale)
+    if room.left < max(spot.left, sheet.margin)
+        or room.right > min(spot.right, @width - sheet.margin) {
+      continue
+    }
+
+    if walls.any(wall => wall.meets(room)) { continue }
+    found.push(Site { at: spot.at, scale: scale * spot.scale, side, bounds: room })
+  }
+
+  found
 }
 
 // What the pieces have to agree on. Half of all landscapes are mirrored, and have a `side` of -1.
@@ -116,29 +149,18 @@ fn Survey.pink_pieces(edit self) -> List<Motif> {
   })
 
   var early = List<Motif>()
-  for across in [0.2, 0.5, 0.8] { early.push(@peak(across, 295.0, :half, :solid)) }
-  early.push(@on_hillside(life.llama(), 0.14, 1.0))
-  early.push(@sky_band(380.0, horizon + 14.0, :light))
+  for across in [0.2, 0.5, 0.8] { early.push(@peak(across, 330.0, :half, :solid)) }
+  early.extend([@sky_band(390.0, horizon + 14.0, :light), @sky_band(335.0, 390.0, :mist)])
 
-  var late: List<Motif> = [@sky_band(300.0, 380.0, :mist), @sky_band(225.0, 300.0, :mist)]
-  for place in [0, 2, 4, 6] { late.push(@field(place)) }
-  late.extend([@cloud(0.07, 275.0, 0.8), @cloud(0.4, 95.0, 0.7)])
-  late.push(@ornament(:afloat, life.glitter(), Point(@sun.x, horizon + 12.0), 1.0))
-  for (across, y) in [(0.345, 650.0), (0.41, 600.0)] {
-    late.push(@afloat(life.reed_boat(), across, y))
-  }
+  var late: List<Motif> = [@sky_band(280.0, 335.0, :mist), @sky_band(225.0, 280.0, :mist)]
+  for place in [0, 2, 4, 6, 8] { late.push(@field(place)) }
+  late.extend([@cloud(0.07, 220.0, 0.8), @cloud(0.4, 95.0, 0.7)])
+  late.push(@ornament(:glitter, life.glitter(), Point(@sun.x, horizon + 12.0), 1.0))
+  late.extend(several(:reed_boat, [1.1, 0.95]) + several(:flamingo, [1.2, 1.05]))
+  late.extend(several(:house, [1.0, 0.95, 0.9]) + several(:llama, [0.65, 0.8]))
+  late.extend(several(:flowers, [0.8, 0.75, 0.7]))
 
-  for (across, y) in [(0.595, 742.0), (0.63, 722.0)] {
-    late.push(@afloat(life.flamingo(), across, y))
-  }
-
-  for side in [-0.17, 0.16, 0.44] { late.push(@on_hill(life.house(), @town, side)) }
-  late.extend([@on_hillside(life.llama(), 0.21, 0.62), @on_hillside(life.llama(), 0.77, 0.7)])
-  for across in [0.085, 0.27, 0.33, 0.7, 0.89] {
-    late.push(@on_hillside(life.flowers(), across, 0.8))
-  }
-
-  rest = hills + @shuffled(early) + @shuffled(late)
+  rest = hills + [Motif.small(:llama, 1.05)] + @shuffled(early) + @shuffled(late)
   [@ornament(:sun, sky.sun(), @sun, 1.0)] + rest + [@ornament(:sun, sky.rays(), @sun, 1.0)]
 }
 
@@ -154,22 +176,21 @@ fn Survey.blue_pieces(edit self) -> List<Motif> {
     @water(612.0, 690.0, :light),
     @water(690.0, 820.0, :mist),
   ])
-  early.push(@on_hillside(life.cactus(), 0.045, 1.1))
 
   var late: List<Motif> = [
     @sky_band(0.0, 85.0, :half), @sky_band(85.0, 155.0, :light), @sky_band(155.0, 225.0, :mist),
   ]
-  for place in [1, 3, 5, 7] { late.push(@field(place)) }
-  late.extend([@cloud(0.21, 205.0, 1.0), @cloud(0.84, 225.0, 0.85), @cloud(0.47, 290.0, 0.55)])
-  late.push(@on_hill(life.chapel(), @town, 0.0))
-  for side in [-0.31, 0.3] { late.push(@on_hill(life.house(), @town, side)) }
-  for side in [-0.42, -0.28, -0.13, 0.02, 0.16] { late.push(@on_hill(life.tree(), @wood, side)) }
-  late.extend([@on_hillside(life.cactus(), 0.945, 1.2), @on_hillside(life.llama(), 0.83, 1.0)])
-  late.extend([@on_hillside(life.cactus(), 0.3, 0.5), @on_hillside(life.cactus(), 0.73, 0.55)])
+  for place in [1, 3, 5, 7, 9] { late.push(@field(place)) }
+  late.extend([@cloud(0.21, 165.0, 1.0), @cloud(0.84, 205.0, 0.85), @cloud(0.46, 270.0, 0.55)])
+  late.extend(several(:chapel, [1.05]) + several(:house, [0.9, 0.85]))
+  late.extend(several(:tree, [1.0, 0.95, 0.9, 0.85, 0.8]))
+  late.extend(several(:cactus, [0.75, 0.55]) + several(:llama, [0.85]))
   late.push(@ornament(:sun, sky.southern_cross(), Point(@x(0.9), 66), 1.0))
 
   rest = @shuffled(early) + @shuffled(late)
-  [highest] + rest + [@ornament(:sun, sky.moon(), Point(@x(0.09), 112), 1.0)]
+  [highest, Motif.small(:cactus, 0.95)]
+    + rest
+    + [@ornament(:sun, sky.moon(), Point(@x(0.09), 112), 1.0)]
 }
 
 fn Survey.shuffled(edit self, take pieces: List<Motif>) -> List<Motif> {
@@ -184,8 +205,8 @@ fn Survey.about(edit self, value: F64, play: F64) -> F64 {
   value + play * (2.0 * @rng.float() - 1.0)
 }
 
-fn Survey.small(self, depth: Depth, take drawing: Drawing, at: Point, scale: F64) -> Motif {
-  :small(Piece { depth, heart: at, drawing: drawing.placed(at, scale: scale * @size) })
+fn several(thing: Thing, scales: [F64]) -> List<Motif> {
+  scales.map(scale => Motif.small(thing, scale))
 }
 
 fn Survey.ornament(self, depth: Depth, take drawing: Drawing, at: Point, scale: F64) -> Motif {
@@ -213,24 +234,56 @@ fn Survey.water(edit self, top: F64, bottom: F64, tone: Tone) -> Motif {
   :scenery(Piece { depth: :lake, heart, drawing: land.water(@width, top, bottom, tone, edit @rng) })
 }
 
-// The further out on the lake a thing is, the smaller it looks.
-fn Survey.afloat(self, take drawing: Drawing, across: F64, y: F64) -> Motif {
-  @small(:afloat, drawing.facing(-@side), Point(@x(across), y), 0.45 + (y - horizon) / 280.0)
-}
-
 fn Survey.field(self, place: Int) -> Motif {
-  (left, right) = (F64(place) * @width / 8.0, F64(place + 1) * @width / 8.0)
+  (left, right) = (F64(place) * @width / 10.0, F64(place + 1) * @width / 10.0)
   heart = land.in_fields(mix(left, right, 0.5), 0.2, @width)
   :scenery(Piece { depth: :field, heart, drawing: land.field(left, right, @width, place % 3 == 1) })
 }
 
-fn Survey.on_hill(self, take drawing: Drawing, ground: Hill, side: F64) -> Motif {
-  @small(:village, drawing, ground.skyline(side * @side) + Point(0, 6), 1.05 - side.abs() / 2.0)
+// Spots all along a line from `left` to `right`.
+fn Survey.row(
+  edit self,
+  ground: Ground,
+  left: F64,
+  right: F64,
+  scale: F64,
+  y_at: fn(F64) -> F64,
+) -> List<Spot> {
+  count = ((right - left) / (11.0 * @size)).to_int_clamped(1, 200)
+  List.filled_by(count, step => {
+    x = mix(left, right, (F64(step) + @rng.float()) / F64(count))
+    Spot { ground, at: Point(x, y_at(x)), scale: scale * (@width / 1850.0).pow(0.58), left, right }
+  })
 }
 
-// Whatever stands on the hillside faces the middle, where the pipers are.
-fn Survey.on_hillside(self, take drawing: Drawing, across: F64, scale: F64) -> Motif {
-  x = @x(across)
-  facing = drawing.facing((@width / 2.0 - x).sign())
-  @small(:near, facing, Point(x, hillside.path_at(x, @width) - 16.0), scale)
+// The further off a thing is, the smaller it looks.
+fn Survey.field_spots(edit self) -> List<Spot> {
+  width = @width
+  List.filled_by(7, row => F64(row) / 6.0).flat_map(nearness => {
+    @row(:field, 0.0, width, mix(0.8, 1.0, nearness), x => {
+      mix(land.shore_at(x, width) + 20.0, sheet.foot - 12.0, nearness)
+    })
+  })
+}
+
+// Where the lake meets each hill, this far down the sheet.
+fn Survey.shores(self, y: F64) -> (F64, F64) {
+  (west, east) = if @side > 0.0 { (@town, @wood) } else { (@wood, @town) }
+  (west.top.x + west.half_width(y - west.top.y), east.top.x - east.half_width(y - east.top.y))
+}
+
+fn Survey.water_spots(edit self) -> List<Spot> {
+  List.filled_by(8, row => 580.0 + 21.0 * F64(row)).flat_map(y => {
+    (left, right) = @shores(y)
+    @row(:water, left + 16.0, right - 16.0, 0.55 + (y - horizon) / 400.0, _ => y)
+  })
+}
+
+fn Survey.ridge_spots(edit self) -> List<Spot> {
+  (near_left, near_right) = @shores(horizon)
+  far_shore = @row(:ridge, near_left, near_right, 0.7, _ => horizon - 4.0)
+  far_shore + [@town, @wood].flat_map(hill => {
+    (left, right) = (hill.skyline(-0.6).x, hill.skyline(0.6).x)
+    @row(:ridge, left, right, 1.0, x => hill.skyline((x - hill.top.x) / hill.spread).y + 6.0)
+  })
 }

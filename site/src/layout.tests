@@ -1,4 +1,9 @@
-import ./playing { hold, steady }
+import ./landscape { Depth }
+import ./playing { hold, steady, tap_out, wander }
+import ./print/outline { Point }
+import ./scene
+import ./showing
+import ./walk
 
 type Width = Int where 700 <= it <= 2200
 
@@ -36,4 +41,100 @@ test "a piece is laid as its breath ends, just as it would be if the print were 
   }
 
   expect laid == Layout(show)
+}
+
+// From back to front.
+fn small_things(laid: Layout) -> List<Patch> {
+  laid.patches
+    .filter(patch => patch.piece.depth == :small)
+    .sorted_by(patch => patch.piece.nearness())
+}
+
+// This is the sheet in a window of 1280 by 800.
+const laptop = 1739.0
+
+type End = left | right
+
+fn played_at(end: End, seed: Int, milliseconds: Int) -> Performance {
+  var show = Performance(seed, laptop)
+  if end == :left { hold(edit show, :walk_off, 8000) }
+  while end == :right and show.walk.her < laptop - 115.0 {
+    hold(edit show, :press_on, 3500)
+    hold(edit show, :sway_back, 2000)
+  }
+
+  tap_out(edit show, milliseconds)
+  show
+}
+
+fn End.holds(self, x: F64) -> Bool { (x < laptop / 2.0) == (self == :left) }
+
+type Held = Int where 200 <= it <= 3500
+
+test "a tune that's played at one end has two thirds of its small things in that half" (
+  end: End,
+  seed: u16,
+  held: Held,
+) {
+  things = small_things(Layout(played_at(end, seed, held)))
+  expect 3 * things.count(patch => end.holds(patch.piece.heart.x)) >= 2 * things.size
+}
+
+test "her first small thing lands where she stood as its breath ended" {
+  var show = Performance(7, 2200.0)
+  for aim in [walk.Aim.sway_back, :walk_off] {
+    hold(edit show, :lean_in, 2000)
+    hold(edit show, aim, 1000)
+  }
+
+  while show.duet.phase == :answering { hold(edit show, :toward(0.0), 10) }
+  stood = show.blue.x
+  hold(edit show, :walk_off, 5000)
+  expect show.blue.x + 200.0 < stood < 1000.0
+  expect small_things(Layout(show))[0].piece.heart.x.is_near(stood, 80.0)
+}
+
+test "no small thing is half hidden by the others, or by the pipers as they rest" (
+  seed: u16,
+  width: Width,
+) {
+  for show in [
+    steady(seed, 700.0, 2000, 2600),
+    steady(seed, F64(width), 3900, 2600),
+    wander(seed, F64(width)),
+  ] {
+    things = small_things(Layout(show)).map(patch => patch.stamp())
+    stamps = things + scene.foreground(show.come_to_rest())
+    for at, thing in things { expect showing.share_of(thing, stamps[at + 1..]) >= 0.5 }
+  }
+}
+
+test "what floats has water under it and nothing else does, as it lands and at the end" (
+  seed: u16,
+  width: Width,
+) {
+  laid = Layout(wander(seed, F64(width)))
+  for note, patch in laid.patches {
+    :small(thing, _) = laid.plan.motif(patch.piper, note / 2) else continue
+    (foot, room) = (patch.piece.heart, patch.piece.drawing.bounds())
+    for printed in [laid.patches[..note], laid.patches[..]] {
+      if thing is :reed_boat | :flamingo {
+        expect [room.left, foot.x, room.right].all(x => is_water(Point(x, foot.y), printed))
+      } else {
+        expect not is_water(foot, printed)
+      }
+    }
+  }
+}
+
+fn is_water(point: Point, printed: [Patch]) -> Bool {
+  var nearest = Depth.sky
+  for patch in printed {
+    depth = patch.piece.depth
+    if Int(nearest) < Int(depth) < Int(Depth.small) and showing.is_under(point, patch.stamp()) {
+      nearest = depth
+    }
+  }
+
+  nearest is :lake | :glitter
 }

@@ -1,4 +1,5 @@
 // Ways to play a performance, which several files of tests share.
+import random
 import ./performance { Bookmark, KeptNote, Performance }
 import ./walk { Aim }
 
@@ -28,6 +29,34 @@ pub fn steady(seed: Int, width: F64, yours: Size, hers: Size, shared: Size = 0) 
     cue = start + yours - shared
     kept.calls.push(KeptNote { start, end: start + yours, spot: 0.5 - 150.0 / width })
     kept.answers.push(KeptNote { start: cue, end: cue + hers, spot: 0.5 + 220.0 / width })
+  }
+
+  kept.resume(width) else panic("no duet has such notes")
+}
+
+// Plays the rest of a tune where you stand, holding the right arrow this long for each note.
+pub fn tap_out(edit show: Performance, milliseconds: Int) {
+  while show.duet.calls.size < 32 {
+    hold(edit show, :lean_in, milliseconds)
+    hold(edit show, :sway_back, 400 + milliseconds)
+  }
+
+  hold(edit show, :sway_back, 5000)
+}
+
+// A whole tune, played at one place after another, with notes and shared moments of any length.
+pub fn wander(seed: Int, width: F64) -> Performance {
+  var kept = Bookmark { seed }, rng = random.new(seed), spot = rng.float()
+  shortest = [100, 2000, 4000][rng.below(3)]
+  for round in 0..32 {
+    if rng.chance(0.15) { spot = rng.float() }
+    you = 115.0 + spot * (width - 600.0)
+    start = 10_000 * round
+    cue = start + rng.between(shortest, 4000)
+    shared = [80, 700, 700][rng.below(3)]
+    answer = max(shared, min(rng.between(shortest, 4000), 2600))
+    kept.calls.push(KeptNote { start, end: cue + shared, spot: you / width })
+    kept.answers.push(KeptNote { start: cue, end: cue + answer, spot: (you + 370.0) / width })
   }
 
   kept.resume(width) else panic("no duet has such notes")

@@ -128,7 +128,7 @@ fn flying_keepsake(show: Performance, laid: Layout, overlap: Overlap) -> Stamp? 
 }
 
 fn terrace(hill: Hill, level: Int, overlap: Overlap) -> Piece {
-  drawing = overprint.terrace(hill, level, mix(10.0, 19.0, fullness(overlap)))
+  drawing = overprint.terrace(hill, level, mix(10.0, overprint.thickest_wall, fullness(overlap)))
   Piece { depth: :terrace, heart: overprint.on_terrace(hill, level, 0.0), drawing }
 }
 

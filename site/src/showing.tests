@@ -17,6 +17,31 @@ pub fn shares_of_marks(stamps: [Stamp], width: F64) -> List<F64> {
   shares
 }
 
+// The share of all of a stamp's shapes that the ones in front of it leave showing.
+pub fn share_of(stamp: Stamp, in_front: [Stamp]) -> F64 {
+  bare = Stamp { ..stamp, halo: 0.0 }
+  own = covers(bare)
+  room = stamp.drawing.bounds()
+  (low, high) = (Point(room.left, room.top), Point(room.right, room.bottom))
+  var nearby = List<Cover>()
+  for other in in_front {
+    nearby.append(covers(other).filter(cover => cover.may_touch(low, high)))
+  }
+
+  inked = grid(low, high).filter(point => own.any(cover => cover.hides(point)))
+  F64(inked.count(point => not nearby.any(cover => cover.hides(point)))) / F64(inked.size)
+}
+
+pub fn is_under(point: Point, stamp: Stamp) -> Bool {
+  covers(stamp).any(cover => cover.hides(point))
+}
+
+fn grid(low: Point, high: Point) -> List<Point> {
+  List.filled_by(256, at => {
+    Point(mix(low.x, high.x, F64(at % 16) / 15.0), mix(low.y, high.y, F64(at / 16) / 15.0))
+  })
+}
+
 fn covers(stamp: Stamp) -> List<Cover> {
   var found = List<Cover>()
   for shape in stamp.drawing.shapes {
@@ -35,12 +60,7 @@ fn covers(stamp: Stamp) -> List<Cover> {
 
 fn share_showing(mark: Cover, in_front: [Cover], width: F64) -> F64 {
   nearby = in_front.filter(cover => cover.may_touch(mark.low, mark.high))
-  grid = List.filled_by(256, at => {
-    (across, down) = (F64(at % 16) / 15.0, F64(at / 16) / 15.0)
-    Point(mix(mark.low.x, mark.high.x, across), mix(mark.low.y, mark.high.y, down))
-  })
-
-  inked = grid.filter(point => mark.encloses(point))
+  inked = grid(mark.low, mark.high).filter(point => mark.encloses(point))
   seen = inked.count(point => 0.0 < point.x < width and not nearby.any(cover => cover.hides(point)))
   F64(seen) / F64(inked.size)
 }

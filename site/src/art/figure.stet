@@ -1,5 +1,6 @@
 // A whole piper. Both are drawn looking to the right, and she is then flipped to face you.
 import ../pose { Pose }
+import ../print/bounds { Bounds }
 import ../print/drawing { Drawing, Stamp }
 import ../print/outline { Point, bow, box, corners, mix, oval, rounded }
 import ../siku { Piper, pipes_each }
@@ -21,8 +22,14 @@ pub fn stamp(piper: Piper, pose: Pose, width: F64) -> Stamp {
   var drawing = legs(pose, side(piper))
   if piper == :blue { drawing.add(skirt().placed(hips, turn: -pose.lean / 2.0)) }
   drawing.add(upper_body(piper, pose).placed(hips, turn: pose.lean))
-  feet = Point(pose.x, hillside.path_at(pose.x, width))
+  feet = hillside.on_path(pose.x, width)
   drawing.facing(side(piper)).placed(feet).inked(piper, halo: 5.0)
+}
+
+// What their heads and their bodies take up, as they rest together in the middle of the sheet.
+pub fn resting_room(width: F64) -> List<Bounds> {
+  feet = hillside.on_path(width / 2.0, width)
+  [Bounds(-105, -355, 112, -225), Bounds(-160, -225, 160, 20)].map(part => part.placed(feet, 1.0))
 }
 
 fn upper_body(piper: Piper, pose: Pose) -> Drawing {

@@ -7,6 +7,8 @@ import ../print/sheet
 // How far down the sheet a piper's feet are.
 pub fn path_at(x: F64, width: F64) -> F64 { 912.0 - 70.0 * x / width + 7.0 * (x / 190.0).sin() }
 
+pub fn on_path(x: F64, width: F64) -> Point { Point(x, path_at(x, width)) }
+
 pub fn stamp(width: F64) -> Stamp {
   var drawing = Drawing {}
   drawing.fill(ground_below(-30.0, width), :half)

@@ -1,7 +1,7 @@
 // Mountains, water and farmland, which are drawn where they lie on the sheet.
 import random { Rng }
 import ../print/drawing { Drawing, Tone }
-import ../print/outline { Point, bow, box, circle, corners, mix, traced }
+import ../print/outline { Point, bow, circle, corners, mix, traced }
 
 // The mountains stand on the lake's far shore, which is this far down the sheet.
 pub const horizon = 560.0
@@ -44,12 +44,14 @@ fn snow(ridge: [Point], spine: [Point]) -> List<Point> {
   ridge[..4] + hem + spine[..4].reversed()
 }
 
+// It stops at the shore, so that whatever lands there before the fields do is on dry ground.
 pub fn water(width: F64, top: F64, bottom: F64, tone: Tone, edit rng: Rng) -> Drawing {
   var drawing = Drawing {}
-  drawing.fill(box(0, top, width, bottom), tone)
+  near_edge = traced(60, share => Point(share * width, min(bottom, shore_at(share * width, width))))
+  drawing.fill(corners([(width, top), (0, top)]) + near_edge, tone)
   for ripple in 0..12 {
     x = (F64(ripple) + rng.float()) * width / 12.0
-    y = mix(top + 10.0, bottom - 12.0, rng.float())
+    y = mix(top + 10.0, min(bottom, shore_at(x, width)) - 12.0, rng.float())
     crest = bow((x - 20.0, y), (x - 8.0, y + 7.0), (x, y))
       + bow((x, y), (x + 8.0, y + 7.0), (x + 20.0, y))
     drawing.line(crest, 2.5, if tone == :half { :paper } else { :solid })
@@ -100,6 +102,8 @@ pub fn field(left: F64, right: F64, width: F64, is_planted: Bool) -> Drawing {
 
 // The furrows fan out as they come nearer, which is as `nearness` goes from 0 to 1.
 pub fn in_fields(x: F64, nearness: F64, width: F64) -> Point {
-  shore = 796.0 - 56.0 * x / width + 9.0 * (x / 150.0).sin()
-  Point(x + (x - width / 2.0) * 0.3 * nearness, shore + 120.0 * nearness)
+  Point(x + (x - width / 2.0) * 0.3 * nearness, shore_at(x, width) + 120.0 * nearness)
 }
+
+// How far down the sheet the water ends, and the ground in front of it begins.
+pub fn shore_at(x: F64, width: F64) -> F64 { 796.0 - 56.0 * x / width + 9.0 * (x / 150.0).sin() }

@@ -1,8 +1,11 @@
 // The birds and terraces that shared moments print. Their shapes lie side by side, since the blue
 // would darken twice over wherever two of them crossed.
+import ../print/bounds { Bounds }
 import ../print/drawing { Drawing }
 import ../print/outline { Point, bow, box, corners, mix, traced }
 import ./land { Hill }
+
+pub const thickest_wall = 19.0
 
 // A swallow that's flying to the right. `spread` is 1 when its wings are wide open.
 pub fn bird(spread: F64) -> Drawing {
@@ -43,6 +46,12 @@ pub fn on_terrace(hill: Hill, level: Int, side: F64) -> Point {
   sag = (16.0 + 2.0 * F64(level) + 6.0 * (side * 5.0 + F64(level) * 0.4).sin())
     * (1.0 - side * side)
   hill.top + Point(side * (hill.half_width(depth) - 8.0), depth + sag)
+}
+
+// The stretch of a terrace that nothing may stand in front of.
+pub fn middle_of_terrace(hill: Hill, level: Int) -> Bounds {
+  top = traced(8, share => on_terrace(hill, level, mix(-0.6, 0.6, share)))
+  bounds.around(top + top.map(point => point + Point(0, thickest_wall)))
 }
 
 // A terrace travels to its hill as a little flight of steps.

@@ -1,6 +1,7 @@
 // A drawing has shapes and tones, but no color. It gets its ink when it's stamped.
 import ../duet { Overlap }
 import ../siku { Piper }
+import ./bounds { Bounds }
 import ./outline { Point }
 
 // `coverage` is the share of the paper that takes ink. A double tone is the same ink printed twice.
@@ -41,6 +42,15 @@ pub fn Drawing.rimmed(edit self, points: [Point], tone: Tone, rim: Tone = :doubl
 }
 
 pub fn Drawing.points(self) -> List<Point> { @shapes.flat_map(shape => shape.points) }
+
+// This takes in the thickness of the lines.
+pub fn Drawing.bounds(self) -> Bounds {
+  bounds.around(@shapes.flat_map(shape => {
+    box = bounds.around(shape.points)
+      .widened(if shape.form is :line(width) { width / 2.0 } else { 0.0 })
+    [Point(box.left, box.top), Point(box.right, box.bottom)]
+  }))
+}
 
 pub fn Drawing.add(edit self, take other: Drawing) { @shapes.append(other.shapes) }
 
