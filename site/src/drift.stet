@@ -4,6 +4,9 @@ import math { pi }
 import ./landscape { Piece }
 import ./print/outline { Point, eased }
 
+// Ink gathers this far above the path.
+pub const gathering_height = 410.0
+
 pub const flight_time = 1300
 pub const spreading_time = 650
 

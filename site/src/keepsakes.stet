@@ -1,49 +1,60 @@
 // Plans what each round will print if the pipers share a moment in it: a bird, and then a terrace,
-// by turns. A round with no shared moment leaves its place empty.
-import random { Rng }
+// by turns. A terrace has its place waiting, but a bird has to find one.
+import random
 import ./art/land { Hill }
+import ./art/overprint
+import ./duet { Overlap, longest_overlap }
 import ./print/outline { Point, mix }
+import ./print/sheet
+import ./sites { Site }
 import ./tune { round_count }
 
-pub type Keepsake = bird(perch: Point) | terrace(hill: Hill, level: Int)
+pub type Keepsake = bird | terrace(hill: Hill, level: Int)
 
-// Something in the sky that birds keep clear of.
-pub data Obstacle { middle: Point, radius: F64 }
-
-pub fn plan(
-  seed: Int,
-  width: F64,
-  hills: [Hill],
-  take obstacles: List<Obstacle>,
-) -> List<Keepsake> {
-  var rng = random.stream(seed, 2)
-  var planned = List<Keepsake>()
-  for round in 0..round_count {
+pub fn plan(hills: [Hill]) -> List<Keepsake> {
+  List.filled_by(round_count, round => {
+    earlier = round / 2
     if is_bird(round) {
-      perch = open_sky(width, obstacles, edit rng)
-      obstacles.push(Obstacle { middle: perch, radius: 30.0 })
-      planned.push(:bird(perch))
+      Keepsake.bird
     } else {
-      earlier = round / 2
-      planned.push(:terrace(hills[earlier % hills.size], earlier / hills.size))
+      :terrace(hills[earlier % hills.size], earlier / hills.size)
     }
-  }
-
-  planned
+  })
 }
 
 pub fn is_bird(round: Int) -> Bool { round % 2 == 0 }
 
-// Tries some places at random, and takes the one with the most room around it.
-fn open_sky(width: F64, obstacles: [Obstacle], edit rng: Rng) -> Point {
-  tries = List.filled_by(
-    40,
-    _ => Point(mix(80.0, width - 80.0, rng.float()), mix(78.0, 320.0, rng.float())),
-  )
-  tries.max_by(place => room_around(place, obstacles)) else panic("there's always a try")
+// A longer moment prints a larger mark. This is 1 for the longest.
+pub fn fullness(overlap: Overlap) -> F64 { F64(overlap.length()) / F64(longest_overlap) }
+
+pub fn scale(overlap: Overlap) -> F64 { mix(0.65, 1.3, fullness(overlap)) }
+
+const highest_perch = 52
+const lowest_perch = 320
+const perch_spacing = 16
+
+// Places all over the sky, which ends a little above the points of the land.
+pub fn perches(seed: Int, width: F64, land: [Point]) -> List<Point> {
+  var rng = random.stream(seed, 2), found = List<Point>()
+  for x in 0..width.to_int_clamped(0, 10_000) by perch_spacing {
+    skyline = land.filter(point => (point.x - F64(x)).abs() < 40.0).map(point => point.y).min()
+    for y in highest_perch..lowest_perch by perch_spacing {
+      perch = Point(F64(x) + 12.0 * rng.float(), F64(y) + 12.0 * rng.float())
+      if perch.y + 25.0 < (skyline else sheet.height) { found.push(perch) }
+    }
+  }
+
+  found
 }
 
-fn room_around(place: Point, obstacles: [Obstacle]) -> F64 {
-  gaps = obstacles.map(obstacle => (obstacle.middle - place).length() - obstacle.radius)
-  gaps.min() else 0.0
+// Wherever a bird of this size could hover inside the picture, having flown there from `from`.
+pub fn bird_sites(sky: [Point], width: F64, size: F64, from: Point) -> List<Site> {
+  own = overprint.bird(1.0).bounds()
+  sky.filter_map(at => {
+    side = if at.x < from.x { -1.0 } else { 1.0 }
+    room = own.facing(side).placed(at, size)
+    edge = sheet.margin + overprint.hover
+    if min(room.left, room.top) < edge or room.right > width - edge { return none }
+    some(Site { at, scale: size, side, bounds: room })
+  })
 }

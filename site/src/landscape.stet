@@ -1,11 +1,14 @@
 // Plans the landscape that a tune will print. Each breath has one piece of it waiting, in the ink
 // of whoever blows it.
 import random { Rng }
+import ./art/figure
 import ./art/land { Hill, horizon }
 import ./art/life
 import ./art/overprint
 import ./art/sky
-import ./keepsakes { Keepsake, Obstacle }
+import ./growth
+import ./keepsakes { Keepsake }
+import ./print/bounds { Bounds }
 import ./print/drawing { Drawing, Tone }
 import ./print/outline { Point, mix }
 import ./print/sheet
@@ -60,30 +63,34 @@ pub type Landscape {
   pink: List<Motif>,
   blue: List<Motif>,
   pub readonly keepsakes: List<Keepsake>,
+  pub readonly perches: List<Point>,
+  // The room that's kept for what's in the sky, and for the pipers to rest in.
+  pub readonly reserved: List<Bounds>,
   spots: List<Spot>,
 }
 
 pub fn Landscape.new(seed: Int, width: F64) -> Landscape {
   var survey = Survey(seed, width)
   (pink, blue) = (survey.pink_pieces(), survey.blue_pieces())
-  in_sky = (pink + blue).filter_map(motif => {
-    if motif is :scenery(piece) and piece.depth is :sun | :cloud { some(piece) } else { none }
-  })
-
-  obstacles = in_sky.map(piece => {
-    // Clouds are flat, so birds can come closer to their middles.
-    Obstacle {
-      middle: piece.heart,
-      radius: piece.reach() * (if piece.depth == :cloud { 0.5 } else { 1.0 }),
+  var skyline = List<Point>(), reserved = figure.resting_room(width)
+  for motif in pink + blue {
+    match motif {
+      // A mountain that's still to come mustn't rise behind a bird, however long its breath is.
+      :mountain(piece, foot) =>
+        skyline.append(piece.grown(foot, growth.largest_scale).drawing.points())
+      :scenery(piece) if piece.depth is :sun | :cloud => reserved.push(piece.drawing.bounds())
+      else => {}
     }
-  })
+  }
 
   Landscape {
     width,
     size: survey.size,
     pink,
     blue,
-    keepsakes: keepsakes.plan(seed, width, [survey.town, survey.wood], obstacles),
+    keepsakes: keepsakes.plan([survey.town, survey.wood]),
+    perches: keepsakes.perches(seed, width, skyline),
+    reserved,
     spots: survey.field_spots() + survey.water_spots() + survey.ridge_spots(),
   }
 }

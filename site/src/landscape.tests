@@ -1,4 +1,3 @@
-import ./growth
 import ./layout { Layout }
 import ./playing { steady }
 

@@ -1,17 +1,21 @@
 // Where each breath's piece lies, and how large it is. That's settled as the breath ends, from the
 // notes up to it alone, so the same notes always give the same picture.
-import ./art/figure
 import ./art/hillside
+import ./drift
 import ./growth
+import ./keepsakes
 import ./landscape { Landscape, Piece }
 import ./performance { Performance }
 import ./print/bounds { Bounds }
 import ./print/drawing { Stamp }
 import ./siku { Piper }
-import ./sites
+import ./sites { Site }
+import ./walk { away_gap, near_gap }
+import ./print/outline { Point }
 
-// One breath's ink, which left the pipes at `released`.
-pub data Patch { piper: Piper, released: Int, piece: Piece }
+// One breath's ink, which left the pipes at `released`. If it was yours, and ended a moment that
+// made a bird, that settles on `perch`.
+pub data Patch { piper: Piper, released: Int, piece: Piece, perch: Site? }
 
 pub fn Patch.stamp(self) -> Stamp {
   claim result.ink == :one(@piper)
@@ -19,17 +23,12 @@ pub fn Patch.stamp(self) -> Stamp {
   @piece.drawing.inked(@piper)
 }
 
-// The patches are in the order of the tune's notes. `taken` is the room that's no longer free.
-pub type Layout {
-  pub readonly plan: Landscape,
-  pub readonly patches: List<Patch> = [],
-  taken: List<Bounds>,
-}
+// The patches are in the order of the tune's notes.
+pub type Layout { pub readonly plan: Landscape, pub readonly patches: List<Patch> = [] }
   claim every note, patch in @patches { (patch.piper == :pink) == (note % 2 == 0) }
 
 pub fn Layout.new(show: Performance) -> Layout {
-  width = show.walk.width
-  var laid = Layout { plan: Landscape(show.seed, width), taken: figure.resting_room(width) }
+  var laid = Layout { plan: Landscape(show.seed, show.walk.width) }
   laid.catch_up(show)
   laid
 }
@@ -43,23 +42,48 @@ pub fn Layout.catch_up(edit self, show: Performance) {
   while @patches.size < show.duet.notes_ended() {
     piper = if @patches.size % 2 == 0 { Piper.pink } else { :blue }
     round = @patches.size / 2
-    breath = show.duet.breaths(piper)[round]
-    stood = hillside.on_path(show.stood_at(piper, round), @plan.width)
-    scale = growth.scale(breath.length())
-    var piece = match @plan.motif(piper, round) {
-      :scenery(whole) => copy whole
-      :mountain(whole, foot) => whole.grown(foot, scale)
-      :small(thing, own_scale) => {
-        site = sites.nearest_free(@plan.sites(thing, own_scale * scale), @taken, stood)
-        @taken.push(site.bounds)
-        drawing = thing.drawing().facing(site.side).placed(site.at, scale: site.scale)
-        Piece { depth: :small, heart: site.at, drawing }
-      }
-    }
-
-    piece.drawing = piece.drawing.darkened(weight(breath.length()))
-    @patches.push(Patch { piper, released: breath.end, piece })
+    released = show.duet.breaths(piper)[round].end
+    perch = if piper == :pink { @perch_for(show, round) } else { none }
+    @patches.push(Patch { piper, released, piece: @piece_for(show, piper, round), perch })
   }
+}
+
+fn Layout.piece_for(self, show: Performance, piper: Piper, round: Int) -> Piece {
+  length = show.duet.breaths(piper)[round].length()
+  scale = growth.scale(length)
+  piece = match @plan.motif(piper, round) {
+    :scenery(whole) => copy whole
+    :mountain(whole, foot) => whole.grown(foot, scale)
+    :small(thing, own_scale) => {
+      stood = hillside.on_path(show.stood_at(piper, round), @plan.width)
+      site = sites.nearest_free(@plan.sites(thing, own_scale * scale), @taken(), stood)
+      drawing = thing.drawing().facing(site.side).placed(site.at, scale: site.scale)
+      Piece { depth: :small, heart: site.at, drawing }
+    }
+  }
+
+  Piece { ..piece, drawing: piece.drawing.darkened(weight(length)) }
+}
+
+// A shared moment ends with your note. Hers goes on, and she may walk as she plays it, so where she
+// stood can have no part in this.
+fn Layout.perch_for(self, show: Performance, round: Int) -> Site? {
+  if not keepsakes.is_bird(round) or round >= show.duet.answers.size { return none }
+  size = keepsakes.scale(try show.duet.overlap(round)) * @plan.size.pow(0.75)
+  between = hillside.on_path(show.stood_at(:pink, round) + (near_gap + away_gap) / 4.0, @plan.width)
+  from = between - Point(0, drift.gathering_height)
+  sites.nearest_free(keepsakes.bird_sites(@plan.perches, @plan.width, size, from), @taken(), from)
+}
+
+// The room that's no longer free.
+fn Layout.taken(self) -> List<Bounds> {
+  var found = copy @plan.reserved
+  for patch in @patches {
+    if patch.piece.depth == :small { found.push(patch.piece.drawing.bounds()) }
+    if patch.perch is some(perch) { found.push(perch.bounds) }
+  }
+
+  found
 }
 
 // A breath has no patch until it has ended.

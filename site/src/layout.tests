@@ -1,9 +1,7 @@
 import ./landscape { Depth }
 import ./playing { hold, steady, tap_out, wander }
-import ./print/outline { Point }
 import ./scene
 import ./showing
-import ./walk
 
 type Width = Int where 700 <= it <= 2200
 
@@ -50,6 +48,8 @@ fn small_things(laid: Layout) -> List<Patch> {
     .sorted_by(patch => patch.piece.nearness())
 }
 
+fn birds(laid: Layout) -> List<Site> { laid.patches.filter_map(patch => patch.perch) }
+
 // This is the sheet in a window of 1280 by 800.
 const laptop = 1739.0
 
@@ -71,12 +71,14 @@ fn End.holds(self, x: F64) -> Bool { (x < laptop / 2.0) == (self == :left) }
 
 type Held = Int where 200 <= it <= 3500
 
-test "a tune that's played at one end has two thirds of its small things in that half" (
+test "a tune that's played at one end has two thirds of its small things and 11 birds in that half" (
   end: End,
   seed: u16,
   held: Held,
 ) {
-  things = small_things(Layout(played_at(end, seed, held)))
+  laid = Layout(played_at(end, seed, held))
+  expect birds(laid).size == 16 and birds(laid).count(bird => end.holds(bird.at.x)) >= 11
+  things = small_things(laid)
   expect 3 * things.count(patch => end.holds(patch.piece.heart.x)) >= 2 * things.size
 }
 

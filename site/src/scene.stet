@@ -6,7 +6,7 @@ import ./art/overprint
 import ./art/puff
 import ./art/score
 import ./drift { Streak, has_landed }
-import ./duet { Duet, Overlap, longest_overlap }
+import ./duet { Duet, Overlap }
 import ./landscape { Depth, Piece }
 import ./layout { Layout }
 import ./performance { Performance }
@@ -14,6 +14,7 @@ import ./print/drawing { Drawing, Stamp }
 import ./print/outline { Point, mix }
 import ./print/sheet
 import ./siku { Piper }
+import ./keepsakes
 
 // The landscape, with all the ink that had landed by `time`.
 pub fn backdrop(duet: Duet, laid: Layout, time: Int) -> List<Stamp> {
@@ -98,7 +99,10 @@ fn puffs(show: Performance, laid: Layout, piper: Piper) -> List<Stamp> {
 // Where a breath gathers, above and in front of the piper who blows it.
 fn overhead(show: Performance, piper: Piper, round: Int) -> Point {
   x = show.stood_at(piper, round)
-  Point(x + 70.0 * figure.side(piper), hillside.path_at(x, show.walk.width) - 410.0)
+  Point(
+    x + 70.0 * figure.side(piper),
+    hillside.path_at(x, show.walk.width) - drift.gathering_height,
+  )
 }
 
 // A shared moment takes shape between the two breaths. A terrace then lands, but a bird stays
@@ -107,20 +111,23 @@ fn flying_keepsake(show: Performance, laid: Layout, overlap: Overlap) -> Stamp? 
   now = show.duet.now
   start = overhead(show, :pink, overlap.round).toward(overhead(show, :blue, overlap.round), 0.5)
   flown = drift.flown(overlap.end, now)
-  scale = mix(0.65, 1.3, fullness(overlap))
+  scale = 1.2 * keepsakes.scale(overlap)
   drawing = match laid.plan.keepsakes[overlap.round] {
-    :bird(perch) => {
+    :bird => {
       seconds = F64(now - overlap.start) / 1000.0
       bird = overprint.bird(0.82 + 0.18 * (seconds * 3.0 + flown * 20.0).sin())
-      at = drift.along_flight(start, perch, flown) + Point(0, 5.0 * (seconds * 1.1).sin())
-      side = if perch.x < start.x { -1.0 } else { 1.0 }
-      nearness = mix(1.2, laid.plan.size.sqrt(), flown)
-      bird.facing(side).placed(at, scale: scale * nearness, turn: -0.4 * side)
+      hover = Point(0, overprint.hover * (seconds * 1.1).sin())
+      if laid.patch(:pink, overlap.round)?.perch is some(perch) {
+        at = drift.along_flight(start, perch.at, flown)
+        bird.facing(perch.side).placed(at + hover, scale: mix(scale, perch.scale, flown))
+      } else {
+        bird.placed(start + hover, scale: scale)
+      }
     }
     :terrace(_, _) if has_landed(overlap.end, now) => return none
     :terrace(hill, level) => {
       at = drift.along_flight(start, overprint.on_terrace(hill, level, 0.0), flown)
-      overprint.steps().placed(at, scale: scale * 1.2)
+      overprint.steps().placed(at, scale: scale)
     }
   }
 
@@ -128,9 +135,7 @@ fn flying_keepsake(show: Performance, laid: Layout, overlap: Overlap) -> Stamp? 
 }
 
 fn terrace(hill: Hill, level: Int, overlap: Overlap) -> Piece {
-  drawing = overprint.terrace(hill, level, mix(10.0, overprint.thickest_wall, fullness(overlap)))
+  drawing =
+    overprint.terrace(hill, level, mix(10.0, overprint.thickest_wall, keepsakes.fullness(overlap)))
   Piece { depth: :terrace, heart: overprint.on_terrace(hill, level, 0.0), drawing }
 }
-
-// A longer moment prints a larger mark. This is 1 for the longest.
-fn fullness(overlap: Overlap) -> F64 { F64(overlap.length()) / F64(longest_overlap) }

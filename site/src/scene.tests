@@ -1,5 +1,5 @@
 import random
-import ./playing { hold, jerk, rock }
+import ./playing { hold, jerk, rock, steady, wander }
 import ./print/drawing { Ink, Tone }
 import ./showing
 
@@ -94,6 +94,28 @@ test "a full print shows over a third of each of its 32 marks" (seed: u32, width
   show = show.come_to_rest()
   shares = showing.shares_of_marks(whole_sheet(show), F64(width))
   expect shares.size == 32 and shares.all(share => share > 1.0 / 3.0)
+}
+
+test "so does one that's played all over the hillside, or with the largest of everything" (
+  seed: u32,
+  width: Width,
+) {
+  for show in [wander(seed, F64(width)), steady(seed, 700.0, 4600, 2600, shared: 700)] {
+    shares = showing.shares_of_marks(whole_sheet(show.come_to_rest()), show.walk.width)
+    expect shares.size == 32 and shares.all(share => share > 1.0 / 3.0)
+  }
+}
+
+test "a bird stays where it settles, though she walks on as she finishes her note" {
+  var show = Performance(7, 1600.0)
+  hold(edit show, :lean_in, 2500)
+  hold(edit show, :walk_off, 1800)
+  var still = copy show
+  hold(edit show, :toward(0.0), 2000)
+  hold(edit still, :toward(still.walk.her - 400.0), 2000)
+  expect show.stood_at(:blue, 0) < still.stood_at(:blue, 0) - 50.0
+  expect aloft(show, Layout(show)).last() == aloft(still, Layout(still)).last()
+  expect overprinted_rounds(aloft(show, Layout(show))) == [0]
 }
 
 // The length of the bird and the thickness of the terrace that two rounds print.

@@ -7,7 +7,10 @@ import ./land { Hill }
 
 pub const thickest_wall = 19.0
 
-// A swallow that's flying to the right. `spread` is 1 when its wings are wide open.
+// A bird rises and sinks this far from its perch.
+pub const hover = 5.0
+
+// A swallow that's climbing to the right. `spread` is 1 when its wings are wide open.
 pub fn bird(spread: F64) -> Drawing {
   tip = (-18.0, -38.0 * spread)
   half = corners([(27, 0)])
@@ -18,7 +21,7 @@ pub fn bird(spread: F64) -> Drawing {
 
   var drawing = Drawing {}
   drawing.fill(half + half.reversed().map(point => Point(point.x, -point.y)), :solid)
-  drawing
+  drawing.placed(Point {}, turn: -0.4)
 }
 
 // A wall that follows the curve of a hill, with a crop along its top. Level 0 is the highest.
