@@ -46,7 +46,7 @@ pub fn Piece.reach(self) -> F64 {
 
 // What's waiting for a breath. Scenery is the same however it's played, a mountain grows from its
 // foot, and a small thing both grows and has to be found a spot.
-pub type Motif = scenery(Piece) | mountain(Piece, foot: Point) | small(Thing, scale: F64)
+pub type Motif = scenery(Piece) | mountain(Piece, foot: Point) | small(Thing)
 
 // Somewhere to stand, where things look `scale` times their size. The ground there goes from `left`
 // to `right`.
@@ -163,11 +163,11 @@ fn Survey.pink_pieces(edit self) -> List<Motif> {
   for place in [0, 2, 4, 6, 8] { late.push(@field(place)) }
   late.extend([@cloud(0.07, 220.0, 0.8), @cloud(0.4, 95.0, 0.7)])
   late.push(@ornament(:glitter, life.glitter(), Point(@sun.x, horizon + 12.0), 1.0))
-  late.extend(several(:reed_boat, [1.1, 0.95]) + several(:flamingo, [1.2, 1.05]))
-  late.extend(several(:house, [1.0, 0.95, 0.9]) + several(:llama, [0.65, 0.8]))
-  late.extend(several(:flowers, [0.8, 0.75, 0.7]))
+  late.extend(several(:reed_boat, 2) + several(:flamingo, 2))
+  late.extend(several(:house, 3) + several(:llama, 2))
+  late.extend(several(:flowers, 3))
 
-  rest = hills + [Motif.small(:llama, 1.05)] + @shuffled(early) + @shuffled(late)
+  rest = hills + [Motif.small(:llama)] + @shuffled(early) + @shuffled(late)
   [@ornament(:sun, sky.sun(), @sun, 1.0)] + rest + [@ornament(:sun, sky.rays(), @sun, 1.0)]
 }
 
@@ -189,15 +189,13 @@ fn Survey.blue_pieces(edit self) -> List<Motif> {
   ]
   for place in [1, 3, 5, 7, 9] { late.push(@field(place)) }
   late.extend([@cloud(0.21, 165.0, 1.0), @cloud(0.84, 205.0, 0.85), @cloud(0.46, 270.0, 0.55)])
-  late.extend(several(:chapel, [1.05]) + several(:house, [0.9, 0.85]))
-  late.extend(several(:tree, [1.0, 0.95, 0.9, 0.85, 0.8]))
-  late.extend(several(:cactus, [0.75, 0.55]) + several(:llama, [0.85]))
+  late.extend(several(:chapel, 1) + several(:house, 2))
+  late.extend(several(:tree, 5))
+  late.extend(several(:cactus, 2) + several(:llama, 1))
   late.push(@ornament(:sun, sky.southern_cross(), Point(@x(0.9), 66), 1.0))
 
   rest = @shuffled(early) + @shuffled(late)
-  [highest, Motif.small(:cactus, 0.95)]
-    + rest
-    + [@ornament(:sun, sky.moon(), Point(@x(0.09), 112), 1.0)]
+  [highest, Motif.small(:cactus)] + rest + [@ornament(:sun, sky.moon(), Point(@x(0.09), 112), 1.0)]
 }
 
 fn Survey.shuffled(edit self, take pieces: List<Motif>) -> List<Motif> {
@@ -212,9 +210,7 @@ fn Survey.about(edit self, value: F64, play: F64) -> F64 {
   value + play * (2.0 * @rng.float() - 1.0)
 }
 
-fn several(thing: Thing, scales: [F64]) -> List<Motif> {
-  scales.map(scale => Motif.small(thing, scale))
-}
+fn several(thing: Thing, count: Size) -> List<Motif> { List.filled(count, Motif.small(thing)) }
 
 fn Survey.ornament(self, depth: Depth, take drawing: Drawing, at: Point, scale: F64) -> Motif {
   :scenery(Piece { depth, heart: at, drawing: drawing.placed(at, scale: scale * @size) })
@@ -288,7 +284,7 @@ fn Survey.water_spots(edit self) -> List<Spot> {
 
 fn Survey.ridge_spots(edit self) -> List<Spot> {
   (near_left, near_right) = @shores(horizon)
-  far_shore = @row(:ridge, near_left, near_right, 0.7, _ => horizon - 4.0)
+  far_shore = @row(:ridge, near_left, near_right, 0.8, _ => horizon - 4.0)
   far_shore + [@town, @wood].flat_map(hill => {
     (left, right) = (hill.skyline(-0.6).x, hill.skyline(0.6).x)
     @row(:ridge, left, right, 1.0, x => hill.skyline((x - hill.top.x) / hill.spread).y + 6.0)

@@ -25,8 +25,8 @@ test "a landscape is printed in the same order on a sheet of any width" {
 test "each piper has ten small things or more, and one in the first four rounds" (seed: u16) {
   plan = Landscape(seed, 1600.0)
   for motifs in [plan.pink, plan.blue] {
-    expect motifs.count(motif => motif is :small(_, _)) >= 10
-    expect motifs[..4].any(motif => motif is :small(_, _))
+    expect motifs.count(motif => motif is :small(_)) >= 10
+    expect motifs[..4].any(motif => motif is :small(_))
   }
 }
 
@@ -36,8 +36,6 @@ test "there's somewhere for each small thing to stand, however large it grows" (
 ) {
   plan = Landscape(seed, F64(width))
   for motif in plan.pink + plan.blue {
-    if motif is :small(thing, scale) {
-      expect plan.sites(thing, scale * growth.largest_scale).size >= 8
-    }
+    if motif is :small(thing) { expect plan.sites(thing, growth.largest_scale).size >= 8 }
   }
 }

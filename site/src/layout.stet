@@ -54,9 +54,9 @@ fn Layout.piece_for(self, show: Performance, piper: Piper, round: Int) -> Piece 
   piece = match @plan.motif(piper, round) {
     :scenery(whole) => copy whole
     :mountain(whole, foot) => whole.grown(foot, scale)
-    :small(thing, own_scale) => {
+    :small(thing) => {
       stood = hillside.on_path(show.stood_at(piper, round), @plan.width)
-      site = sites.nearest_free(@plan.sites(thing, own_scale * scale), @taken(), stood)
+      site = sites.nearest_free(@plan.sites(thing, scale), @taken(), stood)
       drawing = thing.drawing().facing(site.side).placed(site.at, scale: site.scale)
       Piece { depth: :small, heart: site.at, drawing }
     }
@@ -75,12 +75,16 @@ fn Layout.perch_for(self, show: Performance, round: Int) -> Site? {
   sites.nearest_free(keepsakes.bird_sites(@plan.perches, @plan.width, size, from), @taken(), from)
 }
 
-// The room that's no longer free.
+// The room that's no longer free. Things may touch on the narrowest sheet, and stand further apart
+// on a wider one.
 fn Layout.taken(self) -> List<Bounds> {
+  elbow_room = @plan.width / 100.0 - 7.0
   var found = copy @plan.reserved
   for patch in @patches {
-    if patch.piece.depth == :small { found.push(patch.piece.drawing.bounds()) }
     if patch.perch is some(perch) { found.push(perch.bounds) }
+    if patch.piece.depth != :small { continue }
+    room = patch.piece.drawing.bounds()
+    found.push(Bounds { ..room, left: room.left - elbow_room, right: room.right + elbow_room })
   }
 
   found

@@ -117,7 +117,7 @@ test "what floats has water under it and nothing else does, as it lands and at t
 ) {
   laid = Layout(wander(seed, F64(width)))
   for note, patch in laid.patches {
-    :small(thing, _) = laid.plan.motif(patch.piper, note / 2) else continue
+    :small(thing) = laid.plan.motif(patch.piper, note / 2) else continue
     (foot, room) = (patch.piece.heart, patch.piece.drawing.bounds())
     for printed in [laid.patches[..note], laid.patches[..]] {
       if thing is :reed_boat | :flamingo {

@@ -14,12 +14,13 @@ pub table suits(thing: Thing, ground: Ground) -> Bool {
   _                             | _      => false
 }
 
+// All of a kind are drawn alike, so that their sizes tell of their breaths.
 pub fn Thing.drawing(self) -> Drawing {
   match self {
-    :llama => life.llama()
-    :cactus => life.cactus()
-    :flowers => life.flowers()
-    :flamingo => life.flamingo()
+    :llama => life.llama().scaled(0.85)
+    :cactus => life.cactus().scaled(0.8)
+    :flowers => life.flowers().scaled(0.72)
+    :flamingo => life.flamingo().scaled(1.2)
     :reed_boat => life.reed_boat()
     :house => life.house()
     :chapel => life.chapel()

@@ -68,6 +68,8 @@ pub fn Drawing.placed(take self, at: Point, scale: F64 = 1.0, turn: F64 = 0.0) -
   self
 }
 
+pub fn Drawing.scaled(take self, scale: F64) -> Drawing { @placed(Point {}, scale: scale) }
+
 // Flips the drawing from left to right if `side` is -1, and leaves it alone if that's 1.
 pub fn Drawing.facing(take self, side: F64) -> Drawing {
   for edit shape in @shapes {
