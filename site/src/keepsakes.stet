@@ -1,26 +1,13 @@
-// Plans what each round will print if the pipers share a moment in it: a bird, and then a terrace,
+// What each round prints if the pipers share a moment in it: a bird, and then a terrace,
 // by turns. A terrace has its place waiting, but a bird has to find one.
 import random
-import ./art/land { Hill }
-import ./art/overprint
+import ./art/overprint { Wall }
 import ./duet { Overlap, longest_overlap }
 import ./print/outline { Point, mix }
 import ./print/sheet
 import ./sites { Site }
-import ./tune { round_count }
 
-pub type Keepsake = bird | terrace(hill: Hill, level: Int)
-
-pub fn plan(hills: [Hill]) -> List<Keepsake> {
-  List.filled_by(round_count, round => {
-    earlier = round / 2
-    if is_bird(round) {
-      Keepsake.bird
-    } else {
-      :terrace(hills[earlier % hills.size], earlier / hills.size)
-    }
-  })
-}
+pub type Keepsake = bird | terrace(Wall)
 
 pub fn is_bird(round: Int) -> Bool { round % 2 == 0 }
 

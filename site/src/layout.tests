@@ -105,10 +105,21 @@ test "no small thing is half hidden by the others, or by the pipers as they rest
     steady(seed, F64(width), 3900, 2600),
     wander(seed, F64(width)),
   ] {
-    things = small_things(Layout(show)).map(patch => patch.stamp())
-    stamps = things + scene.foreground(show.come_to_rest())
-    for at, thing in things { expect showing.share_of(thing, stamps[at + 1..]) >= 0.5 }
+    expect least_showing(show) >= 0.5
   }
+}
+
+test "a boat that has no free water doesn't go behind the pipers" {
+  for show in [steady(99, 700.0, 2000, 2600), steady(99, 700.0, 3900, 2600), wander(99, 700.0)] {
+    expect least_showing(show) >= 0.5
+  }
+}
+
+// How much shows of the most hidden small thing in the saved print.
+fn least_showing(show: Performance) -> F64 {
+  things = small_things(Layout(show)).map(patch => patch.stamp())
+  stamps = things + scene.foreground(show.come_to_rest())
+  List.filled_by(things.size, at => showing.share_of(things[at], stamps[at + 1..])).min() else 0.0
 }
 
 test "what floats has water under it and nothing else does, as it lands and at the end" (
@@ -138,5 +149,5 @@ fn is_water(point: Point, printed: [Patch]) -> Bool {
     }
   }
 
-  nearest is :lake | :glitter
+  nearest is :water | :glitter
 }

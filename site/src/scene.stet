@@ -1,8 +1,7 @@
 // Everything that's on the sheet at one moment of a performance, from back to front.
 import ./art/figure
 import ./art/hillside
-import ./art/land { Hill }
-import ./art/overprint
+import ./art/overprint { Wall }
 import ./art/puff
 import ./art/score
 import ./drift { Streak, has_landed }
@@ -26,9 +25,8 @@ pub fn backdrop(duet: Duet, laid: Layout, time: Int) -> List<Stamp> {
   }
 
   for overlap in duet.overlaps() {
-    if has_landed(overlap.end, time)
-        and laid.plan.keepsakes[overlap.round] is :terrace(hill, level) {
-      piece = terrace(hill, level, overlap)
+    if has_landed(overlap.end, time) and laid.plan.keepsake(overlap.round) is :terrace(wall) {
+      piece = terrace(wall, overlap)
       layers.push((piece.nearness(), Stamp { ink: :both(overlap), drawing: piece.drawing }))
     }
   }
@@ -47,8 +45,8 @@ pub fn wet_streaks(duet: Duet, laid: Layout) -> List<Streak> {
   var streaks = laid.patches.flat_map(patch => drift.streaks(patch.piece, patch.released, duet.now))
   for overlap in duet.overlaps() {
     if has_landed(overlap.end, duet.now - drift.spreading_time) { continue }
-    if laid.plan.keepsakes[overlap.round] is :terrace(hill, level) {
-      streaks.append(drift.streaks(terrace(hill, level, overlap), overlap.end, duet.now))
+    if laid.plan.keepsake(overlap.round) is :terrace(wall) {
+      streaks.append(drift.streaks(terrace(wall, overlap), overlap.end, duet.now))
     }
   }
 
@@ -112,7 +110,7 @@ fn flying_keepsake(show: Performance, laid: Layout, overlap: Overlap) -> Stamp? 
   start = overhead(show, :pink, overlap.round).toward(overhead(show, :blue, overlap.round), 0.5)
   flown = drift.flown(overlap.end, now)
   scale = 1.2 * keepsakes.scale(overlap)
-  drawing = match laid.plan.keepsakes[overlap.round] {
+  drawing = match laid.plan.keepsake(overlap.round) {
     :bird => {
       seconds = F64(now - overlap.start) / 1000.0
       bird = overprint.bird(0.82 + 0.18 * (seconds * 3.0 + flown * 20.0).sin())
@@ -124,9 +122,9 @@ fn flying_keepsake(show: Performance, laid: Layout, overlap: Overlap) -> Stamp? 
         bird.placed(start + hover, scale: scale)
       }
     }
-    :terrace(_, _) if has_landed(overlap.end, now) => return none
-    :terrace(hill, level) => {
-      at = drift.along_flight(start, overprint.on_terrace(hill, level, 0.0), flown)
+    :terrace(_) if has_landed(overlap.end, now) => return none
+    :terrace(wall) => {
+      at = drift.along_flight(start, overprint.on_terrace(wall, 0.0), flown)
       overprint.steps().placed(at, scale: scale)
     }
   }
@@ -134,8 +132,7 @@ fn flying_keepsake(show: Performance, laid: Layout, overlap: Overlap) -> Stamp? 
   Stamp { ink: :both(overlap), drawing }
 }
 
-fn terrace(hill: Hill, level: Int, overlap: Overlap) -> Piece {
-  drawing =
-    overprint.terrace(hill, level, mix(10.0, overprint.thickest_wall, keepsakes.fullness(overlap)))
-  Piece { depth: :terrace, heart: overprint.on_terrace(hill, level, 0.0), drawing }
+fn terrace(wall: Wall, overlap: Overlap) -> Piece {
+  drawing = overprint.terrace(wall, mix(10.0, overprint.thickest_wall, keepsakes.fullness(overlap)))
+  Piece { depth: :terrace, heart: overprint.on_terrace(wall, 0.0), drawing }
 }

@@ -26,10 +26,11 @@ pub fn stamp(piper: Piper, pose: Pose, width: F64) -> Stamp {
   drawing.facing(side(piper)).placed(feet).inked(piper, halo: 5.0)
 }
 
-// What their heads and their bodies take up, as they rest together in the middle of the sheet.
+// What their hats, heads and bodies take up, as they rest together in the middle of the sheet.
 pub fn resting_room(width: F64) -> List<Bounds> {
   feet = hillside.on_path(width / 2.0, width)
-  [Bounds(-105, -355, 112, -225), Bounds(-160, -225, 160, 20)].map(part => part.placed(feet, 1.0))
+  parts = [Bounds(-106, -350, 92, -270), Bounds(-108, -270, 118, -200), Bounds(-163, -200, 163, 20)]
+  parts.map(part => part.placed(feet, 1.0))
 }
 
 fn upper_body(piper: Piper, pose: Pose) -> Drawing {

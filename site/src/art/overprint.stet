@@ -24,36 +24,50 @@ pub fn bird(spread: F64) -> Drawing {
   drawing.placed(Point {}, turn: -0.4)
 }
 
-// A wall that follows the curve of a hill, with a crop along its top. Level 0 is the highest.
-pub fn terrace(hill: Hill, level: Int, thickness: F64) -> Drawing {
-  top = traced(30, share => on_terrace(hill, level, mix(-1.0, 1.0, share)))
-  base = traced(30, share => on_terrace(hill, level, mix(1.02, -1.02, share)) + Point(0, thickness))
+// Where a terrace goes. `middle` is halfway between its ends, and level 0 is the highest on a
+// slope.
+pub data Wall { middle: Point, half_width: F64, level: Int }
+
+pub const wall_count = 16
+
+// The walls go down these hills, on each by turns.
+pub fn walls(hills: [Hill]) -> List<Wall> {
+  List.filled_by(wall_count, at => {
+    (hill, level) = (hills[at % hills.size], at / hills.size)
+    depth = 24.0 + 30.0 * F64(level)
+    Wall { middle: hill.top + Point(0, depth), half_width: hill.half_width(depth) - 8.0, level }
+  })
+}
+
+// A wall that follows the curve of the land, with a crop along its top.
+pub fn terrace(wall: Wall, thickness: F64) -> Drawing {
+  top = traced(30, share => on_terrace(wall, mix(-1.0, 1.0, share)))
+  base = traced(30, share => on_terrace(wall, mix(1.02, -1.02, share)) + Point(0, thickness))
 
   var drawing = Drawing {}
   drawing.fill(top + base, :solid)
   stones = ((top[30].x - top[0].x) / 30.0).to_int_clamped(2, 40)
   for stone in 1..stones {
-    joint = on_terrace(hill, level, mix(-1.0, 1.0, F64(stone) / F64(stones)))
+    joint = on_terrace(wall, mix(-1.0, 1.0, F64(stone) / F64(stones)))
     drawing.line([joint, joint + Point(0, thickness)], 1.6, :paper)
     sprout = corners([(0, -1), (-7, -10), (0, -6), (7, -10)])
-    root = on_terrace(hill, level, mix(-1.0, 1.0, (F64(stone) + 0.5) / F64(stones)))
-    if level % 2 == 0 { drawing.fill(sprout.map(point => point + root), :solid) }
+    root = on_terrace(wall, mix(-1.0, 1.0, (F64(stone) + 0.5) / F64(stones)))
+    if wall.level % 2 == 0 { drawing.fill(sprout.map(point => point + root), :solid) }
   }
 
   drawing
 }
 
 // `side` goes from -1 to 1 along the wall.
-pub fn on_terrace(hill: Hill, level: Int, side: F64) -> Point {
-  depth = 24.0 + 30.0 * F64(level)
-  sag = (16.0 + 2.0 * F64(level) + 6.0 * (side * 5.0 + F64(level) * 0.4).sin())
+pub fn on_terrace(wall: Wall, side: F64) -> Point {
+  sag = (16.0 + 2.0 * F64(wall.level) + 6.0 * (side * 5.0 + F64(wall.level) * 0.4).sin())
     * (1.0 - side * side)
-  hill.top + Point(side * (hill.half_width(depth) - 8.0), depth + sag)
+  wall.middle + Point(side * wall.half_width, sag)
 }
 
 // The stretch of a terrace that nothing may stand in front of.
-pub fn middle_of_terrace(hill: Hill, level: Int) -> Bounds {
-  top = traced(8, share => on_terrace(hill, level, mix(-0.6, 0.6, share)))
+pub fn middle_of_terrace(wall: Wall) -> Bounds {
+  top = traced(8, share => on_terrace(wall, mix(-0.6, 0.6, share)))
   bounds.around(top + top.map(point => point + Point(0, thickest_wall)))
 }
 
