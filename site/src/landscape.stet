@@ -5,11 +5,13 @@ import ./art/overprint { Wall }
 import ./growth
 import ./keepsakes { Keepsake }
 import ./places/lake
+import ./places/salt_flat
 import ./places/survey { Design, Survey }
 import ./print/bounds { Bounds }
 import ./print/drawing { Drawing, Tone }
 import ./print/outline { Point, mix }
 import ./print/sheet
+import ./setting { Setting }
 import ./siku { Piper }
 import ./sites { Site }
 import ./things { Ground, Thing }
@@ -17,11 +19,15 @@ import ./things { Ground, Thing }
 // These go from back to front, whatever order they're printed in.
 pub type Depth =
   | sky
+  | stars
   | sun
   | peak
   | cloud
   | water
+  | glint
+  | salt
   | glitter
+  | island
   | hill
   | terrace
   | field
@@ -31,10 +37,13 @@ pub type Depth =
 // The ink lands at `heart`, and spreads from there.
 pub data Piece { depth: Depth, heart: Point, drawing: Drawing }
 
-// The lower of two small things is in front. So is the lower of two mountains, or a tall one could
-// hide a short one.
+// The lower of two islands or small things is in front. So is the lower of two mountains, or a tall
+// one could hide a short one.
 pub fn Piece.nearness(self) -> (Int, Int) {
-  (Int(@depth), if @depth is :peak | :small { @heart.y.to_int_clamped(0, 1000) } else { 0 })
+  (
+    Int(@depth),
+    if @depth is :peak | :island | :small { @heart.y.to_int_clamped(0, 1000) } else { 0 },
+  )
 }
 
 // How far the piece extends from its heart.
@@ -67,9 +76,13 @@ pub type Landscape {
   spots: List<Spot>,
 }
 
-pub fn Landscape.new(seed: Int, width: F64) -> Landscape {
+pub fn Landscape.new(setting: Setting, seed: Int, width: F64) -> Landscape {
   plot = Survey(seed, width)
-  Design { pink, blue, walls, spots } = lake.design(plot)
+  Design { pink, blue, walls, spots } = match setting {
+    :lake => lake.design(plot)
+    :salt_flat => salt_flat.design(plot)
+  }
+
   var skyline = List<Point>(), reserved = List<Bounds>()
   for motif in pink + blue {
     match motif {
@@ -77,6 +90,7 @@ pub fn Landscape.new(seed: Int, width: F64) -> Landscape {
       :mountain(piece, foot) =>
         skyline.append(piece.grown(foot, growth.largest_scale).drawing.points())
       :scenery(piece) if piece.depth is :sun | :cloud => reserved.push(piece.drawing.bounds())
+      :scenery(piece) if piece.depth is :island | :hill => skyline.append(piece.drawing.points())
       else => {}
     }
   }

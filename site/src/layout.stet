@@ -28,7 +28,7 @@ pub type Layout { pub readonly plan: Landscape, pub readonly patches: List<Patch
   claim every note, patch in @patches { (patch.piper == :pink) == (note % 2 == 0) }
 
 pub fn Layout.new(show: Performance) -> Layout {
-  var laid = Layout { plan: Landscape(show.seed, show.walk.width) }
+  var laid = Layout { plan: Landscape(show.setting, show.seed, show.walk.width) }
   laid.catch_up(show)
   laid
 }

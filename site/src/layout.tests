@@ -1,6 +1,7 @@
 import ./landscape { Depth }
 import ./playing { hold, steady, tap_out, wander }
 import ./scene
+import ./setting { Setting }
 import ./showing
 
 type Width = Int where 700 <= it <= 2200
@@ -15,20 +16,22 @@ fn mountains(show: Performance) -> List<Piece> {
 }
 
 test "slow notes print each mountain at least half as tall again as quick ones" (
+  setting: Setting,
   seed: u16,
   width: Width,
 ) {
-  quick = mountains(steady(seed, F64(width), 400, 400))
-  slow = mountains(steady(seed, F64(width), 2000, 2600))
+  quick = mountains(steady(setting, seed, F64(width), 400, 400))
+  slow = mountains(steady(setting, seed, F64(width), 2000, 2600))
   expect quick.size == slow.size and quick.size >= 4
   for at, low in quick { expect height(slow[at]) >= 1.5 * height(low) }
 }
 
 test "a piece is laid as its breath ends, just as it would be if the print were made afresh" (
+  setting: Setting,
   seed: u16,
   moves: List<(u8, u8)>,
 ) {
-  var show = Performance(seed, 1600.0), laid = Layout(show)
+  var show = Performance(seed, 1600.0, setting: setting), laid = Layout(show)
   for (gap, ticks) in moves {
     for _ in 0..Int(ticks) {
       hold(edit show, :toward(show.walk.her - 3.0 * F64(gap)), 20)
@@ -55,8 +58,8 @@ const laptop = 1739.0
 
 type End = left | right
 
-fn played_at(end: End, seed: Int, milliseconds: Int) -> Performance {
-  var show = Performance(seed, laptop)
+fn played_at(end: End, setting: Setting, seed: Int, milliseconds: Int) -> Performance {
+  var show = Performance(seed, laptop, setting: setting)
   if end == :left { hold(edit show, :walk_off, 8000) }
   while end == :right and show.walk.her < laptop - 115.0 {
     hold(edit show, :press_on, 3500)
@@ -73,10 +76,11 @@ type Held = Int where 200 <= it <= 3500
 
 test "a tune that's played at one end has two thirds of its small things and 11 birds in that half" (
   end: End,
+  setting: Setting,
   seed: u16,
   held: Held,
 ) {
-  laid = Layout(played_at(end, seed, held))
+  laid = Layout(played_at(end, setting, seed, held))
   expect birds(laid).size == 16 and birds(laid).count(bird => end.holds(bird.at.x)) >= 11
   things = small_things(laid)
   expect 3 * things.count(patch => end.holds(patch.piece.heart.x)) >= 2 * things.size
@@ -97,20 +101,24 @@ test "her first small thing lands where she stood as its breath ended" {
 }
 
 test "no small thing is half hidden by the others, or by the pipers as they rest" (
+  setting: Setting,
   seed: u16,
   width: Width,
 ) {
   for show in [
-    steady(seed, 700.0, 2000, 2600),
-    steady(seed, F64(width), 3900, 2600),
-    wander(seed, F64(width)),
+    steady(setting, seed, 700.0, 2000, 2600),
+    steady(setting, seed, F64(width), 3900, 2600),
+    wander(setting, seed, F64(width)),
   ] {
     expect least_showing(show) >= 0.5
   }
 }
 
 test "a boat that has no free water doesn't go behind the pipers" {
-  for show in [steady(99, 700.0, 2000, 2600), steady(99, 700.0, 3900, 2600), wander(99, 700.0)] {
+  for show in [
+    steady(:lake, 99, 700.0, 2000, 2600), steady(:lake, 99, 700.0, 3900, 2600),
+    wander(:lake, 99, 700.0),
+  ] {
     expect least_showing(show) >= 0.5
   }
 }
@@ -123,10 +131,11 @@ fn least_showing(show: Performance) -> F64 {
 }
 
 test "what floats has water under it and nothing else does, as it lands and at the end" (
+  setting: Setting,
   seed: u16,
   width: Width,
 ) {
-  laid = Layout(wander(seed, F64(width)))
+  laid = Layout(wander(setting, seed, F64(width)))
   for note, patch in laid.patches {
     :small(thing) = laid.plan.motif(patch.piper, note / 2) else continue
     (foot, room) = (patch.piece.heart, patch.piece.drawing.bounds())

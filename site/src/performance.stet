@@ -4,6 +4,7 @@ import ./drift
 import ./duet { Duet, Span, Tick }
 import ./pose { Pose, is_shoulder_to_shoulder }
 import ./print/outline { mix }
+import ./setting { Setting }
 import ./siku { Piper }
 import ./tune
 import ./walk { Aim, Walk, away_gap, closest_gap, resting_gap }
@@ -13,6 +14,7 @@ const longest_stroll = 30_000
 
 pub type Performance {
   pub readonly seed: Int,
+  pub readonly setting: Setting,
   pub readonly duet: Duet,
   pub readonly walk: Walk,
   pub readonly pink: Pose,
@@ -21,10 +23,11 @@ pub type Performance {
   spots: Map<(Piper, Int), F64> = Map(),
 }
 
-pub fn Performance.new(seed: Int, width: F64) -> Performance {
+pub fn Performance.new(seed: Int, width: F64, setting: Setting = :lake) -> Performance {
   start = Walk(width)
   Performance {
     seed,
+    setting,
     duet: Duet(tune.compose(seed)),
     walk: start,
     pink: Pose { x: start.you },
@@ -32,9 +35,11 @@ pub fn Performance.new(seed: Int, width: F64) -> Performance {
   }
 }
 
-// What it takes to carry on after a reload. `spot` is where the note's piper stood.
+// What it takes to carry on after a reload. `spot` is where the note's piper stood. A tune that was
+// kept with no setting is from when the lake was the only one.
 pub data Bookmark is Json {
   seed: Int = 0,
+  setting: Setting? = none,
   calls: List<KeptNote> = [],
   answers: List<KeptNote> = [],
 }
@@ -42,7 +47,12 @@ pub data Bookmark is Json {
 pub data KeptNote { start: Size, end: Size, spot: F64 }
 
 pub fn Performance.bookmark(self) -> Bookmark {
-  Bookmark { seed: @seed, calls: @kept_notes(:pink), answers: @kept_notes(:blue) }
+  Bookmark {
+    seed: @seed,
+    setting: @setting,
+    calls: @kept_notes(:pink),
+    answers: @kept_notes(:blue),
+  }
 }
 
 fn Performance.kept_notes(self, piper: Piper) -> List<KeptNote> {
@@ -59,7 +69,7 @@ fn Performance.kept_notes(self, piper: Piper) -> List<KeptNote> {
 pub fn Bookmark.resume(self, width: F64) -> Performance? {
   last_end = try (@calls + @answers).map(note => note.end).max()
   now = last_end + drift.flight_time + drift.spreading_time
-  var show = Performance(@seed, width)
+  var show = Performance(@seed, width, setting: @setting else :lake)
   show.duet = try duet.resumed(show.duet.tune, spans(@calls), spans(@answers), now)
   for round, note in @calls { show.spots[(Piper.pink, round)] = note.spot }
   for round, note in @answers { show.spots[(Piper.blue, round)] = note.spot }

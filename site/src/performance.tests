@@ -69,10 +69,11 @@ test "a sheet that shrinks at the foot of the hill doesn't have her walk out on 
 }
 
 test "a bookmark gives back the tune, its notes and its landscape" (
+  setting: Setting,
   seed: u16,
   moves: List<(u8, u8)>,
 ) {
-  var show = Performance(seed, 1600.0)
+  var show = Performance(seed, 1600.0, setting: setting)
   hold(edit show, :lean_in, 300)
   for (gap, ticks) in moves {
     hold(edit show, :toward(show.walk.her - 150.0 - F64(gap)), 20 * Int(ticks))
@@ -88,6 +89,16 @@ test "a bookmark gives back the tune, its notes and its landscape" (
   expect after.size == show.duet.place() and after[..before.size] == before
   expect scene.backdrop(again.duet, Layout(again), show.duet.now)
     == scene.backdrop(show.duet, Layout(show), show.duet.now)
+}
+
+test "a tune that was kept before there were three places carries on at the lake" {
+  kept = json.decode<Bookmark>("""
+    \{"seed":858820,"calls":[\{"start":120,"end":1250,"spot":0.453998110569452}],
+    "answers":[\{"start":550,"end":1570,"spot":0.6265}]}
+    """)
+  show = kept.resume(1600.0) else panic("the bookmark was refused")
+  expect show.setting == :lake and show.duet.tune == tune.compose(858820)
+  expect show.duet.place() == 2 and Layout(show).patches[0].perch is not none
 }
 
 test "a bookmark that's empty or out of order is refused" {

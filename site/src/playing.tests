@@ -1,6 +1,7 @@
 // Ways to play a performance, which several files of tests share.
 import random
 import ./performance { Bookmark, KeptNote, Performance }
+import ./setting { Setting }
 import ./walk { Aim }
 
 pub fn hold(edit show: Performance, aim: Aim, milliseconds: Int) {
@@ -22,8 +23,15 @@ pub fn rock(edit show: Performance) {
 }
 
 // A whole tune whose notes last this long, each of hers starting `shared` before yours ends.
-pub fn steady(seed: Int, width: F64, yours: Size, hers: Size, shared: Size = 0) -> Performance {
-  var kept = Bookmark { seed }
+pub fn steady(
+  setting: Setting,
+  seed: Int,
+  width: F64,
+  yours: Size,
+  hers: Size,
+  shared: Size = 0,
+) -> Performance {
+  var kept = Bookmark { seed, setting }
   for round in 0..32 {
     start = round * (yours + hers)
     cue = start + yours - shared
@@ -45,8 +53,8 @@ pub fn tap_out(edit show: Performance, milliseconds: Int) {
 }
 
 // A whole tune, played at one place after another, with notes and shared moments of any length.
-pub fn wander(seed: Int, width: F64) -> Performance {
-  var kept = Bookmark { seed }, rng = random.new(seed), spot = rng.float()
+pub fn wander(setting: Setting, seed: Int, width: F64) -> Performance {
+  var kept = Bookmark { seed, setting }, rng = random.new(seed), spot = rng.float()
   shortest = [100, 2000, 4000][rng.below(3)]
   for round in 0..32 {
     if rng.chance(0.15) { spot = rng.float() }

@@ -1,6 +1,7 @@
 import random
 import ./playing { hold, jerk, rock, steady, wander }
 import ./print/drawing { Ink, Tone }
+import ./setting { Setting }
 import ./showing
 
 fn inks(stamps: [Stamp]) -> List<Ink> { stamps.map(stamp => stamp.ink) }
@@ -76,8 +77,12 @@ test "each shared moment has just one mark, from when it forms until after it la
 type Width = Int where 700 <= it <= 2200
 
 // A terrace may lose half of its length to the margin and the houses.
-test "a full print shows over a third of each of its 32 marks" (seed: u32, width: Width) {
-  var show = Performance(seed, F64(width)), rng = random.new(seed)
+test "a full print shows over a third of each of its 32 marks" (
+  setting: Setting,
+  seed: u32,
+  width: Width,
+) {
+  var show = Performance(seed, F64(width), setting: setting), rng = random.new(seed)
 
   // The tune may be played anywhere on the hillside, even in front of the terraces.
   hold(edit show, :toward(F64(width) * rng.float()), 15_000)
@@ -97,10 +102,14 @@ test "a full print shows over a third of each of its 32 marks" (seed: u32, width
 }
 
 test "so does one that's played all over the hillside, or with the largest of everything" (
+  setting: Setting,
   seed: u32,
   width: Width,
 ) {
-  for show in [wander(seed, F64(width)), steady(seed, 700.0, 4600, 2600, shared: 700)] {
+  for show in [
+    wander(setting, seed, F64(width)),
+    steady(setting, seed, 700.0, 4600, 2600, shared: 700),
+  ] {
     shares = showing.shares_of_marks(whole_sheet(show.come_to_rest()), show.walk.width)
     expect shares.size == 32 and shares.all(share => share > 1.0 / 3.0)
   }
@@ -169,4 +178,23 @@ test "the sign is in one ink, and is gone once the tune ends" {
 
   hold(edit show, :sway_back, 2600)
   expect signs(show).is_empty()
+}
+
+// On a narrow sheet the pipers can stand in front of all of a field, or of the nearest water.
+test "some of every breath's piece shows in the landscape, in its own piper's ink" (
+  setting: Setting,
+  seed: u16,
+  width: Width,
+) {
+  (yours, hers) = [(10, 2600), (3900, 10), (3900, 2600)][Int(seed) % 3]
+  show = steady(setting, seed, F64(width), yours, hers)
+  stamps = backdrop(show.duet, Layout(show), show.duet.now) + [sheet.margins(F64(width))]
+  patches = Layout(show).patches
+  expect patches.size == 64
+  for note, patch in patches {
+    own = patch.piece.drawing.inked(if note % 2 == 0 { :pink } else { :blue })
+    at = stamps.find(own) else panic("note {note} printed nothing")
+    expect stamps.count(stamp => stamp == own) == 1
+    expect showing.is_seen(own, stamps[at + 1..], F64(width))
+  }
 }

@@ -23,13 +23,32 @@ pub fn share_of(stamp: Stamp, in_front: [Stamp]) -> F64 {
   own = covers(bare)
   room = stamp.drawing.bounds()
   (low, high) = (Point(room.left, room.top), Point(room.right, room.bottom))
-  var nearby = List<Cover>()
-  for other in in_front {
-    nearby.append(covers(other).filter(cover => cover.may_touch(low, high)))
-  }
-
+  nearby = covers_near(in_front, low, high)
   inked = grid(low, high).filter(point => own.any(cover => cover.hides(point)))
   F64(inked.count(point => not nearby.any(cover => cover.hides(point)))) / F64(inked.size)
+}
+
+// Whether any of a stamp is left showing on the sheet. A grid can miss small shapes, so this tries
+// their corners and middles too.
+pub fn is_seen(stamp: Stamp, in_front: [Stamp], width: F64) -> Bool {
+  room = stamp.drawing.bounds()
+  (low, high) = (Point(room.left, room.top), Point(room.right, room.bottom))
+  (own, nearby) = (covers(stamp), covers_near(in_front, low, high))
+  middles = own.map(cover => cover.low.toward(cover.high, 0.5))
+  (grid(low, high) + stamp.drawing.points() + middles).any(point => {
+    0.0 < point.x < width
+      and own.any(cover => cover.hides(point))
+      and not nearby.any(cover => cover.hides(point))
+  })
+}
+
+fn covers_near(stamps: [Stamp], low: Point, high: Point) -> List<Cover> {
+  var nearby = List<Cover>()
+  for stamp in stamps {
+    nearby.append(covers(stamp).filter(cover => cover.may_touch(low, high)))
+  }
+
+  nearby
 }
 
 pub fn is_under(point: Point, stamp: Stamp) -> Bool {

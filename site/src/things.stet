@@ -1,17 +1,35 @@
 // The small things that a breath can print, and the ground that each of them needs.
 import ./art/life
+import ./art/salt_life
 import ./print/drawing { Drawing }
 
-pub type Thing = llama | cactus | flowers | flamingo | reed_boat | house | chapel | tree
+pub type Thing =
+  | llama
+  | cactus
+  | flowers
+  | flamingo
+  | reed_boat
+  | house
+  | chapel
+  | tree
+  | salt_heap
+  | truck
+  | engine
+  | rhea
+  | fox
+  | flag
+  | cardon
 
 // A field is the near ground that the path crosses, and a ridge is the edge of the land beyond it.
-pub type Ground = field | ridge | water
+pub type Ground = field | ridge | water | salt
 
 pub table suits(thing: Thing, ground: Ground) -> Bool {
-  :llama or :cactus or :flowers | :field => true
-  :house or :chapel or :tree    | :ridge => true
-  :flamingo or :reed_boat       | :water => true
-  _                             | _      => false
+  :llama or :rhea or :fox                  | :field or :salt => true
+  :cactus or :flowers                      | :field          => true
+  :house or :chapel or :tree or :cardon    | :ridge          => true
+  :flamingo or :reed_boat                  | :water          => true
+  :salt_heap or :truck or :engine or :flag | :salt           => true
+  _                                        | _               => false
 }
 
 // All of a kind are drawn alike, so that their sizes tell of their breaths.
@@ -25,5 +43,12 @@ pub fn Thing.drawing(self) -> Drawing {
     :house => life.house()
     :chapel => life.chapel()
     :tree => life.tree()
+    :salt_heap => salt_life.heap()
+    :truck => salt_life.truck()
+    :engine => salt_life.engine()
+    :rhea => salt_life.rhea()
+    :fox => salt_life.fox()
+    :flag => salt_life.flag()
+    :cardon => salt_life.cardon()
   }
 }

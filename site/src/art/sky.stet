@@ -1,5 +1,6 @@
 // Things in the sky. All but the bands are drawn around their own middle.
 import math { pi, tau }
+import random { Rng }
 import ../print/drawing { Drawing, Tone }
 import ../print/outline { Point, bow, circle, corners, traced }
 
@@ -48,11 +49,66 @@ pub fn moon() -> Drawing {
 pub fn southern_cross() -> Drawing {
   var drawing = Drawing {}
   for star in corners([(0, 0), (-36, 30), (32, 24), (-8, 76), (15, 48)]) {
-    sparkle = List.filled_by(8, at => {
-      star + Point(0, if at % 2 == 0 { 13.0 } else { 4.0 }).turned(F64(at) * pi / 4.0)
-    })
+    drawing.fill(sparkle(star, 1.0), :double)
+  }
 
-    drawing.fill(sparkle, :double)
+  drawing
+}
+
+fn sparkle(star: Point, scale: F64) -> List<Point> {
+  List.filled_by(
+    8,
+    at => star
+      + Point(0, scale * (if at % 2 == 0 { 13.0 } else { 4.0 })).turned(F64(at) * pi / 4.0),
+  )
+}
+
+// A scatter of stars, as far as `reach` to each side.
+pub fn stars(reach: F64, edit rng: Rng) -> Drawing {
+  var drawing = Drawing {}
+  for star in 0..7 {
+    at = Point(
+      reach * (F64(star) / 3.5 - 0.85),
+      F64(star * 3 % 7) * 32.0 + 24.0 * rng.float() - 100.0,
+    )
+    drawing.fill(sparkle(at, 0.4 + 0.5 * rng.float()), :light)
+  }
+
+  drawing
+}
+
+pub fn comet() -> Drawing {
+  var drawing = Drawing {}
+  for (x, y) in [(96.0, -62.0), (124.0, -50.0), (100.0, -24.0)] {
+    drawing.line(bow((8, -6), (x / 2.0, y * 0.8), (x, y)), 4.0, :solid)
+  }
+
+  drawing.fill(sparkle(Point {}, 2.0), :double)
+  drawing
+}
+
+pub fn full_moon() -> Drawing {
+  var drawing = Drawing {}
+  drawing.rimmed(circle(0, 0, 70), :paper)
+  for side in [-1.0, 1.0] {
+    drawing.line(bow((side * 13.0, -10), (side * 25.0, 3), (side * 37.0, -10)), 4.0, :double)
+    drawing.fill(circle(side * 38.0, 17, 11), :half)
+  }
+
+  for (x, y, radius) in [(-30.0, -42.0, 8.0), (-8.0, -52.0, 5.0), (36.0, -38.0, 6.0)] {
+    drawing.fill(circle(x, y, radius), :light)
+  }
+
+  drawing.line(bow((-13, 24), (0, 38), (13, 24)), 4.0, :double)
+  drawing
+}
+
+pub fn moon_ring() -> Drawing {
+  var drawing = Drawing {}
+  drawing.line(circle(0, 0, 84), 3.0, :half)
+  for bead in 0..20 {
+    at = Point(0, 103).turned(F64(bead) * tau / 20.0)
+    drawing.fill(circle(at.x, at.y, if bead % 2 == 0 { 5.0 } else { 2.5 }), :half)
   }
 
   drawing

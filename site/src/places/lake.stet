@@ -21,7 +21,7 @@ pub fn design(take plot: Survey) -> Design {
     pink: lake.pink_motifs(),
     blue: lake.blue_motifs(),
     walls: overprint.walls([west, east]),
-    spots: lake.plot.field_spots() + lake.water_spots() + lake.ridge_spots(),
+    spots: lake.field_spots() + lake.water_spots() + lake.ridge_spots(),
   }
 }
 
@@ -44,10 +44,10 @@ fn Lake.pink_motifs(edit self) -> List<Motif> {
   first.push(:small(:llama))
 
   var early = [0.2, 0.5, 0.8].map(across => @plot.peak(across, 330.0, :half, :solid))
-  early.extend([@plot.sky_band(390.0, horizon + 14.0, :light), @plot.sky_band(335.0, 390.0, :mist)])
+  early.extend([@plot.sky_band(365.0, horizon + 14.0, :light), @plot.sky_band(320.0, 365.0, :mist)])
 
   var late = [0, 2, 4, 6, 8].map(place => @field(place))
-  late.extend([@plot.sky_band(280.0, 335.0, :mist), @plot.sky_band(225.0, 280.0, :mist)])
+  late.extend([@plot.sky_band(272.0, 320.0, :mist), @plot.sky_band(225.0, 272.0, :mist)])
   late.extend([@plot.cloud(0.07, 220.0, 0.8), @plot.cloud(0.4, 95.0, 0.7)])
   late.push(@plot.ornament(:glitter, life.glitter(), Point(@sun.x, horizon + 12.0), 1.0))
   late.extend(several(:reed_boat, 2) + several(:flamingo, 2) + several(:house, 3))
@@ -89,6 +89,11 @@ fn Lake.field(self, place: Int) -> Motif {
   (left, right) = (F64(place) * width / 10.0, F64(place + 1) * width / 10.0)
   heart = land.in_fields(mix(left, right, 0.5), 0.2, width)
   scenery(:field, heart, land.field(left, right, width, place % 3 == 1))
+}
+
+fn Lake.field_spots(edit self) -> List<Spot> {
+  width = @plot.width
+  @plot.field_spots(x => land.shore_at(x, width) + 20.0)
 }
 
 // Where the lake meets each hill, this far down the sheet.

@@ -54,9 +54,13 @@ pub fn Survey.cloud(edit self, across: F64, y: F64, scale: F64) -> Motif {
   @ornament(:cloud, sky.cloud().facing(@side), at, scale)
 }
 
+// Mountains are lower on a narrow sheet, where they would crowd out the sky.
+pub fn Survey.relief(self) -> F64 { @size.pow(0.4) }
+
 pub fn Survey.peak(edit self, across: F64, y: F64, lit: Tone, shaded: Tone) -> Motif {
-  top = Point(@about(@x(across), 0.02 * @width), @about(y, 22.0))
-  drawing = land.peak(top, (horizon - top.y) * 1.15 * @size, lit, shaded, edit @rng)
+  height = (horizon - @about(y, 22.0)) * @relief()
+  top = Point(@about(@x(across), 0.02 * @width), horizon - height)
+  drawing = land.peak(top, height * 1.15 * @size, lit, shaded, edit @rng)
   :mountain(Piece { depth: :peak, heart: top + Point(0, 80), drawing }, Point(top.x, horizon))
 }
 
@@ -78,11 +82,10 @@ pub fn Survey.row(
 }
 
 // The further off a thing is, the smaller it looks.
-pub fn Survey.field_spots(edit self) -> List<Spot> {
-  width = @width
+pub fn Survey.field_spots(edit self, far_edge: fn(F64) -> F64) -> List<Spot> {
   List.filled_by(7, row => F64(row) / 6.0).flat_map(nearness => {
-    @row(:field, 0.0, width, mix(0.8, 1.0, nearness), x => {
-      mix(land.shore_at(x, width) + 20.0, sheet.foot - 12.0, nearness)
+    @row(:field, 0.0, @width, mix(0.8, 1.0, nearness), x => {
+      mix(far_edge(x), sheet.foot - 12.0, nearness)
     })
   })
 }

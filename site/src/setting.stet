@@ -1,0 +1,7 @@
+// The places where a tune can be set, in the order that new tunes visit them.
+pub table Setting | title: Str      | whereabouts: Str {
+  lake            | "the lake"      | "at the lake"
+  salt_flat       | "the salt flat" | "on the salt flat"
+}
+
+pub fn Setting.next(self) -> Setting { Setting.all[(Int(self) + 1) % Setting.all.size] }
