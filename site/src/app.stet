@@ -54,11 +54,11 @@ view Page() {
     <footer>
       <p role="status">
         if session.has_begun {
-          {guide.advice(session.show.duet)}
+          {guide.advice(session.show.duet, session.show.setting)}
         } else if session.is_blank() {
-          "Andean siku players share one melody between two sets of pipes."
+          "Here {session.show.setting.whereabouts}, Andean siku players share one melody between two sets of pipes."
         } else {
-          "She has kept your place."
+          "She has kept your place {session.show.setting.whereabouts}."
         }
       </p>
       <Buttons/>

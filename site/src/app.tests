@@ -27,7 +27,8 @@ test "a passing pointer plays nothing until the player begins" {
 test "the advice walks a new player through a round with the pointer" {
   set_time_limit(2m)
   tab = start()
-  expect advice(tab) == "Lean toward her to blow your first note." and not tab.is_visible("Begin")
+  expect advice(tab) == "You are at the lake. Lean toward her to blow your first note."
+  expect not tab.is_visible("Begin")
   tab.point_at(canvas(), 420, 400)
   wait(500ms)
   expect advice(tab) == "That is your note. Now sway back, and she will answer."
@@ -131,9 +132,10 @@ Ear is Speaker {
   fn play(self, _piper: Piper, _pitch: Pitch?) {}
 }
 
-// Each start or end of a note, leaving out the two silences with which the page opens.
+// Each start or end of a note, leaving out the two silences with which the page opens. A visit
+// opens it twice.
 fn heard() -> Text {
-  Speaker.play.calls[2..]
+  Speaker.play.calls[4..]
     .map(call => "{call.args.piper.name} {if call.args.pitch is none { "off" } else { "on" }}")
     .join(", ")
 }
@@ -217,7 +219,7 @@ test "she keeps the place when the page is reloaded" {
   tab.reload()
   wait(500ms)
   expect progress(tab) == "2 of 64 notes played and 1 shared moment"
-  expect advice(tab) == "She has kept your place."
+  expect advice(tab) == "She has kept your place at the lake."
 
   // A print that's been left behind doesn't come back.
   tab.click("Carry on")
@@ -264,11 +266,28 @@ test "a reload at any point of a round loses no note and no shared moment" {
   expect progress(tab).starts_with("24 of 64 notes")
 }
 
-test "a blank sheet is given a new tune with no question" {
+test "a blank sheet is given a new tune with no question, in each place by turns" {
+  set_time_limit(2m)
+  tab = start()
+  for place in ["on the salt flat", "at the lake"] {
+    tab.click("New tune")
+    expect not tab.is_visible("Start again")
+    expect advice(tab) == "You are {place}. Lean toward her to blow your first note."
+    expect tab.name_of(canvas())
+      == "Two pipers {place}, with 0 of 64 notes played and 0 shared moments"
+  }
+}
+
+test "a reload stays in the same place, with or without ink on the sheet" {
   set_time_limit(2m)
   tab = start()
   tab.click("New tune")
-  expect not tab.is_visible("Start again")
+  tab.reload()
+  expect advice(tab).starts_with("Here on the salt flat, Andean siku players")
+  tab.press("right")
+  wait(1s)
+  tab.reload()
+  expect tab.name_of(canvas()).starts_with("Two pipers on the salt flat, with 2 of 64")
 }
 
 test "a new tune asks before it clears an unfinished print" {
@@ -324,7 +343,7 @@ test "a tune with no shared moment is heard in full, and prints no purple" with 
   expect not tab.is_visible("Save print")
   wait(5s)
   expect progress(tab) == "64 of 64 notes played and 0 shared moments"
-  expect advice(tab) == "You printed this together. Linger next time, and the birds will come."
+  expect advice(tab) == "You printed the lake together. Linger next time, and the birds will come."
   expect purple_rows(tab) == []
 
   // The print's name gives the tune's seed.
@@ -376,7 +395,8 @@ test "two shared moments print two purple marks, and an encore adds none" with S
   tab.click("New tune")
   tab.click("Start again")
   wait(2s)
-  expect heard() == stopped and advice(tab) == "Lean toward her to blow your first note."
+  expect heard() == stopped
+  expect advice(tab) == "You are on the salt flat. Lean toward her to blow your first note."
 }
 
 // Plays a tune in front of the terraces, on the widest sheet, and waits until it can be saved. The
@@ -471,6 +491,11 @@ test "a new tune prints a new landscape" {
   set_time_limit(2m)
   tab = start()
   before = first_sun(tab)
+  tab.click("New tune")
+  tab.click("Start again")
+
+  // It's night on the salt flat, and the lake is a different one when it comes round again.
+  expect first_sun(tab).is_empty()
   tab.click("New tune")
   tab.click("Start again")
   after = first_sun(tab)

@@ -7,6 +7,7 @@ import ./performance { Performance }
 import ./print/press { Press }
 import ./print/sheet
 import ./scene
+import ./setting { Setting }
 
 // More pixels than this to a unit would cost time, and add nothing to a grainy print.
 const finest_scale = 1.6
@@ -26,7 +27,8 @@ type Plate { pen: CanvasRenderingContext2D, landings: Int? = none }
 // `dry` has the ink that has finished spreading, and `wet` also has the ink that hasn't.
 pub type Easel {
   pub readonly fit: Fit,
-  pub readonly seed: Int,
+  seed: Int,
+  setting: Setting,
   pen: CanvasRenderingContext2D,
   press: Press,
   laid: Layout,
@@ -40,12 +42,17 @@ pub fn Easel.new(canvas: HTMLCanvasElement, fit: Fit, show: Performance) -> Ease
   Easel {
     fit,
     seed: show.seed,
+    setting: show.setting,
     pen: canvas.get_context("2d") else panic("the canvas has no other context"),
     press: Press(fit.scale),
     laid: Layout(show),
     dry: Plate { pen: press.new_canvas(canvas.width, canvas.height) },
     wet: Plate { pen: press.new_canvas(canvas.width, canvas.height) },
   }
+}
+
+pub fn Easel.is_for(self, show: Performance) -> Bool {
+  @seed == show.seed and @setting == show.setting
 }
 
 // The ink is that of `show`, and the pipers are those of `on_stage`, which differs in an encore.

@@ -1,14 +1,15 @@
 // The words under the picture, which teach the duet a step at a time.
 import ./duet { Duet }
 import ./keepsakes
+import ./setting { Setting }
 import ./tune { round_count }
 
 const lesson_rounds = 2
 const low_air = 1600
 const long_pause = 3000
 
-pub fn advice(duet: Duet) -> Text {
-  if duet.is_finished() { return farewell(duet) }
+pub fn advice(duet: Duet, setting: Setting) -> Text {
+  if duet.is_finished() { return farewell(duet, setting) }
   if duet.phase == :resting {
     return "Out of air. Rest against her a moment, and sway back."
   }
@@ -17,7 +18,10 @@ pub fn advice(duet: Duet) -> Text {
     return "Your poncho is nearly empty. Sway back to breathe."
   }
 
-  if duet.calls.is_empty() { return "Lean toward her to blow your first note." }
+  if duet.calls.is_empty() {
+    return "You are {setting.whereabouts}. Lean toward her to blow your first note."
+  }
+
   if duet.answers.size == round_count { return "The last note is hers." }
   if is_paused(duet) { return "Take your time. She is keeping the place." }
   if duet.calls.size <= lesson_rounds {
@@ -35,16 +39,16 @@ pub fn advice(duet: Duet) -> Text {
   }
 }
 
-fn farewell(duet: Duet) -> Text {
+fn farewell(duet: Duet, setting: Setting) -> Text {
   shared = duet.overlaps()
   if shared.is_empty() {
-    return "You printed this together. Linger next time, and the birds will come."
+    return "You printed {setting.title} together. Linger next time, and the birds will come."
   }
 
   bird_count = shared.count(overlap => keepsakes.is_bird(overlap.round))
   birds = bird_count.with_noun("bird", "birds")
   terraces = (shared.size - bird_count).with_noun("terrace", "terraces")
-  "You printed this together. The moments you shared made {birds} and {terraces}."
+  "You printed {setting.title} together. The moments you shared made {birds} and {terraces}."
 }
 
 fn is_paused(duet: Duet) -> Bool {
@@ -52,7 +56,7 @@ fn is_paused(duet: Duet) -> Bool {
 }
 
 // What the picture shows, for someone who can't see it.
-pub fn description(duet: Duet) -> Text {
+pub fn description(duet: Duet, setting: Setting) -> Text {
   shared = duet.overlaps().size.with_noun("shared moment", "shared moments")
-  "Two pipers on a hillside, with {duet.place()} of {2 * round_count} notes played and {shared}"
+  "Two pipers {setting.whereabouts}, with {duet.place()} of {2 * round_count} notes played and {shared}"
 }

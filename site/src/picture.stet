@@ -16,7 +16,7 @@ fn animate(canvas: HTMLCanvasElement) {
   var stand = set_up(canvas)
   var last_frame = (await Window.next_frame()).round()
   loop {
-    is_stale = @is_wiped or measure(canvas) != stand.fit or session.show.seed != stand.seed
+    is_stale = @is_wiped or measure(canvas) != stand.fit or not stand.is_for(session.show)
     if is_stale { stand = set_up(canvas) }
     stand.paint(session.show, session.on_stage)
     now = (await Window.next_frame()).round()
@@ -41,7 +41,7 @@ pub view Picture() {
   <canvas
     id="picture"
     role="img"
-    aria-label={guide.description(session.show.duet)}
+    aria-label={guide.description(session.show.duet, session.show.setting)}
     on.mount={await animate(element)}
     on.pointerdown={follow_pointer(event)}
     on.pointerup={session.begin()}

@@ -3,6 +3,7 @@ import storage
 import ./controls { Arrow, Controls }
 import ./encore
 import ./performance { Bookmark, Performance }
+import ./setting { Setting }
 
 // Time passes in steps no longer than this, so that a slow screen gives the same music.
 const longest_step = 10
@@ -25,8 +26,13 @@ task keep_the_place {
 
 pub var has_begun = false
 
-pub var show =
-  @kept.value.resume(first_width) else Performance(Random.below(seed_count), first_width)
+pub var show = @kept.value.resume(first_width) else first_tune(@kept.value.setting)
+
+// A blank sheet keeps its setting through a reload, and a new tab may have any.
+fn first_tune(earlier: Setting?) -> Performance {
+  seed = Random.below(seed_count)
+  Performance(seed, first_width, setting: earlier else Setting.all[seed % Setting.all.size])
+}
 
 var input = Controls()
 
@@ -44,7 +50,7 @@ pub fn is_blank() -> Bool { @show.duet.place() == 0 }
 // The new seed is never the same as the old one.
 pub fn start_new_tune() {
   seed = (@show.seed + 1 + Random.below(seed_count - 1)) % seed_count
-  @show = Performance(seed, @show.walk.width)
+  @show = Performance(seed, @show.walk.width, setting: @show.setting.next())
   @replay = none
 }
 

@@ -1,14 +1,19 @@
 // What the page tests share.
+import json
 import test_tabs { BrowserTab, css, open_blank_tab, wait }
+import ./performance { Bookmark }
+import ./setting { Setting }
 
 pub fn canvas() -> Text { css("canvas") }
 
 // In this window the picture is 800 by 500 pixels, so a pixel is two of the sheet's units. You
 // start 300 pixels across, and she starts at 510.
-pub fn visit() -> BrowserTab {
+pub fn visit(setting: Setting = :lake) -> BrowserTab {
   tab = open_blank_tab()
   tab.resize(800, 564)
   tab.visit("/")
+  tab.store(:tab, "bookmark", json.encode(Bookmark { setting }), is_heard: false)
+  tab.reload()
   tab.set_frame_rate(4)
   wait(500ms)
   tab
@@ -23,5 +28,6 @@ pub fn start() -> BrowserTab {
 pub fn advice(tab: BrowserTab) -> Text { tab.texts(css("footer > p")).join("") }
 
 pub fn progress(tab: BrowserTab) -> Text {
-  tab.name_of(canvas()).replace("Two pipers on a hillside, with ", "")
+  description = tab.name_of(canvas())
+  description.cut_text(", with ").1 else panic("the description has no count")
 }
