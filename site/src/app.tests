@@ -269,7 +269,7 @@ test "a reload at any point of a round loses no note and no shared moment" {
 test "a blank sheet is given a new tune with no question, in each place by turns" {
   set_time_limit(2m)
   tab = start()
-  for place in ["on the salt flat", "at the lake"] {
+  for place in ["on the salt flat", "in the gorge", "at the lake"] {
     tab.click("New tune")
     expect not tab.is_visible("Start again")
     expect advice(tab) == "You are {place}. Lean toward her to blow your first note."
@@ -498,6 +498,7 @@ test "a new tune prints a new landscape" {
   expect first_sun(tab).is_empty()
   tab.click("New tune")
   tab.click("Start again")
+  tab.click("New tune")
   after = first_sun(tab)
   expect before.size >= 3 and after.size >= 3 and before != after
 }

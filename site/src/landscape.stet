@@ -4,6 +4,7 @@ import ./art/figure
 import ./art/overprint { Wall }
 import ./growth
 import ./keepsakes { Keepsake }
+import ./places/gorge
 import ./places/lake
 import ./places/salt_flat
 import ./places/survey { Design, Survey }
@@ -27,8 +28,11 @@ pub type Depth =
   | glint
   | salt
   | glitter
-  | island
+  | far_hill
+  | mist
   | hill
+  | waterfall
+  | bridge
   | terrace
   | field
   | hillside
@@ -37,12 +41,12 @@ pub type Depth =
 // The ink lands at `heart`, and spreads from there.
 pub data Piece { depth: Depth, heart: Point, drawing: Drawing }
 
-// The lower of two islands or small things is in front. So is the lower of two mountains, or a tall
-// one could hide a short one.
+// The lower of two far hills or small things is in front. So is the lower of two mountains, or a
+// tall one could hide a short one.
 pub fn Piece.nearness(self) -> (Int, Int) {
   (
     Int(@depth),
-    if @depth is :peak | :island | :small { @heart.y.to_int_clamped(0, 1000) } else { 0 },
+    if @depth is :peak | :far_hill | :small { @heart.y.to_int_clamped(0, 1000) } else { 0 },
   )
 }
 
@@ -81,6 +85,7 @@ pub fn Landscape.new(setting: Setting, seed: Int, width: F64) -> Landscape {
   Design { pink, blue, walls, spots } = match setting {
     :lake => lake.design(plot)
     :salt_flat => salt_flat.design(plot)
+    :gorge => gorge.design(plot)
   }
 
   var skyline = List<Point>(), reserved = List<Bounds>()
@@ -90,7 +95,8 @@ pub fn Landscape.new(setting: Setting, seed: Int, width: F64) -> Landscape {
       :mountain(piece, foot) =>
         skyline.append(piece.grown(foot, growth.largest_scale).drawing.points())
       :scenery(piece) if piece.depth is :sun | :cloud => reserved.push(piece.drawing.bounds())
-      :scenery(piece) if piece.depth is :island | :hill => skyline.append(piece.drawing.points())
+      :scenery(piece) if piece.depth is :far_hill | :hill | :bridge =>
+        skyline.append(piece.drawing.points())
       else => {}
     }
   }

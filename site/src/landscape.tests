@@ -45,3 +45,13 @@ test "there's somewhere for each small thing to stand, however large it grows" (
     if motif is :small(thing) { expect plan.sites(thing, growth.largest_scale).size >= 8 }
   }
 }
+
+fn kinds(setting: Setting) -> List<Thing> {
+  plan = Landscape(setting, 1, 1600.0)
+  Thing.all.filter(thing => (plan.pink + plan.blue).has(:small(thing)))
+}
+
+test "each place has at least four kinds of thing that the others lack" (setting: Setting) {
+  elsewhere = kinds(setting.next()) + kinds(setting.next().next())
+  expect kinds(setting).count(thing => not elsewhere.has(thing)) >= 4
+}

@@ -140,7 +140,7 @@ test "what floats has water under it and nothing else does, as it lands and at t
     :small(thing) = laid.plan.motif(patch.piper, note / 2) else continue
     (foot, room) = (patch.piece.heart, patch.piece.drawing.bounds())
     for printed in [laid.patches[..note], laid.patches[..]] {
-      if thing is :reed_boat | :flamingo {
+      if thing is :reed_boat | :flamingo | :raft | :trout {
         expect [room.left, foot.x, room.right].all(x => is_water(Point(x, foot.y), printed))
       } else {
         expect not is_water(foot, printed)

@@ -2,6 +2,7 @@
 pub table Setting | title: Str      | whereabouts: Str {
   lake            | "the lake"      | "at the lake"
   salt_flat       | "the salt flat" | "on the salt flat"
+  gorge           | "the gorge"     | "in the gorge"
 }
 
 pub fn Setting.next(self) -> Setting { Setting.all[(Int(self) + 1) % Setting.all.size] }

@@ -1,4 +1,5 @@
 // The small things that a breath can print, and the ground that each of them needs.
+import ./art/canyon_life
 import ./art/life
 import ./art/salt_life
 import ./print/drawing { Drawing }
@@ -19,17 +20,23 @@ pub type Thing =
   | fox
   | flag
   | cardon
+  | raft
+  | trout
+  | bear
+  | agave
+  | palm
+  | hut
 
 // A field is the near ground that the path crosses, and a ridge is the edge of the land beyond it.
 pub type Ground = field | ridge | water | salt
 
 pub table suits(thing: Thing, ground: Ground) -> Bool {
-  :llama or :rhea or :fox                  | :field or :salt => true
-  :cactus or :flowers                      | :field          => true
-  :house or :chapel or :tree or :cardon    | :ridge          => true
-  :flamingo or :reed_boat                  | :water          => true
-  :salt_heap or :truck or :engine or :flag | :salt           => true
-  _                                        | _               => false
+  :llama or :rhea or :fox                  | :field or :salt      => true
+  :cactus or :flowers or :agave or :bear   | :field               => true
+  :house or :chapel or :tree or :cardon or :palm or :hut | :ridge => true
+  :flamingo or :reed_boat or :raft or :trout | :water             => true
+  :salt_heap or :truck or :engine or :flag | :salt                => true
+  _                                        | _                    => false
 }
 
 // All of a kind are drawn alike, so that their sizes tell of their breaths.
@@ -43,12 +50,18 @@ pub fn Thing.drawing(self) -> Drawing {
     :house => life.house()
     :chapel => life.chapel()
     :tree => life.tree()
-    :salt_heap => salt_life.heap()
+    :salt_heap => salt_life.heap().scaled(0.85)
     :truck => salt_life.truck()
     :engine => salt_life.engine()
-    :rhea => salt_life.rhea()
-    :fox => salt_life.fox()
+    :rhea => salt_life.rhea().scaled(0.9)
+    :fox => salt_life.fox().scaled(0.8)
     :flag => salt_life.flag()
     :cardon => salt_life.cardon()
+    :raft => canyon_life.raft()
+    :trout => canyon_life.trout()
+    :bear => canyon_life.bear().scaled(0.9)
+    :agave => canyon_life.agave().scaled(0.9)
+    :palm => canyon_life.palm()
+    :hut => canyon_life.hut()
   }
 }

@@ -26,7 +26,7 @@ pub fn peak(top: Point, spread: F64, lit: Tone, shaded: Tone, edit rng: Rng) -> 
 }
 
 // A jagged way down from the top.
-fn crags(top: Point, foot: Point, edit rng: Rng) -> List<Point> {
+pub fn crags(top: Point, foot: Point, edit rng: Rng) -> List<Point> {
   var points = traced(8, share => top.toward(foot, share))
   for at in 1..8 {
     points[at].x += (if at % 2 == 0 { 1.0 } else { -1.0 }) * (3.0 + 14.0 * rng.float())
@@ -44,11 +44,15 @@ fn snow(ridge: [Point], spine: [Point]) -> List<Point> {
   ridge[..4] + hem + spine[..4].reversed()
 }
 
-// It stops at the shore, so that whatever lands there before the fields do is on dry ground.
+// Water stops at the shore, so that whatever lands there before the ground does isn't afloat.
+pub fn up_to_shore(width: F64, top: F64, bottom: F64) -> List<Point> {
+  near_edge = traced(60, share => Point(share * width, min(bottom, shore_at(share * width, width))))
+  corners([(width, top), (0, top)]) + near_edge
+}
+
 pub fn water(width: F64, top: F64, bottom: F64, tone: Tone, edit rng: Rng) -> Drawing {
   var drawing = Drawing {}
-  near_edge = traced(60, share => Point(share * width, min(bottom, shore_at(share * width, width))))
-  drawing.fill(corners([(width, top), (0, top)]) + near_edge, tone)
+  drawing.fill(up_to_shore(width, top, bottom), tone)
   for ripple in 0..12 {
     x = (F64(ripple) + rng.float()) * width / 12.0
     y = mix(top + 10.0, min(bottom, shore_at(x, width)) - 12.0, rng.float())

@@ -15,6 +15,14 @@ fn wave(width: F64, y: F64) -> List<Point> {
   traced(40, share => Point(share * width, y + 14.0 * (share * width / 170.0 + y).sin()))
 }
 
+// A ring of sky, which is cut off `floor` below its middle.
+pub fn glow(inner: F64, outer: F64, floor: F64, tone: Tone) -> Drawing {
+  edge = circle(0, 0, outer) + circle(0, 0, inner).reversed()
+  var drawing = Drawing {}
+  drawing.fill(edge.map(point => Point(point.x, min(point.y, floor))), tone)
+  drawing
+}
+
 pub fn sun() -> Drawing {
   var drawing = Drawing {}
   drawing.fill(circle(0, 0, 78), :solid)

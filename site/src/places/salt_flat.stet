@@ -8,7 +8,7 @@ import ../art/sky
 import ../landscape { Depth, Motif, Piece, Spot }
 import ../print/drawing { Drawing }
 import ../print/outline { Point, mix }
-import ./survey { Design, Survey, scenery, several }
+import ./survey { Design, Survey, mountain, scenery, several }
 
 // How far across each island is, and how far down its top and its beach are. The first stands out
 // in the salt by itself, and the last is behind the two between.
@@ -37,7 +37,7 @@ pub fn design(take plot: Survey) -> Design {
 
 fn SaltFlat.pink_motifs(edit self) -> List<Motif> {
   volcano = salt.volcano(350.0 * @plot.relief(), 70.0 + 0.29 * @plot.width, edit @plot.rng)
-  first = [@mountain(volcano, 0.35), Motif.small(:llama)]
+  first = [@on_horizon(volcano, 0.35), Motif.small(:llama)]
 
   var early: List<Motif> = [@plot.sky_band(410.0, horizon + 14.0, :light), @cone(0.08, 215.0)]
   early.extend([@plot.sky_band(370.0, 410.0, :mist), @plot.sky_band(330.0, 370.0, :mist)])
@@ -84,18 +84,17 @@ fn SaltFlat.blue_motifs(edit self) -> List<Motif> {
 
 fn SaltFlat.cone(edit self, across: F64, height: F64) -> Motif {
   drawing = salt.cone(height, 1.5 * height * @plot.size, :half, :solid, edit @plot.rng)
-  @mountain(drawing, across)
+  @on_horizon(drawing, across)
 }
 
-fn SaltFlat.mountain(edit self, take drawing: Drawing, across: F64) -> Motif {
+fn SaltFlat.on_horizon(edit self, take drawing: Drawing, across: F64) -> Motif {
   foot = Point(@plot.about(@plot.x(across), 0.015 * @plot.width), horizon)
-  heart = foot + Point(0, 0.6 * drawing.bounds().top)
-  :mountain(Piece { depth: :peak, heart, drawing: drawing.facing(@plot.side).placed(foot) }, foot)
+  mountain(drawing.facing(@plot.side), foot)
 }
 
 fn SaltFlat.island(self, number: Int) -> Motif {
   (_, top, beach) = islands[number]
-  scenery(:island, @hills[number].top + Point(0, 80), salt.island(@hills[number], beach - top))
+  scenery(:far_hill, @hills[number].top + Point(0, 80), salt.island(@hills[number], beach - top))
 }
 
 fn SaltFlat.on_flat(self, depth: Depth, take drawing: Drawing) -> Motif {

@@ -41,6 +41,12 @@ pub fn scenery(depth: Depth, heart: Point, take drawing: Drawing) -> Motif {
   :scenery(Piece { depth, heart, drawing })
 }
 
+// The drawing stands on its origin.
+pub fn mountain(take drawing: Drawing, foot: Point) -> Motif {
+  heart = foot + Point(0, 0.6 * drawing.bounds().top)
+  :mountain(Piece { depth: :peak, heart, drawing: drawing.placed(foot) }, foot)
+}
+
 pub fn Survey.ornament(self, depth: Depth, take drawing: Drawing, at: Point, scale: F64) -> Motif {
   scenery(depth, at, drawing.placed(at, scale: scale * @size))
 }
