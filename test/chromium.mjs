@@ -15,6 +15,8 @@ const softwareGpu = [
   "--enable-gpu-rasterization",
 ];
 
+export const settings = ["lake", "salt_flat", "gorge"];
+
 // Runs `steps` inside the page, where it's passed the Player of player.js and then `input`.
 // It can use nothing else from the script that it's written in.
 export function visit(screen, steps, input) {
@@ -25,8 +27,9 @@ export function visit(screen, steps, input) {
 }
 
 // Calls `use` once the welcome has been drawn. It's given `send`, for a command of the DevTools
-// protocol, and `run`, which takes steps and their input as `visit` does.
-export async function open({ width, height, pixelRatio = 1, seed = 1, hasGpu = false }, use) {
+// protocol, `run`, which takes steps and their input as `visit` does, and `reload`.
+export async function open(options, use) {
+  const { width, height, pixelRatio = 1, seed = 1, setting = "lake", hasGpu = false } = options;
   const server = await serve(process.env.SITE);
   const browser = await launch(hasGpu);
   try {
@@ -38,9 +41,8 @@ export async function open({ width, height, pixelRatio = 1, seed = 1, hasGpu = f
     await send("Page.enable");
     await send("Emulation.setDeviceMetricsOverride", screen);
     await send("Page.addScriptToEvaluateOnNewDocument", {
-      source: `${player}\nwindow.player = new Player(${seed});`,
+      source: `${player}\nwindow.player = new Player(${seed}, ${JSON.stringify(setting)});`,
     });
-    await send("Page.navigate", { url: `http://127.0.0.1:${server.address().port}/` });
 
     async function run(steps, input) {
       const { result, exceptionDetails } = await send("Runtime.evaluate", {
@@ -52,8 +54,13 @@ export async function open({ width, height, pixelRatio = 1, seed = 1, hasGpu = f
       return result.value;
     }
 
-    await run((player) => player.frame(0));
-    return await use({ send, run });
+    const reload = async () => {
+      await send("Page.navigate", { url: `http://127.0.0.1:${server.address().port}/` });
+      await run((player) => player.frame(0));
+    };
+
+    await reload();
+    return await use({ send, run, reload });
   } finally {
     await browser.close();
     server.close();

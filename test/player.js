@@ -7,7 +7,9 @@ class Player {
   #LiveAudio = window.AudioContext;
   #loudspeaker;
 
-  constructor(seed) {
+  // With no setting, the page chooses one.
+  constructor(seed, setting) {
+    if (setting) sessionStorage.bookmark ??= JSON.stringify({ setting });
     window.requestAnimationFrame = (callback) => this.#frameCallbacks.push(callback);
     Math.random = () => (seed = (seed * 48271) % 0x7fffffff) / 0x7fffffff;
     crypto.getRandomValues = (array) => {
@@ -74,15 +76,47 @@ class Player {
 
   // The [x, y] of each pixel that has both inks in it. Paper and pink are high in red, and blue has
   // more green than red, so that's any other pixel.
-  purplePixels() {
-    const { width, height } = this.canvas;
-    const { data } = this.canvas.getContext("2d").getImageData(0, 0, width, height);
+  purplePixels(canvas = this.canvas) {
+    const { width, height } = canvas;
+    const { data } = canvas.getContext("2d").getImageData(0, 0, width, height);
     const found = [];
     for (let pixel = 0; pixel < width * height; pixel++) {
       const [red, green] = [data[4 * pixel], data[4 * pixel + 1]];
       if (red < 235 && green < red - 8) found.push([pixel % width, Math.floor(pixel / width)]);
     }
     return found;
+  }
+
+  // From now on, `printed` has the outlines that were filled for the latest landscape, and for what
+  // was drawn over it in the latest frame. An outline is glazed if it's the blue of a purple mark.
+  watchPress() {
+    const printed = (this.printed = { land: [], frame: [] });
+    let points, outlines;
+    const watch = (name, notice) => {
+      const original = CanvasRenderingContext2D.prototype[name];
+      CanvasRenderingContext2D.prototype[name] = function (...values) {
+        notice(this, values);
+        return original.apply(this, values);
+      };
+    };
+
+    watch("fillRect", () => (outlines = printed.land = []));
+    watch("drawImage", () => (outlines = printed.frame = []));
+    watch("beginPath", () => (points = []));
+    watch("lineTo", (_, point) => points.push(point));
+    watch("fill", (pen) => {
+      outlines.push({ points, isGlazed: pen.globalCompositeOperation === "multiply" });
+    });
+  }
+
+  // Presses Save print, and gives the canvas that the file would be made from.
+  save() {
+    return new Promise((resolve) => {
+      HTMLCanvasElement.prototype.toBlob = function () {
+        resolve(this);
+      };
+      this.click("Save print");
+    });
   }
 
   // Gives the page the browser's own loudspeaker, which needs the browser's permission to play.

@@ -3,7 +3,7 @@
 // spreads and as the pipers rest.
 import assert from "node:assert/strict";
 import { describe, test } from "node:test";
-import { visit } from "./chromium.mjs";
+import { settings, visit } from "./chromium.mjs";
 
 const screens = {
   "a phone": { width: 390, height: 740, pixelRatio: 3, seed: 1 },
@@ -62,11 +62,13 @@ async function playApart(player) {
   return { strays, adviceAtRest, description, onceShared, highestInEncore };
 }
 
-test("birds and terraces make no purple with what they pass over or land on", async () => {
-  const seen = await visit(screens["a phone"], playWithoutGlaze);
-  assert.deepEqual(seen.strays, []);
-  assert.match(seen.description, /64 of 64 notes played and 32 shared moments/);
-});
+for (const setting of settings) {
+  test(`the ${setting}'s marks make no purple with what they pass over or land on`, async () => {
+    const seen = await visit({ ...screens["a phone"], setting }, playWithoutGlaze);
+    assert.deepEqual(seen.strays, []);
+    assert.match(seen.description, /64 of 64 notes played and 32 shared moments/);
+  });
+}
 
 // This holds back the blue that's laid over each mark, so any purple that's left is a stray.
 async function playWithoutGlaze(player) {

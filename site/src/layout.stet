@@ -20,7 +20,8 @@ pub data Patch { piper: Piper, released: Int, piece: Piece, perch: Site? }
 pub fn Patch.stamp(self) -> Stamp {
   claim result.ink == :one(@piper)
 
-  @piece.drawing.inked(@piper)
+  is_fine = @piece.depth is :small | :salt | :waterfall | :bridge
+  Stamp { ..@piece.drawing.inked(@piper), is_fine }
 }
 
 // The patches are in the order of the tune's notes.

@@ -129,7 +129,7 @@ fn flying_keepsake(show: Performance, laid: Layout, overlap: Overlap) -> Stamp? 
     }
   }
 
-  Stamp { ink: :both(overlap), drawing }
+  Stamp { ink: :both(overlap), drawing, halo: 2.0, is_fine: true }
 }
 
 fn terrace(wall: Wall, overlap: Overlap) -> Piece {

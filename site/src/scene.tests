@@ -192,7 +192,8 @@ test "some of every breath's piece shows in the landscape, in its own piper's in
   patches = Layout(show).patches
   expect patches.size == 64
   for note, patch in patches {
-    own = patch.piece.drawing.inked(if note % 2 == 0 { :pink } else { :blue })
+    own = patch.stamp()
+    expect own.ink == :one(if note % 2 == 0 { :pink } else { :blue })
     at = stamps.find(own) else panic("note {note} printed nothing")
     expect stamps.count(stamp => stamp == own) == 1
     expect showing.is_seen(own, stamps[at + 1..], F64(width))

@@ -25,7 +25,8 @@ pub data Drawing { shapes: List<Shape> = [] }
 pub type Ink = one(Piper) | both(Overlap)
 
 // A stamp clears the paper under it and for `halo` around it, so two stamps never mix their inks.
-pub data Stamp { ink: Ink, drawing: Drawing, halo: F64 = 3.0 }
+// One with fine detail clears it twice, which would be too slow for them all.
+pub data Stamp { ink: Ink, drawing: Drawing, halo: F64 = 3.0, is_fine: Bool = false }
 
 pub fn Drawing.fill(edit self, take points: List<Point>, tone: Tone) {
   @shapes.push(Shape { points, form: :area, tone })

@@ -51,7 +51,11 @@ pub fn Press.print(self, pen: CanvasRenderingContext2D, stamps: [Stamp]) {
   pen.line_cap = :round
   pen.line_join = :round
   for stamp in stamps {
-    @knock_out(pen, stamp)
+    // Where a stroke crosses itself, Chromium can leave a trace of the ink under it. A fine mark
+    // has its paper cleared once for each of its inks.
+    miss = if stamp.is_fine and stamp.ink is :both(_) { slip } else { 0.0 }
+    @knock_out(pen, stamp, miss)
+    if stamp.is_fine { @knock_out(pen, stamp, -miss) }
     match stamp.ink {
       :one(:pink) => @roll(pen, stamp.drawing.shapes, @pink, 0.0)
       :one(:blue) => @roll(pen, stamp.drawing.shapes, @blue, 0.0)
@@ -61,11 +65,11 @@ pub fn Press.print(self, pen: CanvasRenderingContext2D, stamps: [Stamp]) {
 }
 
 // The halo is always wider than a pixel, or the soft edges of the two inks would blend into purple.
-fn Press.knock_out(self, pen: CanvasRenderingContext2D, stamp: Stamp) {
+fn Press.knock_out(self, pen: CanvasRenderingContext2D, stamp: Stamp, offset: F64) {
   halo = max(stamp.halo * @scale, 1.5)
   load_paper(pen)
   for shape in stamp.drawing.shapes {
-    @trace_shape(pen, shape, 0.0)
+    @trace_shape(pen, shape, offset)
     pen.line_width = 2.0 * halo + (if shape.form is :line(width) { width * @scale } else { 0.0 })
     pen.stroke()
 
