@@ -139,6 +139,9 @@ pub fn Duet.place(self) -> Int { @calls.size + @answers.size }
 
 // Notes end in the order that they began, so these are the first of the tune.
 pub fn Duet.notes_ended(self) -> Int {
+  claim (result + 1) / 2 == @calls.size - (if @sounding(:pink) is none { 0 } else { 1 })
+  claim result / 2 == @answers.size - (if @sounding(:blue) is none { 0 } else { 1 })
+
   @place() - [@phase.pink_sounds, @phase.blue_sounds].count(sounds => sounds)
 }
 

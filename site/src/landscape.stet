@@ -124,6 +124,10 @@ pub fn Landscape.keepsake(self, round: Int) -> Keepsake {
 // Wherever a thing could stand, inside the picture and clear of the middle of every terrace. It
 // faces the place where the pipers will rest, and keeps out of that too.
 pub fn Landscape.sites(self, thing: Thing, scale: F64) -> List<Site> {
+  claim every site in result {
+    every wall in @walls { not overprint.middle_of_terrace(wall).meets(site.bounds) }
+  }
+
   own = thing.drawing().bounds()
   kept_clear = @walls.map(wall => overprint.middle_of_terrace(wall)) + figure.resting_room(@width)
   var found = List<Site>()

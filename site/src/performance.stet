@@ -125,6 +125,14 @@ pub fn Performance.advance(edit self, elapsed: Tick, aim: Aim) {
   claim identical(@duet.tune, old @duet.tune) and @duet.now == old @duet.now + elapsed
   claim old @duet.place() <= @duet.place() <= old @duet.place() + 1
 
+  // A note that has ended keeps its times, and the spot where it was played.
+  claim old @duet.notes_ended() <= @duet.notes_ended()
+  claim every round in 0..(old @duet.notes_ended() + 1) / 2 {
+    is_kept(old self, self, :pink, round)
+  }
+
+  claim every round in 0..old @duet.notes_ended() / 2 { is_kept(old self, self, :blue, round) }
+
   // The duet goes by where you stand, so your note takes a step that the player asked for.
   spec is_your_turn = not old @duet.phase.is_answer_owed and old @duet.calls.size < tune.round_count
   claim (@duet.calls.size > old @duet.calls.size) == (@walk.stance == :near and is_your_turn)
@@ -147,6 +155,11 @@ pub fn Performance.advance(edit self, elapsed: Tick, aim: Aim) {
     if @duet.sounding(piper) is none { continue }
     @spots[(piper, @duet.breaths(piper).size - 1)] = @pose(piper).x / @walk.width
   }
+}
+
+spec fn is_kept(before: Performance, after: Performance, piper: Piper, round: Int) -> Bool {
+  after.duet.breaths(piper)[round] == before.duet.breaths(piper)[round]
+    and identical(after.spots.get((piper, round)), before.spots.get((piper, round)))
 }
 
 fn Performance.move_bodies(edit self, seconds: F64) {

@@ -1,6 +1,7 @@
 import random
 import ./playing { hold, jerk, rock, steady, wander }
 import ./print/drawing { Ink, Tone }
+import ./print/outline { box }
 import ./setting { Setting }
 import ./showing
 
@@ -112,6 +113,27 @@ test "so does one that's played all over the hillside, or with the largest of ev
   ] {
     shares = showing.shares_of_marks(whole_sheet(show.come_to_rest()), show.walk.width)
     expect shares.size == 32 and shares.all(share => share > 1.0 / 3.0)
+  }
+}
+
+test "over a third of each terrace would show if small things covered all but its middle" (
+  setting: Setting,
+  seed: u16,
+  width: Width,
+) {
+  show = steady(setting, seed, F64(width), 1000, 1000, shared: if seed % 2 == 0 { 80 } else { 700 })
+  plan = Layout(show).plan
+  pipers = foreground(show.come_to_rest())
+  for overlap in show.duet.overlaps() {
+    :terrace(wall) = plan.keepsake(overlap.round) else continue
+    middle = overprint.middle_of_terrace(wall)
+    var crowd = Drawing {}
+    crowd.fill(box(0, 0, middle.left, 1000), :solid)
+    crowd.fill(box(middle.right, 0, 3000, 1000), :solid)
+    crowd.fill(box(0, 0, 3000, middle.top), :solid)
+    crowd.fill(box(0, middle.bottom, 3000, 1000), :solid)
+    mark = Stamp { ink: :both(overlap), drawing: terrace(wall, overlap).drawing }
+    expect showing.shares_of_marks([mark, crowd.inked(:pink)] + pipers, F64(width))[0] > 1.0 / 3.0
   }
 }
 
