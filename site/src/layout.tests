@@ -1,5 +1,5 @@
 import ./landscape { Depth }
-import ./playing { hold, steady, tap_out, wander }
+import ./playing { hold, rock, steady, tap_out, wander }
 import ./scene
 import ./setting { Setting }
 import ./showing
@@ -121,6 +121,17 @@ test "a boat that has no free water doesn't go behind the pipers" {
   ] {
     expect least_showing(show) >= 0.5
   }
+}
+
+test "one of her early small things shows, though she stands still where the first one lands" (
+  setting: Setting,
+  seed: u16,
+) {
+  var show = Performance(seed, laptop, setting: setting)
+  for _ in 0..4 { rock(edit show) }
+  hold(edit show, :sway_back, 3000)
+  hers = small_things(Layout(show)).filter(patch => patch.piper == :blue)
+  expect hers.any(patch => showing.share_of(patch.stamp(), scene.foreground(show)) > 0.5)
 }
 
 // How much shows of the most hidden small thing in the saved print.

@@ -56,7 +56,7 @@ fn Gorge.pink_motifs(edit self) -> List<Motif> {
 }
 
 fn Gorge.blue_motifs(edit self) -> List<Motif> {
-  first = [@cliff(0), Motif.small(:bear), @cliff(1)]
+  first = [@cliff(0), Motif.small(:bear), @cliff(1), :small(:palm)]
 
   var early: List<Motif> = [@river(canyon.head, 560.0, :mist), @river(560.0, 650.0, :light)]
   early.extend([
@@ -75,7 +75,7 @@ fn Gorge.blue_motifs(edit self) -> List<Motif> {
     late.push(@plot.ornament(:mist, canyon.mist(), Point(@plot.x(across), y), 0.75))
   }
 
-  late.extend(several(:raft, 2) + several(:trout, 1) + several(:hut, 1) + several(:palm, 2))
+  late.extend(several(:raft, 2) + several(:trout, 1) + several(:hut, 1) + several(:palm, 1))
   late.extend(several(:agave, 2) + several(:llama, 2) + several(:bear, 1))
 
   moon = @plot.ornament(:sun, sky.moon(), Point(@plot.x(0.09), 92), 0.8)

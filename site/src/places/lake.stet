@@ -60,19 +60,19 @@ fn Lake.pink_motifs(edit self) -> List<Motif> {
 }
 
 fn Lake.blue_motifs(edit self) -> List<Motif> {
-  first = [@plot.peak(0.34, 230.0, :deep, :double), Motif.small(:cactus)]
+  var first: List<Motif> = [@plot.peak(0.34, 230.0, :deep, :double), :small(:cactus)]
+  first.extend([@water(horizon, 612.0, :half), :small(:tree)])
 
   peaks = [(0.04, 290.0), (0.66, 350.0), (0.94, 255.0)]
   var early = peaks.map(((across, y)) => @plot.peak(across, y, :half, :solid))
-  early.extend([@water(horizon, 612.0, :half), @water(612.0, 690.0, :light)])
-  early.push(@water(690.0, 820.0, :mist))
+  early.extend([@water(612.0, 690.0, :light), @water(690.0, 820.0, :mist)])
 
   var late = [1, 3, 5, 7, 9].map(place => @field(place))
   late.extend([@plot.sky_band(0.0, 85.0, :half), @plot.sky_band(85.0, 155.0, :light)])
   late.extend([@plot.sky_band(155.0, 225.0, :mist), @plot.cloud(0.21, 165.0, 1.0)])
   late.extend([@plot.cloud(0.84, 205.0, 0.85), @plot.cloud(0.46, 270.0, 0.55)])
   late.push(@plot.ornament(:sun, sky.southern_cross(), Point(@plot.x(0.9), 66), 1.0))
-  late.extend(several(:chapel, 1) + several(:house, 2) + several(:tree, 5))
+  late.extend(several(:chapel, 1) + several(:house, 2) + several(:tree, 4))
   late.extend(several(:cactus, 2) + several(:llama, 1))
 
   moon = @plot.ornament(:sun, sky.moon(), Point(@plot.x(0.09), 112), 1.0)

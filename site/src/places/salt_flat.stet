@@ -5,7 +5,7 @@ import ../art/life
 import ../art/overprint
 import ../art/salt
 import ../art/sky
-import ../landscape { Depth, Motif, Piece, Spot }
+import ../landscape { Depth, Motif, Spot }
 import ../print/drawing { Drawing }
 import ../print/outline { Point, mix }
 import ./survey { Design, Survey, mountain, scenery, several }
@@ -37,7 +37,7 @@ pub fn design(take plot: Survey) -> Design {
 
 fn SaltFlat.pink_motifs(edit self) -> List<Motif> {
   volcano = salt.volcano(350.0 * @plot.relief(), 70.0 + 0.29 * @plot.width, edit @plot.rng)
-  first = [@on_horizon(volcano, 0.35), Motif.small(:llama)]
+  first = [@on_horizon(volcano, 0.35), Motif.small(:llama), @island(2), @island(3)]
 
   var early: List<Motif> = [@plot.sky_band(410.0, horizon + 14.0, :light), @cone(0.08, 215.0)]
   early.extend([@plot.sky_band(370.0, 410.0, :mist), @plot.sky_band(330.0, 370.0, :mist)])
@@ -49,11 +49,7 @@ fn SaltFlat.pink_motifs(edit self) -> List<Motif> {
     late.push(@on_flat(:glint, glints))
   }
 
-  for across in [0.1, 0.26, 0.42, 0.58, 0.74, 0.9] {
-    at = Point(@plot.x(across), 140)
-    late.push(scenery(:stars, at, sky.stars(0.08 * @plot.width, edit @plot.rng).placed(at)))
-  }
-
+  late.extend([0.1, 0.42, 0.58, 0.9].map(across => @stars(across)))
   late.extend([@plot.cloud(0.55, 325.0, 0.6), @plot.cloud(0.09, 265.0, 0.7)])
   late.push(@plot.ornament(:glitter, life.glitter(), Point(@plot.x(0.33), horizon + 16.0), 1.5))
   late.extend(several(:salt_heap, 3) + several(:rhea, 2) + several(:cardon, 2))
@@ -63,9 +59,9 @@ fn SaltFlat.pink_motifs(edit self) -> List<Motif> {
   first + @plot.shuffled(early) + @plot.shuffled(late) + [comet]
 }
 
-// Each island is there before its first terrace, and the last breath puts a ring around the moon.
+// The last breath puts a ring around the moon.
 fn SaltFlat.blue_motifs(edit self) -> List<Motif> {
-  first = [@island(0), Motif.small(:rhea), @island(1), @island(2), @island(3)]
+  first = [@island(0), Motif.small(:rhea), @island(1), :small(:cardon)]
 
   var early = [[0, 1], [2, 3], [4, 5]].map(rows => @on_flat(:salt, salt.crust(rows, @plot.width)))
   early.push(@on_flat(:salt, salt.crust([6, 7, 8, 9], @plot.width)))
@@ -74,12 +70,17 @@ fn SaltFlat.blue_motifs(edit self) -> List<Motif> {
   var late: List<Motif> = [@cone(0.22, 105.0), @cone(0.6, 190.0)]
   late.extend([@plot.sky_band(0.0, 90.0, :double), @plot.sky_band(90.0, 165.0, :solid)])
   late.extend([@plot.sky_band(165.0, 235.0, :deep), @plot.sky_band(235.0, 285.0, :half)])
-  late.push(@plot.sky_band(285.0, 330.0, :light))
-  late.extend(several(:salt_heap, 3) + several(:cardon, 3) + several(:flag, 2))
+  late.extend([@plot.sky_band(285.0, 330.0, :light), @stars(0.26), @stars(0.74)])
+  late.extend(several(:salt_heap, 3) + several(:cardon, 2) + several(:flag, 2))
   late.extend(several(:engine, 1) + several(:fox, 1) + several(:llama, 2) + several(:rhea, 1))
 
   ring = @plot.ornament(:sun, sky.moon_ring(), @moon, 1.0)
   first + @plot.shuffled(early) + @plot.shuffled(late) + [ring]
+}
+
+fn SaltFlat.stars(edit self, across: F64) -> Motif {
+  at = Point(@plot.x(across), 140)
+  scenery(:stars, at, sky.stars(0.08 * @plot.width, edit @plot.rng).placed(at))
 }
 
 fn SaltFlat.cone(edit self, across: F64, height: F64) -> Motif {
