@@ -58,7 +58,8 @@ function keepTune(_, { seed, setting }) {
       const start = 6000 * round + delay;
       return { start, end: start + Math.round(2600 * draw()), spot: draw() };
     });
-  sessionStorage.bookmark = JSON.stringify({ seed, setting, calls: notes(0), answers: notes(3000) });
+  const bookmark = { seed, setting, calls: notes(0), answers: notes(3000) };
+  sessionStorage.bookmark = JSON.stringify(bookmark);
 }
 
 test("a tab's first tune may be in any of the three places", async () => {

@@ -58,5 +58,6 @@ fn is_paused(duet: Duet) -> Bool {
 // What the picture shows, for someone who can't see it.
 pub fn description(duet: Duet, setting: Setting) -> Text {
   shared = duet.overlaps().size.with_noun("shared moment", "shared moments")
-  "Two pipers {setting.whereabouts}, with {duet.place()} of {2 * round_count} notes played and {shared}"
+  played = "{duet.place()} of {2 * round_count} notes played"
+  "Two pipers {setting.whereabouts}, with {played} and {shared}"
 }

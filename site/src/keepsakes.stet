@@ -23,7 +23,7 @@ const perch_spacing = 16
 // Places all over the sky, which ends a little above the points of the land.
 pub fn perches(seed: Int, width: F64, land: [Point]) -> List<Point> {
   var rng = random.stream(seed, 2), found = List<Point>()
-  for x in 0..width.to_int_clamped(0, 10_000) by perch_spacing {
+  for x in 0..width.to_int_clamped() by perch_spacing {
     skyline = land.filter(point => (point.x - F64(x)).abs() < 40.0).map(point => point.y).min()
     for y in highest_perch..lowest_perch by perch_spacing {
       perch = Point(F64(x) + 12.0 * rng.float(), F64(y) + 12.0 * rng.float())

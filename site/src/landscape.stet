@@ -9,8 +9,8 @@ import ./places/lake
 import ./places/salt_flat
 import ./places/survey { Design, Survey }
 import ./print/bounds { Bounds }
-import ./print/drawing { Drawing, Tone }
-import ./print/outline { Point, mix }
+import ./print/drawing { Drawing }
+import ./print/outline { Point }
 import ./print/sheet
 import ./setting { Setting }
 import ./siku { Piper }
@@ -44,10 +44,8 @@ pub data Piece { depth: Depth, heart: Point, drawing: Drawing }
 // The lower of two far hills or small things is in front. So is the lower of two mountains, or a
 // tall one could hide a short one.
 pub fn Piece.nearness(self) -> (Int, Int) {
-  (
-    Int(@depth),
-    if @depth is :peak | :far_hill | :small { @heart.y.to_int_clamped(0, 1000) } else { 0 },
-  )
+  goes_by_height = @depth is :peak | :far_hill | :small
+  (Int(@depth), if goes_by_height { @heart.y.to_int_clamped() } else { 0 })
 }
 
 // How far the piece extends from its heart.

@@ -8,10 +8,10 @@ import ./landscape { Landscape, Piece }
 import ./performance { Performance }
 import ./print/bounds { Bounds }
 import ./print/drawing { Stamp }
+import ./print/outline { Point }
 import ./siku { Piper }
 import ./sites { Site }
 import ./walk { away_gap, near_gap }
-import ./print/outline { Point }
 
 // One breath's ink, which left the pipes at `released`. If it was yours, and ended a moment that
 // made a bird, that settles on `perch`.

@@ -74,7 +74,7 @@ fn End.holds(self, x: F64) -> Bool { (x < laptop / 2.0) == (self == :left) }
 
 type Held = Int where 200 <= it <= 3500
 
-test "a tune that's played at one end has two thirds of its small things and 11 birds in that half" (
+test "a tune played at one end has two thirds of its small things and 11 birds in that half" (
   end: End,
   setting: Setting,
   seed: u16,

@@ -6,7 +6,7 @@ import ./print/outline { Point }
 pub data Site { at: Point, scale: F64, side: F64, bounds: Bounds }
 
 // To the whole unit below.
-pub fn Site.distance(self, from: Point) -> Int { (@at - from).length().to_int_clamped(0, 100_000) }
+pub fn Site.distance(self, from: Point) -> Int { (@at - from).length().to_int_clamped() }
 
 // Every breath has to print, so if no site is free this gives the least crowded.
 pub fn nearest_free(sites: [Site], taken: [Bounds], from: Point) -> Site {

@@ -2,17 +2,16 @@
 import json
 import test_tabs { BrowserTab, css, open_blank_tab, wait }
 import ./performance { Bookmark }
-import ./setting { Setting }
 
 pub fn canvas() -> Text { css("canvas") }
 
 // In this window the picture is 800 by 500 pixels, so a pixel is two of the sheet's units. You
-// start 300 pixels across, and she starts at 510.
-pub fn visit(setting: Setting = :lake) -> BrowserTab {
+// start 300 pixels across, and she starts at 510. The tune is set at the lake.
+pub fn visit() -> BrowserTab {
   tab = open_blank_tab()
   tab.resize(800, 564)
   tab.visit("/")
-  tab.store(:tab, "bookmark", json.encode(Bookmark { setting }), is_heard: false)
+  tab.store(:tab, "bookmark", json.encode(Bookmark { setting: :lake }), is_heard: false)
   tab.reload()
   tab.set_frame_rate(4)
   wait(500ms)
