@@ -28,6 +28,7 @@ for (const setting of settings) {
       const finished = await look(run);
       assert.match(finished.description, /64 of 64 notes played and 32 shared moments/);
       assertKeeps(early, finished);
+      assert(early.hasSign && !finished.hasSign);
 
       for (const width of [390, 1280]) {
         const screen = { width, height: 800, deviceScaleFactor: 1, mobile: false };
@@ -64,6 +65,8 @@ async function look(run) {
   return {
     land: land.map(({ points }) => String(points)),
     birds: frame.filter(({ isGlazed }) => isGlazed).map(({ points }) => points),
+    // The sign is drawn after the score, which is below this row.
+    hasSign: frame.at(-1).points.every(([, y]) => y < 685),
     stripe: await run(stripe),
     description: await run((player) => player.description),
   };
@@ -93,4 +96,5 @@ function assertSame(before, after) {
   assertKeeps(before, after);
   assertKeeps(after, before);
   assert.equal(after.stripe, before.stripe);
+  assert.equal(after.hasSign, before.hasSign);
 }
