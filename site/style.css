@@ -130,6 +130,42 @@ footer > p {
   gap: 0.5rem;
 }
 
+.signing {
+  display: flex;
+  flex: 0 0 20rem;
+  align-items: center;
+  gap: 0.5rem;
+  border-bottom: 2px solid var(--blue);
+  color: inherit;
+  font-size: 1rem;
+  font-weight: 700;
+  white-space: nowrap;
+}
+
+.signing:focus-within {
+  box-shadow: 0 2px 0 var(--pink);
+}
+
+/* A phone would zoom in on smaller letters than these. */
+.signing input {
+  flex: 1;
+  width: 0;
+  height: 1.6rem;
+  min-height: 0;
+  padding: 0 0.4rem;
+  border: 0;
+  border-radius: 0;
+  background: none;
+  box-shadow: none;
+  color: var(--pink);
+  font: inherit;
+}
+
+footer:has(.signing) > p {
+  flex: 1;
+  font-size: 1.1rem;
+}
+
 dialog {
   border: 2px solid var(--blue);
   background: var(--paper);
@@ -146,7 +182,38 @@ dialog::backdrop {
   backdrop-filter: none;
 }
 
+/* The field has to fit in the footer as it is, so here the words go above it, in smaller type. */
+@media (width < 75rem) {
+  footer:has(.signing) {
+    flex-flow: row wrap;
+    place-content: center;
+    gap: 0.35rem 1rem;
+    padding-block: 0;
+  }
+
+  footer:has(.signing) > p {
+    flex-basis: 100%;
+    font-size: 0.85rem;
+    line-height: 1.1;
+    text-align: center;
+  }
+
+  footer:has(.signing) button {
+    min-height: 2.25rem;
+    padding-block: 0;
+  }
+
+  .signing {
+    flex: 1 1 11rem;
+    max-width: 22rem;
+  }
+}
+
 @media (width < 40rem) {
+  .signing {
+    flex-basis: 100%;
+  }
+
   footer {
     flex-direction: column;
     height: 7rem;

@@ -5,6 +5,7 @@ import ./controls { Arrow }
 import ./guide
 import ./picture { Picture }
 import ./session
+import ./signing { SigningField }
 import ./sound/listener
 import ./sound/speaker { BrowserSpeaker, Speaker }
 
@@ -29,6 +30,7 @@ fn begin() {
 }
 
 fn press_key(event: KeyEvent) {
+  if event.in_text_field { return }
   arrow = arrow_for(event.key) else return
 
   // With one of these, an arrow is the browser's Back or Forward.
@@ -61,6 +63,7 @@ view Page() {
           "She has kept your place {session.show.setting.whereabouts}."
         }
       </p>
+      if session.is_ready_to_save { <SigningField/> }
       <Buttons/>
     </footer>
   </main>

@@ -340,8 +340,9 @@ test "a tune with no shared moment is heard in full, and prints no purple" with 
   tab = start()
   tab.resize(640, 464)
   for _ in 0..32 { play_round(tab, false) }
-  expect not tab.is_visible("Save print")
+  expect not tab.is_visible("Save print") and not tab.is_visible("Sign it")
   wait(5s)
+  expect tab.is_visible("Sign it")
   expect progress(tab) == "64 of 64 notes played and 0 shared moments"
   expect advice(tab) == "You printed the lake together. Linger next time, and the birds will come."
   expect purple_rows(tab) == []

@@ -41,7 +41,7 @@ action save_print() {
 
 pub view Buttons() {
   <div class="buttons">
-    if session.has_begun and session.show.is_dry() {
+    if session.is_ready_to_save {
       <button class="primary" on.click={save_print()}>"Save print"</button>
       <button on.click={session.toggle_encore()}>
         if session.is_replaying { "Stop" } else { "Listen" }

@@ -5,6 +5,7 @@ import ./duet { Duet, Span, Tick }
 import ./pose { Pose, is_shoulder_to_shoulder }
 import ./print/outline { mix }
 import ./setting { Setting }
+import ./signature { Entry }
 import ./siku { Piper }
 import ./tune
 import ./walk { Aim, Walk, away_gap, closest_gap, resting_gap }
@@ -19,11 +20,16 @@ pub type Performance {
   pub readonly walk: Walk,
   pub readonly pink: Pose,
   pub readonly blue: Pose,
+  // The words in the field, with any spaces at their ends.
+  pub readonly signature: Text = "",
   // Where each piper stood to play each round, as a share of the sheet's width.
   spots: Map<(Piper, Int), F64> = Map(),
 }
 
 pub fn Performance.new(seed: Int, width: F64, setting: Setting = :lake) -> Performance {
+  // A new tune starts unsigned.
+  claim result.signature == ""
+
   start = Walk(width)
   Performance {
     seed,
@@ -42,6 +48,7 @@ pub data Bookmark is Json {
   setting: Setting? = none,
   calls: List<KeptNote> = [],
   answers: List<KeptNote> = [],
+  signature: Text = "",
 }
 
 pub data KeptNote { start: Size, end: Size, spot: F64 }
@@ -52,6 +59,7 @@ pub fn Performance.bookmark(self) -> Bookmark {
     setting: @setting,
     calls: @kept_notes(:pink),
     answers: @kept_notes(:blue),
+    signature: @signature,
   }
 }
 
@@ -73,6 +81,7 @@ pub fn Bookmark.resume(self, width: F64) -> Performance? {
   show.duet = try duet.resumed(show.duet.tune, spans(@calls), spans(@answers), now)
   for round, note in @calls { show.spots[(Piper.pink, round)] = note.spot }
   for round, note in @answers { show.spots[(Piper.blue, round)] = note.spot }
+  show.sign(Entry { before: @signature }.limited().text())
   show
 }
 
@@ -84,6 +93,13 @@ pub fn Performance.from_the_top(take self, gap: F64) -> Performance {
   @spots = Map()
   @walk.stand_apart(gap)
   self
+}
+
+pub fn Performance.sign(edit self, words: Str) {
+  // Signing changes the words and nothing else, so it plays no note and moves no ink.
+  claim identical(self, Performance { ..old self, signature: @signature }) and @signature == words
+
+  @signature = words
 }
 
 pub fn Performance.pose(self, piper: Piper) -> Pose {
@@ -116,6 +132,7 @@ pub fn Performance.come_to_rest(take self) -> Performance {
 pub fn Performance.fit_to(edit self, width: F64) {
   // A new size of window changes neither the music nor whether you're leaning in.
   claim identical(@duet, old @duet) and @walk.stance == old @walk.stance
+  claim @signature == old @signature
 
   @walk.fit_to(width)
 }
@@ -124,6 +141,9 @@ pub fn Performance.advance(edit self, elapsed: Tick, aim: Aim) {
   // However long you pause, it's the same tune, and no note of it is taken back.
   claim identical(@duet.tune, old @duet.tune) and @duet.now == old @duet.now + elapsed
   claim old @duet.place() <= @duet.place() <= old @duet.place() + 1
+
+  // Your words stay as you left them.
+  claim @signature == old @signature
 
   // A note that has ended keeps its times, and the spot where it was played.
   claim old @duet.notes_ended() <= @duet.notes_ended()

@@ -79,8 +79,10 @@ test "a bookmark gives back the tune, its notes and its landscape" (
     hold(edit show, :toward(show.walk.her - 150.0 - F64(gap)), 20 * Int(ticks))
   }
 
+  show.sign(" Rosa \"🌹\" ")
   kept = json.decode<Bookmark>(json.encode(show.bookmark()))
   again = kept.resume(1600.0) else panic("the bookmark was refused")
+  expect again.signature == " Rosa \"🌹\" "
   expect again.duet.tune == show.duet.tune and again.spots == show.spots
   expect again.duet.calls == show.duet.calls and again.duet.answers == show.duet.answers
 
@@ -97,6 +99,7 @@ test "a tune that was kept before there were three places carries on at the lake
     "answers":[\{"start":550,"end":1570,"spot":0.6265}]}
     """)
   show = kept.resume(1600.0) else panic("the bookmark was refused")
+  expect show.signature == ""
   expect show.setting == :lake and show.duet.tune == tune.compose(858820)
   expect show.duet.place() == 2 and Layout(show).patches[0].perch is not none
 }

@@ -45,6 +45,8 @@ pub fn toggle_encore() {
   @replay = if @is_replaying { none } else { encore.after(@show) }
 }
 
+pub live is_ready_to_save = @has_begun and @show.is_dry()
+
 pub fn is_blank() -> Bool { @show.duet.place() == 0 }
 
 // The new seed is never the same as the old one.
@@ -53,6 +55,8 @@ pub fn start_new_tune() {
   @show = Performance(seed, @show.walk.width, setting: @show.setting.next())
   @replay = none
 }
+
+pub fn sign(words: Str) { @show.sign(words) }
 
 pub fn begin() { @has_begun = true }
 

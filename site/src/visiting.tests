@@ -2,6 +2,8 @@
 import json
 import test_tabs { BrowserTab, css, open_blank_tab, wait }
 import ./performance { Bookmark }
+import ./playing
+import ./setting { Setting }
 
 pub fn canvas() -> Text { css("canvas") }
 
@@ -21,6 +23,18 @@ pub fn visit() -> BrowserTab {
 pub fn start() -> BrowserTab {
   tab = visit()
   tab.press_in("Begin", "enter")
+  tab
+}
+
+// A whole tune that shares no moment, kept as it was before a print could be signed.
+pub fn finished(setting: Setting, width: Int = 1280, height: Int = 800) -> BrowserTab {
+  kept = json.encode(playing.steady(setting, 1, 1600.0, 600, 900).bookmark())
+  tab = open_blank_tab()
+  tab.resize(width, height)
+  tab.store(:tab, "bookmark", kept.replace(`,"signature":""`, ""), is_heard: false)
+  tab.visit("/")
+  tab.set_frame_rate(4)
+  tab.click("Carry on")
   tab
 }
 
