@@ -38,6 +38,7 @@ export async function open(options, use) {
     const send = (method, params) => browser.send(method, params, sessionId);
     const player = await readFile(new URL("player.js", import.meta.url), "utf8");
     const screen = { width, height, deviceScaleFactor: pixelRatio, mobile: false };
+    await browser.send("Browser.setDownloadBehavior", { behavior: "deny" });
     await send("Page.enable");
     await send("Emulation.setDeviceMetricsOverride", screen);
     await send("Page.addScriptToEvaluateOnNewDocument", {

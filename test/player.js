@@ -89,13 +89,14 @@ class Player {
 
   // From now on, `printed` has the outlines that were filled for the latest landscape, and for what
   // was drawn over it in the latest frame. An outline is glazed if it's the blue of a purple mark.
+  // A saved print's strip is added on canvases of other heights, which aren't watched.
   watchPress() {
     const printed = (this.printed = { land: [], frame: [] });
     let points, outlines;
     const watch = (name, notice) => {
       const original = CanvasRenderingContext2D.prototype[name];
       CanvasRenderingContext2D.prototype[name] = function (...values) {
-        notice(this, values);
+        if (this.canvas.height === player.canvas.height) notice(this, values);
         return original.apply(this, values);
       };
     };
@@ -109,11 +110,16 @@ class Player {
     });
   }
 
-  // Presses Save print, and gives the canvas that the file would be made from.
+  // Presses Save print, and gives the canvas that the file was made from.
   save() {
+    const { toBlob } = HTMLCanvasElement.prototype;
     return new Promise((resolve) => {
-      HTMLCanvasElement.prototype.toBlob = function () {
-        resolve(this);
+      HTMLCanvasElement.prototype.toBlob = function (deliver, type) {
+        HTMLCanvasElement.prototype.toBlob = toBlob;
+        this.toBlob((file) => {
+          deliver(file);
+          setTimeout(() => resolve(this));
+        }, type);
       };
       this.click("Save print");
     });

@@ -324,7 +324,7 @@ fn purple_rows(tab: BrowserTab) -> List<Int> {
   tab.click("Save print")
   expect becomes_true(5s, () => tab.downloads().size == 1)
   image = png.decode(tab.downloads()[0].body)
-  expect (image.width, image.height) == (640, 400)
+  expect (image.width, image.height) == (640, 400 + 32)  // The strip is below the picture.
 
   var rows = List<Int>()
   for pixel in 0..image.width * image.height {
@@ -423,7 +423,7 @@ fn saved_land(tab: BrowserTab) -> List<u8> {
   tab.click("Save print")
   expect becomes_true(5s, () => tab.downloads().size > earlier)
   image = png.decode(tab.downloads()[earlier].body)
-  image.bytes[image.bytes.size * 2 / 5..]
+  image.bytes[4 * image.width * 80..]  // The picture has 200 rows, and then comes the strip.
 }
 
 fn differences(a: [u8], b: [u8]) -> Int {

@@ -4,6 +4,7 @@ import icons { Icon }
 import widgets/dialog
 import ./easel
 import ./session
+import ./signing
 import ./sound/listener
 
 action ask_for_new_tune() {
@@ -34,7 +35,8 @@ action save_print() {
   skip if running
 
   name = "breathe-while-i-play-{session.show.seed}.png"
-  canvas = easel.fair_copy(session.show, easel.measure(document.element("canvas#picture")))
+  fit = easel.measure(document.element("canvas#picture"))
+  canvas = easel.fair_copy(session.show, fit, signing.caption())
   picture = await canvas.blob("image/png") else panic("the picture is never empty")
   Files.download(File([picture], name, type: "image/png"))
 }

@@ -4,6 +4,7 @@ import ./drift { Streak }
 import ./duet { Duet }
 import ./layout { Layout }
 import ./performance { Performance }
+import ./print/caption { Caption }
 import ./print/press { Press }
 import ./print/sheet
 import ./scene
@@ -66,15 +67,16 @@ pub fn Easel.paint(edit self, show: Performance, on_stage: Performance) {
   @press.print(@pen, scene.signs(show))
 }
 
-// The finished print, on a canvas of its own, whatever the pipers on the page are doing.
-pub fn fair_copy(finished: Performance, fit: Fit) -> HTMLCanvasElement {
+// The finished print and its caption, on a canvas of its own, whatever the pipers on the page are
+// doing.
+pub fn fair_copy(finished: Performance, fit: Fit, caption: Caption) -> HTMLCanvasElement {
   canvas = document.create_element("canvas")
   var show = finished
   show.fit_to(fit.width)
   show = show.come_to_rest()
   var stand = Easel(canvas, fit, show)
   stand.paint(show, show)
-  canvas
+  caption.below(canvas, stand.press)
 }
 
 fn Easel.update_plates(edit self, duet: Duet) {

@@ -5,4 +5,8 @@ pub table Setting | title: Str      | whereabouts: Str {
   gorge           | "the gorge"     | "in the gorge"
 }
 
+pub fn Setting.heading(self) -> Text { @title[..1].upper_ascii() + @title[1..] }
+
+expect Setting.all.map(setting => setting.heading()) == ["The lake", "The salt flat", "The gorge"]
+
 pub fn Setting.next(self) -> Setting { Setting.all[(Int(self) + 1) % Setting.all.size] }

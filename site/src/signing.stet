@@ -1,5 +1,7 @@
 // The field in which a finished print is signed.
 import browser
+import unicode
+import ./print/caption { Caption }
 import ./session
 import ./signature { Entry }
 
@@ -18,6 +20,17 @@ pub view SigningField() {
       on.compositionend={take_words()}
     />
   </label>
+}
+
+// What goes below the print if it's saved now.
+pub fn caption() -> Caption {
+  style = window.get_computed_style(field())
+  Caption {
+    title: session.show.setting.heading(),
+    words: unicode.trim(session.show.signature),
+    typeface: style.get_property_value("font-family"),
+    direction: if style.get_property_value("direction") == "rtl" { :rtl } else { :ltr },
+  }
 }
 
 fn field() -> HTMLInputElement { document.element("input#signature") }

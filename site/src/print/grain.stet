@@ -54,6 +54,16 @@ fn inked_share(tone: Tone, threshold: F64, noise: F64) -> F64 {
   share * (if noise > 0.975 { 0.5 } else { 1.0 - 0.1 * noise })
 }
 
+// How much ink a pixel of lettering takes, from 0 to 255. An emoji's colors become tints.
+pub fn ink_for(red: u8, green: u8, blue_level: u8, opacity: u8) -> u8 {
+  // Black is printed as it is, bare paper stays bare, and even white leaves a mark.
+  claim if red == 0 and green == 0 and blue_level == 0 { result == opacity }
+  claim opacity / 5 <= result <= opacity
+
+  paleness = (24 * Int(red) + 48 * Int(green) + 8 * Int(blue_level)) / 100
+  u8(opacity * (255 - paleness) / 255)
+}
+
 test "each tone is darker than the one before it" {
   piper = each(Piper.pink, Piper.blue)
   brightness = Tone.all.map(tone => tile(piper, tone, paper, 1.0).pixels.sum(level => Int(level)))

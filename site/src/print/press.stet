@@ -64,6 +64,29 @@ pub fn Press.print(self, pen: CanvasRenderingContext2D, stamps: [Stamp]) {
   }
 }
 
+// Prints what's on a stencil in one ink, `top` pixels down. Only its shading
+// is kept, or an emoji would bring colors of its own.
+pub fn Press.letter(
+  self,
+  pen: CanvasRenderingContext2D,
+  stencil: CanvasRenderingContext2D,
+  piper: Piper,
+  top: Int,
+) {
+  (width, height) = (stencil.canvas.width, stencil.canvas.height)
+  var pixels = stencil.get_image_data(0, 0, width, height).data.list()
+  for at in 0..pixels.size by 4 {
+    pixels[at + 3] = grain.ink_for(pixels[at], pixels[at + 1], pixels[at + 2], pixels[at + 3])
+  }
+
+  inked = new_canvas(width, height)
+  inked.put_image_data(ImageData(Uint8ClampedArray(pixels), width), 0, 0)
+  inked.global_composite_operation = :source_in
+  inked.fill_style = (if piper == :pink { @pink } else { @blue })[Int(Tone.double)]
+  inked.fill_rect(0, 0, width, height)
+  pen.draw_image(inked.canvas, 0, top)
+}
+
 // The halo is always wider than a pixel, or the soft edges of the two inks would blend into purple.
 fn Press.knock_out(self, pen: CanvasRenderingContext2D, stamp: Stamp, offset: F64) {
   halo = max(stamp.halo * @scale, 1.5)

@@ -5,6 +5,10 @@ import ./outline { box }
 pub const height = 1000.0
 pub const margin = 22.0
 
+// The margin clears a little more paper around itself, so the picture's sides are this far in.
+const margin_halo = 3.0
+pub const picture_inset = margin + margin_halo
+
 // The picture ends here, and the score is printed below it.
 pub const foot = 930.0
 
@@ -29,7 +33,7 @@ pub fn margins(width: F64) -> Stamp {
   drawing.fill(box(0, foot, width, height), :paper)
   drawing.fill(box(0, 0, margin, height), :paper)
   drawing.fill(box(width - margin, 0, width, height), :paper)
-  drawing.inked(:blue)
+  drawing.inked(:blue, halo: margin_halo)
 }
 
 expect across(200, 800, 500) == 400.0  // The sheet fills the box.

@@ -1,0 +1,97 @@
+#!/usr/bin/env node
+// Signs finished prints, and reads the strip of each saved file.
+import assert from "node:assert/strict";
+import { test } from "node:test";
+import { assertClear, openFinished } from "./signer.mjs";
+
+const laptop = { width: 1280, height: 800 };
+const titles = { lake: "The lake", salt_flat: "The salt flat", gorge: "The gorge" };
+
+// Saves the print, and also gives the text of each line that was written on it.
+async function saveAndRead({ run, save }) {
+  await run(() => {
+    window.lines = [];
+    window.fillText ??= CanvasRenderingContext2D.prototype.fillText;
+    CanvasRenderingContext2D.prototype.fillText = function (text, ...place) {
+      if (text) lines.push(text);
+      fillText.call(this, text, ...place);
+    };
+  });
+  return { ...(await save()), lines: await run(() => lines) };
+}
+
+for (const [setting, title] of Object.entries(titles)) {
+  test(`an empty field, or one of spaces, gives a strip with just "${title}"`, () =>
+    openFinished({ ...laptop, setting }, async (page) => {
+      const empty = await saveAndRead(page);
+      assert.deepEqual(empty.lines, [title]);
+      assert.deepEqual([empty.width, empty.height], [1280, 56]);
+      assert.deepEqual([empty.pink, empty.strays], [undefined, 0]);
+      assert(Math.abs(empty.blue.left - empty.edges[0]) <= 3);
+      for (const spaces of ["   ", "\u3000\u00a0 "]) {
+        await page.sign(spaces);
+        assert.deepEqual(await saveAndRead(page), empty);
+      }
+    }));
+}
+
+test("each save has the words of that moment, and the same picture above them", () =>
+  openFinished({ ...laptop, setting: "salt_flat" }, async (page) => {
+    const unsigned = await page.save();
+    for (const words of ["For Mum, from Inés", "Для Оли", "Anna<b>&", "a  b"]) {
+      await page.sign(`  ${words}  `);
+      const strip = await saveAndRead(page);
+      assert.deepEqual(strip.lines, ["The salt flat", words]);
+      assertClear(strip, words);
+      assert(Math.abs(strip.pink.right - strip.edges[1]) <= 2);
+      assert.deepEqual([strip.above, strip.blue], [unsigned.above, unsigned.blue]);
+    }
+
+    await page.sign("");
+    assert.deepEqual(await page.save(), unsigned);
+  }));
+
+test("the file is the same in an encore and after a reload", () =>
+  openFinished({ ...laptop, setting: "gorge" }, async (page) => {
+    await page.sign("Rosa");
+    const first = await saveAndRead(page);
+    assert.deepEqual(first.lines, ["The gorge", "Rosa"]);
+    await page.run((player) => (player.click("Listen"), player.wait(1000)));
+    assert.equal((await page.save()).checksum, first.checksum);
+    await page.reload();
+    await page.run((player) => (player.click("Carry on"), player.frame(0)));
+    assert.deepEqual(await saveAndRead(page), first);
+  }));
+
+const screens = {
+  "a phone": { width: 390, height: 800 },
+  "a sharp phone": { width: 390, height: 800, pixelRatio: 3 },
+  "a phone on its side": { width: 740, height: 340 },
+};
+
+const awkwardWords = {
+  wide: "﷽".repeat(40),
+  tall: `a${"\u0301".repeat(30)}`,
+  deep: `a${"\u0323".repeat(30)}`,
+  flat: "___",
+  emoji: "💜👨‍👩‍👧‍👦🇧🇴🤍".repeat(10),
+};
+
+for (const [name, screen] of Object.entries(screens)) {
+  test(`on ${name}, 40 Ws and other awkward words are whole and clear of the title`, () =>
+    openFinished({ ...screen, setting: "salt_flat" }, async (page) => {
+      await page.sign("W".repeat(45));
+      const strip = await saveAndRead(page);
+      assert.deepEqual(strip.lines, ["The salt flat", "W".repeat(40)]);
+      assertClear(strip, "Ws");
+      assert(strip.pink.left - strip.blue.right < strip.height / 2, "they're smaller than need be");
+      assert(strip.blue.bottom - strip.blue.top >= 12, "the title is too small to read");
+
+      for (const [kind, words] of Object.entries(awkwardWords)) {
+        await page.sign(words);
+        const awkward = await saveAndRead(page);
+        assert.equal(awkward.lines[1], words);
+        assertClear(awkward, kind);
+      }
+    }));
+}
