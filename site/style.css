@@ -150,15 +150,27 @@ footer > p {
 .signing input {
   flex: 1;
   width: 0;
-  height: 1.6rem;
+  height: auto;
   min-height: 0;
   padding: 0 0.4rem;
   border: 0;
   border-radius: 0;
   background: none;
   box-shadow: none;
-  color: var(--pink);
   font: inherit;
+  line-height: 1.6;
+}
+
+/* The filter turns black into the pink ink, and an emoji's colors into tints of that. */
+@media (forced-colors: none) {
+  .signing input {
+    color: black;
+    filter: url("#pink-ink");
+  }
+}
+
+.signing svg {
+  position: absolute;
 }
 
 footer:has(.signing) > p {

@@ -19,7 +19,18 @@ pub view SigningField() {
       on.input={take_words(is_composing: input_event(event.handle)?.is_composing == true)}
       on.compositionend={take_words()}
     />
+    <PinkInk/>
   </label>
+}
+
+// Shows the field's words as they'll be printed, by the same sum as `grain.ink_for`.
+view PinkInk() {
+  <svg aria-hidden="true" width="0" height="0">
+    <filter id="pink-ink" color-interpolation-filters="sRGB">
+      <feColorMatrix values="0 0 0 0 1  0 0 0 0 0.149  0 0 0 0 0.443  -0.24 -0.48 -0.08 0 1"/>
+      <feComposite operator="in" in2="SourceAlpha"/>
+    </filter>
+  </svg>
 }
 
 // What goes below the print if it's saved now.
