@@ -1,6 +1,7 @@
 import json
-import test_tabs { BrowserTab, css, wait }
+import test_tabs { BrowserTab, becomes_true, css, wait }
 import ./performance { Bookmark }
+import ./png
 import ./siku { Piper, Pitch }
 import ./sound/speaker { Speaker }
 import ./visiting { canvas, finished, progress, visit }
@@ -84,11 +85,31 @@ test "a full field turns down a key, and keeps its words and its caret" {
   expect tab.value("Sign it") == "😀".repeat(37) + "xyz"
 }
 
+// Saves a picture that's 400 pixels high, and gives the left and right halves of its strip.
+fn saved_strip(tab: BrowserTab) -> (List<u8>, List<u8>) {
+  earlier = tab.downloads().size
+  tab.click("Save print")
+  expect becomes_true(5s, () => tab.downloads().size > earlier)
+  image = png.decode(tab.downloads()[earlier].body)
+  stride = 4 * image.width
+  var left = List<u8>(), right = List<u8>()
+  for row in image.bytes[400 * stride..].chunks(stride) {
+    left.extend(row[..stride / 2])
+    right.extend(row[stride / 2..])
+  }
+
+  (left, right)
+}
+
+fn is_bare(pixels: [u8]) -> Bool { pixels.chunks(4).all(pixel => pixel == [250, 243, 228, 255]) }
+
 test "your words stay through an encore and a reload, and a new tune starts unsigned" {
   set_time_limit(5m)
-  tab = finished(:gorge)
+  tab = finished(:gorge, width: 640, height: 464)
   expect tab.value("Sign it") == ""
   tab.type("Sign it", "Rosa")
+  signed = saved_strip(tab)
+  expect not is_bare(signed.0) and not is_bare(signed.1)
   tab.click("Listen")
   wait(1s)
   expect tab.value("Sign it") == "Rosa"
@@ -97,7 +118,8 @@ test "your words stay through an encore and a reload, and a new tune starts unsi
   tab.set_frame_rate(4)
   expect tab.count(css("input")) == 0
   tab.click("Carry on")
-  expect tab.value("Sign it") == "Rosa"
+  expect tab.value("Sign it") == "Rosa" and saved_strip(tab) == signed
+  expect tab.downloads().all(file => file.name == "breathe-while-i-play-1.png")
   tab.click("New tune")
   tab.click("Keep it")
   expect tab.value("Sign it") == "Rosa"
@@ -105,5 +127,8 @@ test "your words stay through an encore and a reload, and a new tune starts unsi
   tab.click("Start again")
   expect tab.count(css("input")) == 0
   play_rounds(tab, 32)
-  expect tab.value("Sign it") == ""
+  unsigned = saved_strip(tab)
+  expect tab.value("Sign it") == "" and is_bare(unsigned.1) and unsigned.0 != signed.0
+  tab.close()
+  expect unsigned == saved_strip(finished(:lake, width: 640, height: 464))
 }
