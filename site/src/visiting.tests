@@ -26,9 +26,10 @@ pub fn start() -> BrowserTab {
   tab
 }
 
-// A whole tune that shares no moment, kept as it was before a print could be signed.
+// A whole tune, kept as it was before a print could be signed. Its 32 shared moments give it the
+// longest farewell.
 pub fn finished(setting: Setting, width: Int = 1280, height: Int = 800) -> BrowserTab {
-  kept = json.encode(playing.steady(setting, 1, 1600.0, 600, 900).bookmark())
+  kept = json.encode(playing.steady(setting, 1, 1600.0, 600, 900, shared: 200).bookmark())
   tab = open_blank_tab()
   tab.resize(width, height)
   tab.store(:tab, "bookmark", kept.replace(`,"signature":""`, ""), is_heard: false)
