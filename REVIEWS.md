@@ -55,3 +55,71 @@ These look deliberate, but could disappoint someone.
   that the field showed properly was printed wrongly. There were no Chinese, Japanese, Korean, Indic
   or Thai fonts to try.
 - The field and the buttons on 20 screens from 320 to 3,440 pixels wide, with the longest farewell.
+
+## 2027-01-08, of commit 161a218
+
+This second review left the field's limit alone, so the two bugs above still stand. It found four
+more. They were seen on the built page in Chromium, with its own clock, history and downloads, and
+with no GPU. The phones were emulated. The window is 1280 by 800 unless another size is given.
+
+### Bugs
+
+**1. Going Back to an earlier visit loses the place, and one note there wipes out a finished print.**
+- Input: play three rounds. In the same tab, go to another site, and then open the page's address
+  again. Press Carry on, finish the tune and sign it `Rosa`. Go Back twice, to the first visit, and
+  play one round. Go to another site, and open the page's address again.
+- Right answer: the finished, signed print, both after going Back and at the end. SPEC.md says that
+  she "never loses the place". README.md says that a print isn't lost by a slip, and that a tune
+  ends with its tab. New tune was never pressed.
+- What it did: Back showed 6 of 64 notes, under "Take your time. She is keeping the place." At the
+  end the tune had 8 notes, and the print and its words were gone, with no question asked. The print
+  does come back if you go Forward in place of leaving, or play nothing in the earlier visit.
+
+**2. After a reload on a phone or an upright tablet, the blue piper is missing.**
+- Input: at 390 by 800, play three rounds and reload. Look before pressing Carry on.
+- Right answer: both pipers, on either side of the sign. README.md says that "you stand where you
+  first did", and the words below the picture are "She has kept your place".
+- What it did: she wasn't in the picture at all. The pink piper stood alone in her place, past the
+  sign and cut by the right margin. It stayed so until Carry on, when both jumped to their places.
+  She's also missing with a finished tune, and at 768 by 1024. At 1280 by 800 both show, but stand
+  left of their places. No note is lost.
+
+**3. An arrow that's held as you leave the page stays held when you come back, and plays notes.**
+- Input: hold → during a tune, and press the mouse's Back button. Let go of → on the other page, and
+  press Forward. Move the pointer to the far left. Then hold ← for half a second, and let go.
+- Right answer: you sway back and she answers, as happens if you switch tabs with → held. README.md
+  says that only you start your notes.
+- What it did: with no key down, you blew until your air ran out, and the pointer couldn't sway you
+  back. Letting go of ← then leaned you in for a new note, which also ran out of air. Both print as
+  four-second breaths. Pressing → again freed it.
+
+**4. Save print does nothing if it's pressed again within about a second and a half.**
+- Input: sign a finished print `For An`, and press Save print. At once click in the field, type the
+  missing `a`, and press Save print again.
+- Right answer: a second file, which reads `For Ana`. The ticket says "I can change my words and
+  save again as often as I like".
+- What it did: one file came, just after the second press, so that it seemed to be that press's. It
+  read `For An`. Nothing showed that a save was under way. A second press was lost 0.9, 1.1 and 1.5
+  seconds after the first, and worked after 2, so it takes a quick hand.
+
+### For the owner to decide
+
+- **A reload turns the sound back on.** Someone who had turned it off hears their next note.
+- **Large text is cut off on a small screen.** With the browser's font size at 24 on a screen 390 by
+  700, the welcome loses the top of its title, and Save print and Sound run over the sides. At 320
+  by 256, which is a window of 1280 by 1024 zoomed to 400%, the welcome's title and first words are
+  off the top.
+
+### What else was tried, and held
+
+- A whole tune by repeating keys and another by touch, in real time. Each started 64 notes on the
+  speaker, and its encore gave the same 64, even with the screen turned and a save on the way. No
+  note was left sounding by Stop, by New tune during an encore, or by the end of the tune.
+- 15,000 generated prints, most of them on the narrowest sheet, with the shortest and longest
+  breaths mixed. Over a third of every mark showed, no small thing was half hidden, and no piece was
+  wholly covered by the rest of the landscape.
+- The pixels of 36 saved prints with the smallest marks, on four screens. Every mark was at least
+  40% purple. With no shared moment, screenshots of each place on those screens had no purple, so
+  the browser's scaling added none.
+- Playing on and reloading with a bookmark's clock at 25 days, 50 days and 35 years. Switching tabs
+  during a note. The welcome and New tune's question in forced colors and on small screens.
