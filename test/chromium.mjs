@@ -1,11 +1,13 @@
 // Opens the built site in Chromium, for the scripts beside this file. They check what a page test
-// can't reach: the sound, all the pixels of a frame, and a 2D canvas that loses its GPU.
+// can't reach: the sound, all the pixels of a frame, a 2D canvas that loses its GPU, and a visit
+// that the browser keeps alive in its history.
 import { spawn } from "node:child_process";
 import { once } from "node:events";
 import { mkdtemp, readFile, rm } from "node:fs/promises";
 import { createServer } from "node:http";
 import { tmpdir } from "node:os";
 import { extname, join } from "node:path";
+import { setTimeout as sleep } from "node:timers/promises";
 
 const contentTypes = { ".html": "text/html", ".js": "text/javascript", ".css": "text/css" };
 const softwareGpu = [
@@ -27,7 +29,8 @@ export function visit(screen, steps, input) {
 }
 
 // Calls `use` once the welcome has been drawn. It's given `send`, for a command of the DevTools
-// protocol, `run`, which takes steps and their input as `visit` does, and `reload`.
+// protocol, `run`, which takes steps and their input as `visit` does, and `reload`, which opens the
+// page's address. `leave` opens another site, and `go` takes a number of steps forward or back.
 export async function open(options, use) {
   const { width, height, pixelRatio = 1, seed = 1, setting = "lake", hasGpu = false } = options;
   const server = await serve(process.env.SITE);
@@ -55,13 +58,39 @@ export async function open(options, use) {
       return result.value;
     }
 
+    // A script fails if its page goes while it's running.
+    async function arriveAt(url) {
+      const shown = () => run((player) => player.isShown && location.href).catch(() => false);
+      for (let tries = 0; (await shown()) !== url; tries++) {
+        if (tries === 3000) throw new Error(`${url} never opened`);
+        await sleep(10);
+      }
+    }
+
+    async function navigate(url) {
+      await send("Page.navigate", { url });
+      await arriveAt(url);
+    }
+
     const reload = async () => {
-      await send("Page.navigate", { url: `http://127.0.0.1:${server.address().port}/` });
+      await navigate(`http://127.0.0.1:${server.address().port}/`);
       await run((player) => player.frame(0));
     };
 
+    // To the browser, the same server under another name is another site.
+    const leave = () => navigate(`http://localhost:${server.address().port}/elsewhere`);
+
+    async function go(steps) {
+      for (let step = 0; step < Math.abs(steps); step++) {
+        const { currentIndex, entries } = await send("Page.getNavigationHistory");
+        const { id, url } = entries[currentIndex + Math.sign(steps)];
+        await send("Page.navigateToHistoryEntry", { entryId: id });
+        await arriveAt(url);
+      }
+    }
+
     await reload();
-    return await use({ send, run, reload });
+    return await use({ send, run, reload, leave, go });
   } finally {
     await browser.close();
     server.close();
@@ -71,6 +100,7 @@ export async function open(options, use) {
 async function serve(folder) {
   const server = createServer(async (request, response) => {
     const path = new URL(request.url, "http://site").pathname.replace(/^\/$/, "/index.html");
+    if (path === "/elsewhere") return response.end("<!doctype html>Another site");
     const body = await readFile(join(folder, path)).catch(() => undefined);
     response.writeHead(body ? 200 : 404, { "content-type": contentTypes[extname(path)] ?? "" });
     response.end(body);

@@ -2,6 +2,7 @@
 // and the loudspeaker, so that a performance is the same on a machine of any speed.
 class Player {
   now = 0;
+  isShown = false;
   #frameCallbacks = [];
   #tape;
   #LiveAudio = window.AudioContext;
@@ -18,6 +19,8 @@ class Player {
       return array;
     };
     delete window.AudioContext;
+    addEventListener("pageshow", () => (this.isShown = true));
+    addEventListener("pagehide", () => (this.isShown = false));
   }
 
   get canvas() {
