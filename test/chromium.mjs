@@ -19,6 +19,12 @@ const softwareGpu = [
 
 export const settings = ["lake", "salt_flat", "gorge"];
 
+// Gives a function that draws a whole number below its limit, the same way on every run.
+export function draws(seed) {
+  let state = 7919 * seed;
+  return (limit) => Math.floor(((state = (state * 48271) % 0x7fffffff) / 0x7fffffff) * limit);
+}
+
 // Runs `steps` inside the page, where it's passed the Player of player.js and then `input`.
 // It can use nothing else from the script that it's written in.
 export function visit(screen, steps, input) {
@@ -78,7 +84,8 @@ export async function open(options, use) {
     };
 
     // To the browser, the same server under another name is another site.
-    const leave = () => navigate(`http://localhost:${server.address().port}/elsewhere`);
+    const leave = (host = "localhost") =>
+      navigate(`http://${host}:${server.address().port}/elsewhere`);
 
     async function go(steps) {
       for (let step = 0; step < Math.abs(steps); step++) {

@@ -25,7 +25,7 @@ export function openFinished(options, use) {
 }
 
 // This is a bookmark from before prints were signed. Its notes share no moment.
-function keepWholeTune(_, setting) {
+export function keepWholeTune(_, setting) {
   const notes = (delay, spot) =>
     Array.from({ length: 32 }, (_, round) => {
       const start = 2000 * round + delay;
