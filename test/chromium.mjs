@@ -36,7 +36,7 @@ export function visit(screen, steps, input) {
 
 // Calls `use` once the welcome has been drawn. It's given `send`, for a command of the DevTools
 // protocol, `run`, which takes steps and their input as `visit` does, and `reload`, which opens the
-// page's address. `leave` opens another site, and `go` takes a number of steps forward or back.
+// page's address. `leave` opens another site, and `go` jumps that many entries forward or back.
 export async function open(options, use) {
   const { width, height, pixelRatio = 1, seed = 1, setting = "lake", hasGpu = false } = options;
   const server = await serve(process.env.SITE);
@@ -88,12 +88,13 @@ export async function open(options, use) {
       navigate(`http://${host}:${server.address().port}/elsewhere`);
 
     async function go(steps) {
-      for (let step = 0; step < Math.abs(steps); step++) {
-        const { currentIndex, entries } = await send("Page.getNavigationHistory");
-        const { id, url } = entries[currentIndex + Math.sign(steps)];
-        await send("Page.navigateToHistoryEntry", { entryId: id });
-        await arriveAt(url);
-      }
+      const { currentIndex, entries } = await send("Page.getNavigationHistory");
+      const { id, url } = entries[currentIndex + steps];
+
+      // The entry that's being left may have the same address.
+      await run((player) => (player.isShown = false));
+      await send("Page.navigateToHistoryEntry", { entryId: id });
+      await arriveAt(url);
     }
 
     await reload();

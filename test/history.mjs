@@ -44,6 +44,11 @@ async function openAgain({ leave, reload }) {
   await reload();
 }
 
+async function twice({ go }, step) {
+  await go(step);
+  await go(step);
+}
+
 test("going Back to an earlier visit finds the print that was finished and signed since", () =>
   open(laptop, async (page) => {
     await click(page, "Begin");
@@ -53,7 +58,7 @@ test("going Back to an earlier visit finds the print that was finished and signe
     await play(page, 29);
     await wait(page, 6000);
     await sign(page, "Rosa");
-    await page.go(-2);
+    await twice(page, -1);
     assert.deepEqual(await look(page), { place: "lake", notes: 64, isWaiting: true });
 
     const signed = { place: "lake", notes: 64, isWaiting: false, words: "Rosa" };
@@ -77,12 +82,85 @@ test("a new tune is found by going Back, and what's added to it there by going F
     await openAgain(page);
     for (const label of ["Carry on", "New tune", "Start again"]) await click(page, label);
     await play(page, 1);
-    await page.go(-2);
+    await twice(page, -1);
     assert.deepEqual(await look(page), { place: "salt flat", notes: 2, isWaiting: true });
     await click(page, "Carry on");
     await play(page, 1);
-    await page.go(2);
+    await twice(page, 1);
     assert.deepEqual(await look(page), { place: "salt flat", notes: 4, isWaiting: true });
+  }));
+
+test("a visit carries on as it was if the tune hasn't changed since", () =>
+  open(laptop, async (page) => {
+    await click(page, "Begin");
+    await play(page, 1);
+    await openAgain(page);
+    await page.go(-2);
+    assert.deepEqual(await look(page), { place: "lake", notes: 2, isWaiting: false });
+  }));
+
+test("a visit carries on with the notes that the browser refused to store", () =>
+  open(laptop, async (page) => {
+    await click(page, "Begin");
+    await play(page, 1);
+    await page.run(fillStorage);
+    await play(page, 2);
+    await openAgain(page);
+    await click(page, "Carry on");
+    await play(page, 1);
+    await page.go(-2);
+    assert.deepEqual(await look(page), { place: "lake", notes: 6, isWaiting: false });
+  }));
+
+function fillStorage() {
+  for (let size = 2 ** 23; size >= 1; size /= 2) {
+    try {
+      sessionStorage.padding = (sessionStorage.padding ?? "") + "x".repeat(size);
+    } catch {
+      // There may be room for less.
+    }
+  }
+}
+
+test("a visit that's overtaken drops its question and its ink, and looks as after a reload", () =>
+  open(laptop, async (page) => {
+    const picture = () => page.run((player) => player.canvas.toDataURL());
+    await page.run(keepWholeTune, "lake");
+    await page.reload();
+    for (const label of ["Carry on", "Listen", "New tune"]) await click(page, label);
+    await wait(page, 2000);
+    await openAgain(page);
+    await page.run(() => (sessionStorage.bookmark = sessionStorage.bookmark.replaceAll(".4", ".1")));
+    await page.reload();
+    const reloaded = await picture();
+    await page.go(-2);
+    await wait(page, 500);
+    assert(await page.run((player) => player.now > 2000), "the visit wasn't kept alive");
+    assert.equal(await page.run(() => document.querySelector("dialog[open]")), null);
+    assert((await picture()) === reloaded, "the picture differs");
+  }));
+
+test("a duplicate of the tab has a tune of its own", () =>
+  open(laptop, async (page) => {
+    await click(page, "Begin");
+    await play(page, 1);
+    await page.reload();
+    const duplicate = "window.other = window.open(location.href), 0";
+    await page.send("Runtime.evaluate", { expression: duplicate, userGesture: true });
+    await page.run(async () => {
+      for (const label of ["Carry on", "New tune", "Start again"]) {
+        const find = () =>
+          [...other.document.querySelectorAll("button")].find((it) => it.textContent === label);
+        while (!find()) await new Promise((resolve) => setTimeout(resolve, 10));
+        find().click();
+      }
+      while (!other.sessionStorage.bookmark.includes("salt_flat")) {
+        await new Promise((resolve) => setTimeout(resolve, 10));
+      }
+      other.close();
+    });
+    await page.reload();
+    assert.deepEqual(await look(page), { place: "lake", notes: 2, isWaiting: true });
   }));
 
 const nextPlace = { lake: "salt flat", "salt flat": "gorge", gorge: "lake" };

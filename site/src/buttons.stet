@@ -15,6 +15,13 @@ action ask_for_new_tune() {
   if session.is_blank() or await is_sure_to_leave() { session.start_new_tune() }
 }
 
+// The question was about the performance that was given up.
+task drop_question_when_overtaken {
+  restart on session.times_overtaken
+
+  ask_for_new_tune.stop()
+}
+
 // This asks even after a save, since a page can't tell whether its download was kept.
 fn is_sure_to_leave() -> Bool {
   (title, reminder, decline) = if session.show.duet.is_finished() {

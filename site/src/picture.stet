@@ -11,6 +11,13 @@ const longest_frame = 250
 // A browser that loses its GPU wipes every canvas, including the easel's plates and inks.
 var is_wiped = false
 
+// The plates have the ink of the performance that was given up.
+task wipe_when_overtaken {
+  restart on session.times_overtaken
+
+  @is_wiped = true
+}
+
 fn animate(canvas: HTMLCanvasElement) {
   canvas.on_contextrestored(_ => @is_wiped = true)
   var stand = set_up(canvas)

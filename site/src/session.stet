@@ -2,6 +2,7 @@
 import storage
 import ./controls { Arrow, Controls }
 import ./encore
+import ./handover
 import ./performance { Bookmark, Performance }
 import ./setting { Setting }
 
@@ -22,11 +23,33 @@ task keep_the_place {
   restart on @bookmark
 
   @kept.set(@bookmark)
+  handover.give(@bookmark)
 }
 
 pub var has_begun = false
 
-pub var show = @kept.value.resume(first_width) else first_tune(@kept.value.setting)
+pub var show = opened_at(handover.latest() else @kept.value)
+
+// How often this visit has given up its own performance for another visit's.
+pub var times_overtaken = 0
+
+// Back or Forward may bring back a visit that the browser has kept alive. If its last notes
+// couldn't be stored, no other visit has had them.
+task catch_up_on_return {
+  loop {
+    await Window.wait_for(["pageshow"])
+    latest = handover.latest() else continue
+    if latest == @bookmark or @kept.has_failed { continue }
+    @show = opened_at(latest)
+    @replay = none
+    @has_begun = false
+    @times_overtaken += 1
+  }
+}
+
+fn opened_at(place: Bookmark) -> Performance {
+  place.resume(first_width) else first_tune(place.setting)
+}
 
 // A blank sheet keeps its setting through a reload, and a new tab may have any.
 fn first_tune(earlier: Setting?) -> Performance {
