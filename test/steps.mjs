@@ -1,0 +1,32 @@
+// What a player does and sees. Each takes the page that chromium.mjs opens.
+export const click = ({ run }, label) =>
+  run((player, label) => (player.click(label), player.frame(0)), label);
+
+export const play = ({ run }, rounds) =>
+  run(async (player, rounds) => {
+    for (let round = 0; round < rounds; round++) {
+      player.point(30);
+      await player.wait(250);
+      player.point(-170);
+      await player.wait(750);
+    }
+  }, rounds);
+
+export const key = ({ send }, type, key) => send("Input.dispatchKeyEvent", { type, key });
+
+export const wait = ({ run }, milliseconds) => run((player, time) => player.wait(time), milliseconds);
+
+export async function sign({ send, run }, text) {
+  await run(() => (document.querySelector("input").focus(), document.execCommand("selectAll")));
+  await send("Input.insertText", { text });
+}
+
+// `words` is left out unless the field is on the page.
+export const look = ({ run }) =>
+  run(async (player) => {
+    await player.frame(0);
+    const [, place, notes] = player.description.match(/ the (.+), with (\d+) of 64/);
+    const isWaiting = Boolean(document.querySelector(".welcome"));
+    const field = document.querySelector("input");
+    return { place, notes: Number(notes), isWaiting, ...(field && { words: field.value }) };
+  });
