@@ -25,6 +25,16 @@ pub type Performance {
   // Where each piper stood to play each round, as a share of the sheet's width.
   spots: Map<(Piper, Int), F64> = Map(),
 }
+  // The pipers' bodies are always where they stand, whether or not any time has passed.
+  claim @pink.x == @walk.you
+  claim identical(@blue.x, her_place(@walk, @blue.resting))
+
+// She leaves her own place to rest against your shoulder.
+fn her_place(walk: Walk, resting: F64) -> F64 {
+  claim if resting == 0.0 { result == walk.her }
+
+  mix(walk.her, walk.you + resting_gap, resting)
+}
 
 pub fn Performance.new(seed: Int, width: F64, setting: Setting = :lake) -> Performance {
   // A new tune starts unsigned.
@@ -170,7 +180,7 @@ pub fn Performance.advance(edit self, elapsed: Tick, aim: Aim) {
   heading = if @duet.is_finished() { Aim.stroll_home } else { aim }
   @walk.advance(seconds, heading, is_shoulder_to_shoulder(@duet))
   @duet.advance(elapsed, @walk.stance)
-  @move_bodies(seconds)
+  move_bodies(edit @pink, edit @blue, @walk, @duet, seconds)
   for piper in Piper.all {
     if @duet.sounding(piper) is none { continue }
     @spots[(piper, @duet.breaths(piper).size - 1)] = @pose(piper).x / @walk.width
@@ -182,14 +192,13 @@ spec fn is_kept(before: Performance, after: Performance, piper: Piper, round: In
     and identical(after.spots.get((piper, round)), before.spots.get((piper, round)))
 }
 
-fn Performance.move_bodies(edit self, seconds: F64) {
-  @pink.follow(@duet, :pink, seconds)
-  @blue.follow(@duet, :blue, seconds)
+fn move_bodies(edit pink: Pose, edit blue: Pose, walk: Walk, duet: Duet, seconds: F64) {
+  pink.follow(duet, :pink, seconds)
+  blue.follow(duet, :blue, seconds)
 
   // They rock together, so she leans back as you lean in. At rest, each leans on the other.
-  apart = min((@walk.gap() - closest_gap) / (away_gap - closest_gap), 1.0)
-  resting = @blue.resting
-  @pink.move_to(@walk.you, mix(mix(0.24, -0.1, apart), 0.05, resting), seconds)
-  her_place = mix(@walk.her, @walk.you + resting_gap, resting)
-  @blue.move_to(her_place, mix(mix(-0.12, 0.13, apart), 0.13, resting), seconds)
+  apart = min((walk.gap() - closest_gap) / (away_gap - closest_gap), 1.0)
+  resting = blue.resting
+  pink.move_to(walk.you, mix(mix(0.24, -0.1, apart), 0.05, resting), seconds)
+  blue.move_to(her_place(walk, resting), mix(mix(-0.12, 0.13, apart), 0.13, resting), seconds)
 }
