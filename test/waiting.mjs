@@ -74,7 +74,9 @@ const findPipers = ({ run }) =>
     });
 
     const pipers = boxes.slice(0, boxes.findIndex(({ left, top }) => left === 0 && top === 0));
-    const isFoot = ({ top, left, right }) => top > 815 && right - left < 50;
+
+    // A lowered hand comes as far down as a foot, but it's narrower.
+    const isFoot = ({ top, left, right }) => top > 815 && right - left > 30 && right - left < 50;
     const feet = pipers.filter(isFoot);
     const [hers, yours] = [feet[0], feet.at(-2)].map((foot) => pipers.indexOf(foot));
     const measure = (parts) => ({

@@ -102,6 +102,7 @@ pub fn Performance.from_the_top(take self, gap: F64) -> Performance {
   @duet = Duet(@duet.tune)
   @spots = Map()
   @walk.stand_apart(gap)
+  (@pink.x, @blue.x) = (@walk.you, her_place(@walk, @blue.resting))
   self
 }
 
@@ -145,6 +146,7 @@ pub fn Performance.fit_to(edit self, width: F64) {
   claim @signature == old @signature
 
   @walk.fit_to(width)
+  (@pink.x, @blue.x) = (@walk.you, her_place(@walk, @blue.resting))
 }
 
 pub fn Performance.advance(edit self, elapsed: Tick, aim: Aim) {
