@@ -2,23 +2,10 @@
 // Signs finished prints, and reads the strip of each saved file.
 import assert from "node:assert/strict";
 import { test } from "node:test";
-import { assertClear, openFinished } from "./signer.mjs";
+import { assertClear, openFinished, saveAndRead } from "./signer.mjs";
 
 const laptop = { width: 1280, height: 800 };
 const titles = { lake: "The lake", salt_flat: "The salt flat", gorge: "The gorge" };
-
-// Saves the print, and also gives the text of each line that was written on it.
-async function saveAndRead({ run, save }) {
-  await run(() => {
-    window.lines = [];
-    window.fillText ??= CanvasRenderingContext2D.prototype.fillText;
-    CanvasRenderingContext2D.prototype.fillText = function (text, ...place) {
-      if (text) lines.push(text);
-      fillText.call(this, text, ...place);
-    };
-  });
-  return { ...(await save()), lines: await run(() => lines) };
-}
 
 for (const [setting, title] of Object.entries(titles)) {
   test(`an empty field, or one of spaces, gives a strip with just "${title}"`, () =>

@@ -24,6 +24,19 @@ export function openFinished(options, use) {
   });
 }
 
+// Saves the print, and also gives the text of each line that was written on it.
+export async function saveAndRead({ run, save }) {
+  await run(() => {
+    window.lines = [];
+    window.fillText ??= CanvasRenderingContext2D.prototype.fillText;
+    CanvasRenderingContext2D.prototype.fillText = function (text, ...place) {
+      if (text) lines.push(text);
+      fillText.call(this, text, ...place);
+    };
+  });
+  return { ...(await save()), lines: await run(() => lines) };
+}
+
 // This is a bookmark from before prints were signed. Its notes share no moment.
 export function keepWholeTune(_, setting) {
   const notes = (delay, spot) =>
@@ -79,4 +92,26 @@ export function assertClear({ blue, pink, edges, height, strays }, name) {
   assert(pink.right <= edges[1] + 2 && pink.right >= edges[1] - slack, message);
   assert(pink.left - blue.right >= slack, message);
   for (const ink of [blue, pink]) assert(ink.top > 0 && ink.bottom < height, message);
+}
+
+export const readField = (run) =>
+  run(async (player) => {
+    await player.frame(16);
+    const { value, selectionEnd } = document.querySelector("input");
+    return { value, caret: selectionEnd, kept: JSON.parse(sessionStorage.bookmark).signature };
+  });
+
+export const moveCaret = (run, place) =>
+  run((_, at) => document.querySelector("input").setSelectionRange(at, at), place);
+
+export const command = (send, name) =>
+  send("Input.dispatchKeyEvent", { type: "keyDown", commands: [name] });
+
+export async function paste({ send, run }, text) {
+  await run((_, text) => {
+    const copy = (event) => (event.preventDefault(), event.clipboardData.setData("text", text));
+    document.addEventListener("copy", copy, { once: true });
+  }, text);
+  await command(send, "copy");
+  await command(send, "paste");
 }

@@ -3,7 +3,7 @@
 // composes words, as a phone's does.
 import assert from "node:assert/strict";
 import { test } from "node:test";
-import { openFinished } from "./signer.mjs";
+import { command, moveCaret, openFinished, paste, readField } from "./signer.mjs";
 
 const laptop = { width: 1280, height: 800 };
 
@@ -75,28 +75,6 @@ async function shadeBoth(player, screenshot) {
   }
 
   return { shown: shade(shot, 0, 0), printed: shade(file, Math.floor(file.width / 2), top) };
-}
-
-const readField = (run) =>
-  run(async (player) => {
-    await player.frame(16);
-    const { value, selectionEnd } = document.querySelector("input");
-    return { value, caret: selectionEnd, kept: JSON.parse(sessionStorage.bookmark).signature };
-  });
-
-const moveCaret = (run, place) =>
-  run((_, at) => document.querySelector("input").setSelectionRange(at, at), place);
-
-const command = (send, name) =>
-  send("Input.dispatchKeyEvent", { type: "keyDown", commands: [name] });
-
-async function paste({ send, run }, text) {
-  await run((_, text) => {
-    const copy = (event) => (event.preventDefault(), event.clipboardData.setData("text", text));
-    document.addEventListener("copy", copy, { once: true });
-  }, text);
-  await command(send, "copy");
-  await command(send, "paste");
 }
 
 test("a word that's being composed is only cut to the limit once it's finished", () =>
