@@ -3,7 +3,8 @@
 // before they're finished.
 import assert from "node:assert/strict";
 import { test } from "node:test";
-import { command, moveCaret, openFinished, readField, saveAndRead } from "./signer.mjs";
+import { draws } from "./chromium.mjs";
+import { command, moveCaret, openFinished, paste, readField, saveAndRead } from "./signer.mjs";
 
 const phone = { width: 390, height: 800 };
 
@@ -66,3 +67,44 @@ for (const [name, enter] of Object.entries(cases)) {
       }
     }));
 }
+
+const select = ({ run }, start, end) =>
+  run((_, range) => document.querySelector("input").setSelectionRange(...range), [start, end]);
+
+// There are few of these, so that what's added often looks like what's beside it.
+const characters = ["a", "a", "b", " ", "e\u0301", "🇧🇴"];
+
+test("however words are added and wherever the caret goes, just their end is cut", () =>
+  openFinished(phone, async (page) => {
+    const { send, run } = page;
+    const draw = draws(1);
+    const drawWords = (count) => Array.from({ length: count }, () => characters[draw(6)]);
+    for (let round = 0; round < 80; round++) {
+      const [earlier, added] = [drawWords(40 - draw(4)), drawWords(1 + draw(7))];
+      const start = draw(earlier.length + 1);
+      const [before, after] = [earlier.slice(0, start), earlier.slice(start + draw(2) * draw(4))];
+      const room = 40 - before.length - after.length;
+      const words = [...before, ...added.slice(0, room), ...after].join("");
+      const way = ["type", "paste", "commit", "leave", "leave"][draw(5)];
+      const story = JSON.stringify([way, ...[before, added, after].map((part) => part.join(""))]);
+
+      await page.sign(earlier.join(""));
+      await select(page, before.join("").length, earlier.join("").length - after.join("").length);
+      if (way === "paste") await paste(page, added.join(""));
+      if (way === "commit" || way === "leave") {
+        for (let size = 1 + draw(added.length); size <= added.length; size++) {
+          await compose(page, added.slice(0, size).join(""));
+          if (draw(2)) await moveCaret(run, [...before, ...after].slice(draw(41)).join("").length);
+        }
+
+        // The keyboard isn't interrupted, but a reload now would give the words that fit.
+        const { value, kept } = await readField(run);
+        assert.deepEqual([value, kept], [[...before, ...added, ...after].join(""), words], story);
+      }
+
+      if (way === "type" || way === "commit") await send("Input.insertText", { text: added.join("") });
+      if (way === "leave") await run(() => document.activeElement.blur());
+      const { value, kept } = await readField(run);
+      assert.deepEqual([value, kept], [words, words], story);
+    }
+  }));
