@@ -54,6 +54,13 @@ const cases = {
     await command(page.send, "moveToEndOfLine");
     return "For dMum and Dad, with all my love, Rosa";
   },
+  "a Backspace earlier in the line": async (page) => {
+    await page.sign("For Mum and Dad, with all my love from ");
+    await compose(page, "Rosa");
+    await moveCaret(page.run, 16);
+    await command(page.send, "deleteBackward");
+    return "For Mum and Dad with all my love from R";
+  },
 };
 
 for (const [name, enter] of Object.entries(cases)) {
@@ -85,12 +92,13 @@ test("however words are added and wherever the caret goes, just their end is cut
       const [before, after] = [earlier.slice(0, start), earlier.slice(start + draw(2) * draw(4))];
       const room = 40 - before.length - after.length;
       const words = [...before, ...added.slice(0, room), ...after].join("");
+      const text = added.join("");
       const way = ["type", "paste", "commit", "leave", "leave"][draw(5)];
       const story = JSON.stringify([way, ...[before, added, after].map((part) => part.join(""))]);
 
       await page.sign(earlier.join(""));
       await select(page, before.join("").length, earlier.join("").length - after.join("").length);
-      if (way === "paste") await paste(page, added.join(""));
+      if (way === "paste") await paste(page, text);
       if (way === "commit" || way === "leave") {
         for (let size = 1 + draw(added.length); size <= added.length; size++) {
           await compose(page, added.slice(0, size).join(""));
@@ -102,7 +110,7 @@ test("however words are added and wherever the caret goes, just their end is cut
         assert.deepEqual([value, kept], [[...before, ...added, ...after].join(""), words], story);
       }
 
-      if (way === "type" || way === "commit") await send("Input.insertText", { text: added.join("") });
+      if (way === "type" || way === "commit") await send("Input.insertText", { text });
       if (way === "leave") await run(() => document.activeElement.blur());
       const { value, kept } = await readField(run);
       assert.deepEqual([value, kept], [words, words], story);

@@ -41,6 +41,8 @@ fn is_sure_to_leave() -> Bool {
 action save_print() {
   skip if running
 
+  // Not every browser takes the focus from the field when a button is pressed.
+  signing.end_edit()
   name = "breathe-while-i-play-{session.show.seed}.png"
   fit = easel.measure(document.element("canvas#picture"))
   canvas = easel.fair_copy(session.show, fit, signing.caption())

@@ -1,11 +1,12 @@
 // One playing of one tune. It joins the walk to the duet, and moves the pipers' bodies to match.
 import json { Json }
+import unicode
 import ./drift
 import ./duet { Duet, Span, Tick }
 import ./pose { Pose, is_shoulder_to_shoulder }
 import ./print/outline { mix }
 import ./setting { Setting }
-import ./signature { Entry }
+import ./signature
 import ./siku { Piper }
 import ./tune
 import ./walk { Aim, Walk, away_gap, closest_gap, resting_gap }
@@ -91,7 +92,7 @@ pub fn Bookmark.resume(self, width: F64) -> Performance? {
   show.duet = try duet.resumed(show.duet.tune, spans(@calls), spans(@answers), now)
   for round, note in @calls { show.spots[(Piper.pink, round)] = note.spot }
   for round, note in @answers { show.spots[(Piper.blue, round)] = note.spot }
-  show.sign(Entry { before: @signature }.limited().text())
+  show.sign(unicode.first_graphemes(@signature, signature.longest))
   show
 }
 

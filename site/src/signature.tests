@@ -2,14 +2,14 @@ test "a long paste keeps its first 40 characters, however many code points each 
   character =
     each("W", "Ж", "e\u{301}", "😀", "👍🏽", "🇧🇴", "👨‍👩‍👧‍👦", "1️⃣", "กี่", "\u{1112}\u{1161}\u{11ab}")
   count = each(0, 39, 40, 41, 45)
-  kept = Entry { before: character.repeat(count) }.limited()
-  expect kept == Entry { before: character.repeat(min(count, 40)) }
+  kept = Entry { middle: character.repeat(count) }.limited()
+  expect kept == Entry { middle: character.repeat(min(count, 40)) }
 }
 
 test "a paste into the middle is cut to the room that's left" {
   (start, end) = ("a".repeat(20), "z".repeat(18))
-  expect Entry { before: start + "12345", after: end }.limited()
-    == Entry { before: start + "12", after: end }
+  expect Entry { before: start, middle: "12345", after: end }.limited()
+    == Entry { before: start, middle: "12", after: end }
 }
 
 // These join up in many ways, such as into flags, families and conjuncts.
@@ -36,7 +36,37 @@ test "whatever is put in, there are at most 40 characters, and the earlier words
 ) {
   before = joined(start[..min(start.size, 20)])
   after = joined(end[..min(end.size, 20)])
-  kept = Entry { before: before + joined(addition).repeat(times), after }.limited()
+  kept = Entry { before, middle: joined(addition).repeat(times), after }.limited()
+    else panic("the earlier words fit")
   expect unicode.grapheme_count(kept.text()) <= 40
-  expect kept.before.starts_with(before) and kept.after == after
+  expect kept.before == before and kept.after == after
+}
+
+// What's kept of a field that has room for one more character, after each of its changes. In each,
+// a bar stands at the caret, or at both ends of the selection.
+fn kept_after(start: Str, changes: [Str]) -> Text {
+  padding = ".".repeat(39 - unicode.grapheme_count(start.replace("|", "")))
+  var typing = Edit(at_bars(padding + start))
+  for change in changes { typing.follow(at_bars(padding + change)) }
+  typing.kept.text().replace(".", "")
+}
+
+fn at_bars(words: Str) -> Entry {
+  parts = words.split('|').list()
+  middle = if parts.size == 3 { parts[1] } else { "" }
+  Entry { before: parts[0], middle, after: parts[parts.size - 1] }
+}
+
+test "a new word is told from earlier ones that look like it" {
+  expect kept_after("For |Mum", ["For M|Mum", "For Mum |Mum"]) == "For MMum"
+  expect kept_after("For |Mum", ["For |my Mum"]) == "For mMum"
+  expect kept_after("For |Dad|!", ["For Grandad|!"]) == "For Gran!"
+}
+
+test "a keyboard that takes up an earlier word again loses none of it to the limit" {
+  expect kept_after("|Rosa|!", ["Roxy|sa!"]) == "Roxsa!"
+  expect kept_after("Rosa|!", ["Roxy|sa!"]) == "Roxsa!"
+  expect kept_after("Ro|sa!", ["Roxy|sa!", "Roxysz|a!"]) == "Roxsa!"
+  expect kept_after("Rosa|!", ["Ros|!", "Rosemary|!"]) == "Rosem!"
+  expect kept_after("Mum|!", ["Mother|!"]) == "Mum!"
 }

@@ -3,7 +3,11 @@ import browser
 import unicode
 import ./print/caption { Caption }
 import ./session
-import ./signature { Entry }
+import ./signature { Edit, Entry }
+
+// A keyboard that composes a word may pass the limit on its way, and mustn't be interrupted. So the
+// print is signed with what fits, and the field catches up when the edit ends.
+var typing = Edit(Entry {})
 
 // A fixed maxlength won't do, since it counts UTF-16 units, and one emoji may have 15 of those.
 pub view SigningField() {
@@ -14,10 +18,11 @@ pub view SigningField() {
       dir="auto"
       autocomplete="off"
       spellcheck="false"
-      value={session.show.signature}
+      on.mount={fill_in(session.show.signature)}
+      on.compositionstart={end_edit()}
       on.beforeinput={if input_event(event.handle) is some(coming) { make_room(coming) }}
       on.input={take_words(is_composing: input_event(event.handle)?.is_composing == true)}
-      on.compositionend={take_words()}
+      on.compositionend={end_edit()}
     />
     <PinkInk/>
   </label>
@@ -48,35 +53,59 @@ fn field() -> HTMLInputElement { document.element("input#signature") }
 
 fn input_event(handle: EventHandle) -> InputEvent? { browser.event_of(handle)?.as<InputEvent>() }
 
-// The field's words, parted at a place that's counted in UTF-16 units.
-fn parted_at(caret: Int?) -> Entry {
-  words = field().value
-  before = String.slice(words, 0, caret else panic("a text field has a caret"))
-  Entry { before, after: words[before.size..] }
+// The field's words, parted around its selection.
+fn entry() -> Entry {
+  (words, (start, end)) = (field().value, selection())
+  Entry {
+    before: String.slice(words, 0, start),
+    middle: String.slice(words, start, end),
+    after: String.slice(words, end, words.utf16_size()),
+  }
+}
+
+// These are counted in UTF-16 units.
+fn selection() -> (Int, Int) {
+  (some(start), some(end)) =
+    (field().selection_start, field().selection_end) else panic("a text field has a caret")
+  (start, end)
+}
+
+fn fill_in(words: Str) {
+  field().value = words
+  @typing = Edit(entry())
 }
 
 // Has the browser cut what's about to be typed or pasted, since a cut of ours would wipe out Undo.
 fn make_room(coming: InputEvent) {
-  field().remove_attribute("maxlength")
+  if coming.is_composing { return }
+  end_edit()
   if coming.input_type is not "insertText" | "insertFromPaste" { return }
-  addition = coming.data else return
-  entry = Entry {
-    before: parted_at(field().selection_start).before + addition,
-    after: parted_at(field().selection_end).after,
+  wanted = Entry { ..entry(), middle: coming.data else return }
+  if wanted.limited() is some(kept) and kept != wanted {
+    field().max_length = kept.text().utf16_size()
   }
-
-  kept = entry.limited()
-  if kept != entry { field().max_length = kept.text().utf16_size() }
 }
 
-// A keyboard that composes a word may pass the limit on its way, and mustn't be interrupted.
-fn take_words(is_composing: Bool = false) {
-  entry = parted_at(field().selection_end)
-  kept = if is_composing { entry } else { entry.limited() }
-  if kept != entry {
+fn take_words(is_composing: Bool) {
+  @typing.follow(entry())
+  session.sign(@typing.kept.text())
+  if not is_composing { end_edit() }
+}
+
+// Ends any edit that's under way, and cuts the field to what was kept of it.
+pub fn end_edit() {
+  field().remove_attribute("maxlength")
+  kept = @typing.kept
+  if field().value != kept.text() {
+    cut_at = (kept.before + kept.middle).utf16_size()
+    lost = field().value.utf16_size() - kept.text().utf16_size()
+    (start, end) = selection()
     field().value = kept.text()
-    field().set_selection_range(kept.before.utf16_size(), kept.before.utf16_size())
+    field().set_selection_range(closed_up(start, cut_at, lost), closed_up(end, cut_at, lost))
   }
 
-  session.sign(kept.text())
+  @typing = Edit(entry())
 }
+
+// Where a place in the words has gone once some are cut out.
+fn closed_up(place: Int, cut_at: Int, lost: Int) -> Int { max(min(place, cut_at), place - lost) }
