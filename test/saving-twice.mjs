@@ -1,0 +1,52 @@
+#!/usr/bin/env node
+// Presses Save print again before the last file has come.
+import assert from "node:assert/strict";
+import { test } from "node:test";
+import { openFinished } from "./signer.mjs";
+import { click } from "./steps.mjs";
+
+// From now on the browser makes no file until `collect` is called, and then makes the newest first.
+function holdFiles(player) {
+  const { createObjectURL } = URL;
+  const [held, files] = [[], []];
+  HTMLCanvasElement.prototype.toBlob = function (deliver, type) {
+    // The page's own call would take over a second, since Chromium waits to be idle.
+    const encoded = atob(this.toDataURL(type).split(",")[1]);
+    const bytes = Uint8Array.from(encoded, (byte) => byte.charCodeAt(0));
+    held.push(() => deliver(new Blob([bytes], { type })));
+  };
+  URL.createObjectURL = (file) => (files.push(file), createObjectURL(file));
+
+  // Gives a digest of each file that's downloaded, in order.
+  player.collect = async () => {
+    while (held.length > 0) {
+      held.pop()();
+      await new Promise((resolve) => setTimeout(resolve, 150));
+    }
+    const digest = async (file) => crypto.subtle.digest("SHA-1", await file.arrayBuffer());
+    return (await Promise.all(files.splice(0).map(digest))).map((it) => new Uint32Array(it).join());
+  };
+}
+
+const collect = ({ run }) => run((player) => player.collect());
+
+// No time passes for the pipers, so the same words always give the same file.
+async function savedAlone(page, words) {
+  await page.sign(words);
+  await click(page, "Save print");
+  const [file, ...others] = await collect(page);
+  assert(file && others.length === 0);
+  return file;
+}
+
+test("a quick correction gives a second file, with the new words", () =>
+  openFinished({ width: 1280, height: 800 }, async (page) => {
+    await page.run(holdFiles);
+    const expected = [await savedAlone(page, "For An"), await savedAlone(page, "For Ana")];
+    assert.notEqual(...expected);
+    await page.sign("For An");
+    await click(page, "Save print");
+    await page.send("Input.insertText", { text: "a" });
+    await click(page, "Save print");
+    assert.deepEqual(await collect(page), expected);
+  }));
