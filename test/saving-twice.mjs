@@ -2,6 +2,7 @@
 // Presses Save print again before the last file has come.
 import assert from "node:assert/strict";
 import { test } from "node:test";
+import { draws } from "./chromium.mjs";
 import { openFinished } from "./signer.mjs";
 import { click } from "./steps.mjs";
 
@@ -49,4 +50,29 @@ test("a quick correction gives a second file, with the new words", () =>
     await page.send("Input.insertText", { text: "a" });
     await click(page, "Save print");
     assert.deepEqual(await collect(page), expected);
+  }));
+
+test("each press gives the print as it was then, in order, whatever is done before it comes", () =>
+  openFinished({ width: 640, height: 464 }, async (page) => {
+    await page.run(holdFiles);
+    const choices = ["", "Ana", "Rosa"];
+    const alone = [];
+    for (const words of choices) alone.push(await savedAlone(page, words));
+
+    const draw = draws(1);
+    for (let burst = 1; burst <= 8; burst++) {
+      const expected = [];
+      for (let presses = 1 + draw(6); presses > 0; presses--) {
+        const choice = draw(3);
+        await page.sign(choices[choice]);
+        await click(page, "Save print");
+
+        // With nothing changed, this is a double click.
+        if (alone[choice] !== expected.at(-1)) expected.push(alone[choice]);
+      }
+
+      await page.sign("Never saved");
+      if (burst === 8) for (const label of ["New tune", "Start again"]) await click(page, label);
+      assert.deepEqual(await collect(page), expected);
+    }
   }));
