@@ -29,7 +29,14 @@ fn begin() {
   session.begin()
 }
 
+// A key's release isn't reported while the browser's menu is open, or a Mac's Command key is down.
+// The pointer is left alone, since a finger that holds a long note may ask for the menu too.
+fn release_arrows() {
+  for arrow in Arrow.all { session.release(arrow) }
+}
+
 fn press_key(event: KeyEvent) {
+  if event.key == "Meta" { release_arrows() }
   if event.in_text_field { return }
   arrow = arrow_for(event.key) else return
 
@@ -46,6 +53,7 @@ view Page() {
     on.pointerup={listener.wake()}
     on.keydown={press_key(event)}
     on.keyup={if arrow_for(event.key) is some(arrow) { session.release(arrow) }}
+    on.contextmenu={release_arrows()}
   >
     <div class="stage">
       <Picture/>

@@ -93,10 +93,10 @@ pub fn press(arrow: Arrow) { @input.press(arrow) }
 pub fn release(arrow: Arrow) { @input.release(arrow) }
 pub fn let_go() { @input = Controls() }
 
-// A key that's let go in another window is never reported.
-task let_go_on_blur {
+// A key that's let go in another window or on another page is never reported.
+task let_go_on_leaving {
   loop {
-    await Window.wait_for(["blur"])
+    await Window.wait_for(["blur", "pagehide", "visibilitychange"])
     let_go()
   }
 }
