@@ -99,7 +99,11 @@ test("a visit that's overtaken drops its question and its ink, and looks as afte
     for (const label of ["Carry on", "Listen", "New tune"]) await click(page, label);
     await wait(page, 2000);
     await openAgain(page);
-    await page.run(() => (sessionStorage.bookmark = sessionStorage.bookmark.replaceAll(".4", ".1")));
+
+    // This is the same tune, played at another spot.
+    await page.run(() => {
+      sessionStorage.bookmark = sessionStorage.bookmark.replaceAll('"spot":0.4', '"spot":0.1');
+    });
     await page.reload();
     const reloaded = await picture();
     await page.go(-2);

@@ -14,7 +14,8 @@ export const play = ({ run }, rounds) =>
 
 export const key = ({ send }, type, key) => send("Input.dispatchKeyEvent", { type, key });
 
-export const wait = ({ run }, milliseconds) => run((player, time) => player.wait(time), milliseconds);
+export const wait = ({ run }, milliseconds) =>
+  run((player, time) => player.wait(time), milliseconds);
 
 export async function sign({ send, run }, text) {
   await run(() => (document.querySelector("input").focus(), document.execCommand("selectAll")));

@@ -48,7 +48,8 @@ test("both pipers are whole on a phone while a finished tune waits", () =>
 
 async function resize({ send, run }, size) {
   const before = await run((player) => player.canvas.width);
-  await send("Emulation.setDeviceMetricsOverride", { ...size, deviceScaleFactor: 1, mobile: false });
+  const screen = { ...size, deviceScaleFactor: 1, mobile: false };
+  await send("Emulation.setDeviceMetricsOverride", screen);
   await run(async (player, width) => {
     while (player.canvas.width === width) await player.frame(16);
   }, before);

@@ -92,7 +92,7 @@ fn take_words(is_composing: Bool) {
   if not is_composing { end_edit() }
 }
 
-// Ends any edit that's under way, and cuts the field to what was kept of it.
+// Cuts the field to what was kept of any edit that's under way. The next one starts from there.
 pub fn end_edit() {
   field().remove_attribute("maxlength")
   kept = @typing.kept
