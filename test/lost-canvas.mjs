@@ -38,6 +38,10 @@ async function playRound(player) {
 // No time passes for the pipers, so the screen should be the same to the pixel. This takes
 // screenshots, since a canvas that's read by a script may be moved off the GPU.
 async function assertOutlastsGpu({ send, run }) {
+  // On a busy machine, the last of several quick frames can come out with a few edge pixels shaded
+  // differently. So let the screen catch up, and draw the moment by itself, as it is afterward.
+  await send("Page.captureScreenshot");
+  await run((player) => player.frame(0));
   const before = await send("Page.captureScreenshot");
   await run((player) => {
     window.restored = new Promise((resolve, reject) => {
