@@ -29,6 +29,7 @@ for (const [moment, milliseconds] of Object.entries(moments)) {
 }
 
 async function playRound(player) {
+  if (document.querySelector(".welcome")) player.click("Begin");
   player.point(30);
   await player.wait(250);
   player.point(-80);
