@@ -1,9 +1,9 @@
 import random
 import test_tabs { BrowserTab, becomes_true, css, role, wait }
-import ./png
+import ./helpers/png
 import ./siku { Piper, Pitch }
 import ./tune
-import ./visiting { advice, canvas, progress, start, visit }
+import ./helpers/tabs { advice, canvas, progress, start, visit }
 
 with test_tabs
 

@@ -1,5 +1,5 @@
 import ./performance { Performance }
-import ./playing { hold }
+import ./helpers/play { hold }
 
 type Finger = thumb | index | middle
 type Touch = move(Finger, x: u8) | lift(Finger)

@@ -1,4 +1,4 @@
-import ./playing { hold, rock }
+import ./helpers/play { hold, rock }
 
 test "the encore plays the same tune to its end, and in time" {
   var finished = Performance(7, each(700.0, 1600.0))

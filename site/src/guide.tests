@@ -1,5 +1,5 @@
 import ./performance { Performance }
-import ./playing { hold, jerk, rock }
+import ./helpers/play { hold, jerk, rock }
 
 test "a player who keeps jumping back is told to linger, until they do" {
   var show = Performance(7, 1600.0)

@@ -1,5 +1,5 @@
 import test_tabs { BrowserTab, open_tab, wait }
-import ./visiting { progress, start }
+import ./helpers/tabs { progress, start }
 
 with test_tabs
 

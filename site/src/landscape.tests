@@ -1,5 +1,5 @@
 import ./layout { Layout }
-import ./playing { steady }
+import ./helpers/play { steady }
 
 type Width = Int where 700 <= it <= 2200
 

@@ -1,8 +1,8 @@
 import ./landscape { Depth }
-import ./playing { hold, rock, steady, tap_out, wander }
+import ./helpers/play { hold, rock, steady, tap_out, wander }
 import ./scene
 import ./setting { Setting }
-import ./showing
+import ./helpers/geometry
 
 type Width = Int where 700 <= it <= 2200
 
@@ -131,14 +131,14 @@ test "one of her early small things shows, though she stands still where the fir
   for _ in 0..4 { rock(edit show) }
   hold(edit show, :sway_back, 3000)
   hers = small_things(Layout(show)).filter(patch => patch.piper == :blue)
-  expect hers.any(patch => showing.share_of(patch.stamp(), scene.foreground(show)) > 0.5)
+  expect hers.any(patch => geometry.share_of(patch.stamp(), scene.foreground(show)) > 0.5)
 }
 
 // How much shows of the most hidden small thing in the saved print.
 fn least_showing(show: Performance) -> F64 {
   things = small_things(Layout(show)).map(patch => patch.stamp())
   stamps = things + scene.foreground(show.come_to_rest())
-  List.filled_by(things.size, at => showing.share_of(things[at], stamps[at + 1..])).min() else 0.0
+  List.filled_by(things.size, at => geometry.share_of(things[at], stamps[at + 1..])).min() else 0.0
 }
 
 test "what floats has water under it and nothing else does, as it lands and at the end" (
@@ -164,7 +164,7 @@ fn is_water(point: Point, printed: [Patch]) -> Bool {
   var nearest = Depth.sky
   for patch in printed {
     depth = patch.piece.depth
-    if Int(nearest) < Int(depth) < Int(Depth.small) and showing.is_under(point, patch.stamp()) {
+    if Int(nearest) < Int(depth) < Int(Depth.small) and geometry.is_under(point, patch.stamp()) {
       nearest = depth
     }
   }

@@ -1,6 +1,6 @@
 import math
 import ./layout { Layout }
-import ./playing { hold, rock }
+import ./helpers/play { hold, rock }
 import ./scene
 
 test "leaning in brings your note's pipe to your lips, and empties your poncho" {

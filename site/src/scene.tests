@@ -1,9 +1,9 @@
 import random
-import ./playing { hold, jerk, rock, steady, wander }
+import ./helpers/play { hold, jerk, rock, steady, wander }
 import ./print/drawing { Ink, Tone }
 import ./print/outline { box }
 import ./setting { Setting }
-import ./showing
+import ./helpers/geometry
 
 fn inks(stamps: [Stamp]) -> List<Ink> { stamps.map(stamp => stamp.ink) }
 
@@ -98,7 +98,7 @@ test "a full print shows over a third of each of its 32 marks" (
 
   hold(edit show, :stand_still, 2600)
   show = show.come_to_rest()
-  shares = showing.shares_of_marks(whole_sheet(show), F64(width))
+  shares = geometry.shares_of_marks(whole_sheet(show), F64(width))
   expect shares.size == 32 and shares.all(share => share > 1.0 / 3.0)
 }
 
@@ -111,7 +111,7 @@ test "so does one that's played all over the hillside, or with the largest of ev
     wander(setting, seed, F64(width)),
     steady(setting, seed, 700.0, 4600, 2600, shared: 700),
   ] {
-    shares = showing.shares_of_marks(whole_sheet(show.come_to_rest()), show.walk.width)
+    shares = geometry.shares_of_marks(whole_sheet(show.come_to_rest()), show.walk.width)
     expect shares.size == 32 and shares.all(share => share > 1.0 / 3.0)
   }
 }
@@ -133,7 +133,7 @@ test "over a third of each terrace would show if small things covered all but it
     crowd.fill(box(0, 0, 3000, middle.top), :solid)
     crowd.fill(box(0, middle.bottom, 3000, 1000), :solid)
     mark = Stamp { ink: :both(overlap), drawing: terrace(wall, overlap).drawing }
-    expect showing.shares_of_marks([mark, crowd.inked(:pink)] + pipers, F64(width))[0] > 1.0 / 3.0
+    expect geometry.shares_of_marks([mark, crowd.inked(:pink)] + pipers, F64(width))[0] > 1.0 / 3.0
   }
 }
 
@@ -218,6 +218,6 @@ test "some of every breath's piece shows in the landscape, in its own piper's in
     expect own.ink == :one(if note % 2 == 0 { :pink } else { :blue })
     at = stamps.find(own) else panic("note {note} printed nothing")
     expect stamps.count(stamp => stamp == own) == 1
-    expect showing.is_seen(own, stamps[at + 1..], F64(width))
+    expect geometry.is_seen(own, stamps[at + 1..], F64(width))
   }
 }

@@ -1,10 +1,10 @@
 import json
 import test_tabs { BrowserTab, becomes_true, css, wait }
 import ./performance { Bookmark }
-import ./png
+import ./helpers/png
 import ./siku { Piper, Pitch }
 import ./sound/speaker { Speaker }
-import ./visiting { canvas, finished, progress, visit }
+import ./helpers/tabs { canvas, finished, progress, visit }
 
 with test_tabs
 

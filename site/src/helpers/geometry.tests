@@ -1,6 +1,6 @@
 // Works out how much of a stamp can still be seen, once others have been printed over it.
-import ./print/drawing { Drawing, Stamp }
-import ./print/outline { Point, box, mix }
+import ../print/drawing { Drawing, Stamp }
+import ../print/outline { Point, box, mix }
 
 // A shape hides what's inside it, if it's filled, and what's within `reach` of its outline.
 type Cover { points: [Point], is_filled: Bool, reach: F64, low: Point, high: Point }

@@ -1,9 +1,9 @@
 // What the page tests share.
 import json
 import test_tabs { BrowserTab, css, open_blank_tab, wait }
-import ./performance { Bookmark }
-import ./playing
-import ./setting { Setting }
+import ../performance { Bookmark }
+import ./play
+import ../setting { Setting }
 
 pub fn canvas() -> Text { css("canvas") }
 
@@ -29,7 +29,7 @@ pub fn start() -> BrowserTab {
 // A whole tune, kept as it was before a print could be signed. Its 32 shared moments give it the
 // longest farewell.
 pub fn finished(setting: Setting, width: Int = 1280, height: Int = 800) -> BrowserTab {
-  kept = json.encode(playing.steady(setting, 1, 1600.0, 600, 900, shared: 200).bookmark())
+  kept = json.encode(play.steady(setting, 1, 1600.0, 600, 900, shared: 200).bookmark())
   tab = open_blank_tab()
   tab.resize(width, height)
   tab.store(:tab, "bookmark", kept.replace(`,"signature":""`, ""), is_heard: false)

@@ -1,8 +1,8 @@
 // Ways to play a performance, which several files of tests share.
 import random
-import ./performance { Bookmark, KeptNote, Performance }
-import ./setting { Setting }
-import ./walk { Aim }
+import ../performance { Bookmark, KeptNote, Performance }
+import ../setting { Setting }
+import ../walk { Aim }
 
 pub fn hold(edit show: Performance, aim: Aim, milliseconds: Int) {
   for _ in 0..milliseconds / 10 { show.advance(10, aim) }
