@@ -1,9 +1,9 @@
 import random
-import test_tabs { BrowserTab, becomes_true, css, role, wait }
-import ./helpers/png
-import ./siku { Piper, Pitch }
+import test_tabs { BrowserTab, css, role, wait }
+import ./helpers/hearing { Ear, heard }
+import ./siku { Piper }
 import ./tune
-import ./helpers/tabs { advice, canvas, progress, start, visit }
+import ./helpers/tabs { advice, canvas, progress, save_print, start, visit }
 
 with test_tabs
 
@@ -123,21 +123,6 @@ test "a pointer that leaves the picture sways you back" {
   tab.hover(role(:status))
   wait(1s)
   expect progress(tab) == "2 of 64 notes played and 1 shared moment"
-}
-
-type Ear {}
-
-Ear is Speaker {
-  fn wake(self) {}
-  fn play(self, _piper: Piper, _pitch: Pitch?) {}
-}
-
-// Each start or end of a note, leaving out the two silences with which the page opens. A visit
-// opens it twice.
-fn heard() -> Text {
-  Speaker.play.calls[4..]
-    .map(call => "{call.args.piper.name} {if call.args.pitch is none { "off" } else { "on" }}")
-    .join(", ")
 }
 
 test "your note is heard lingering into hers" with Speaker = Ear {} {
@@ -321,9 +306,7 @@ fn play_round(tab: BrowserTab, is_gentle: Bool) {
 // Gives the row of each purple pixel in the saved print. Paper and pink are high in red, and blue
 // has more green than red, so any other pixel has both inks in it.
 fn purple_rows(tab: BrowserTab) -> List<Int> {
-  tab.click("Save print")
-  expect becomes_true(5s, () => tab.downloads().size == 1)
-  image = png.decode(tab.downloads()[0].body)
+  image = save_print(tab)
   expect (image.width, image.height) == (640, 400 + 32)  // The strip is below the picture.
 
   var rows = List<Int>()
@@ -419,10 +402,7 @@ fn finish_at_the_side() -> BrowserTab {
 
 // Saves the print, and gives its pixels below the birds, which never keep still.
 fn saved_land(tab: BrowserTab) -> List<u8> {
-  earlier = tab.downloads().size
-  tab.click("Save print")
-  expect becomes_true(5s, () => tab.downloads().size > earlier)
-  image = png.decode(tab.downloads()[earlier].body)
+  image = save_print(tab)
   image.bytes[4 * image.width * 80..]  // The picture has 200 rows, and then comes the strip.
 }
 

@@ -1,7 +1,5 @@
 import ./layout { Layout }
-import ./helpers/play { steady }
-
-type Width = Int where 700 <= it <= 2200
+import ./helpers/play { Width, steady }
 
 fn pieces(setting: Setting, seed: Int, width: F64) -> List<Piece> {
   Layout(steady(setting, seed, width, 1000, 1500)).patches.map(patch => patch.piece)

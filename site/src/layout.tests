@@ -1,10 +1,8 @@
 import ./landscape { Depth }
-import ./helpers/play { hold, rock, steady, tap_out, wander }
+import ./helpers/play { Width, hold, rock, steady, tap_out, wander }
 import ./scene
 import ./setting { Setting }
 import ./helpers/geometry
-
-type Width = Int where 700 <= it <= 2200
 
 fn height(piece: Piece) -> F64 {
   rows = piece.drawing.points().map(point => point.y)

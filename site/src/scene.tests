@@ -1,5 +1,5 @@
 import random
-import ./helpers/play { hold, jerk, rock, steady, wander }
+import ./helpers/play { Width, hold, jerk, rock, steady, wander }
 import ./print/drawing { Ink, Tone }
 import ./print/outline { box }
 import ./setting { Setting }
@@ -74,8 +74,6 @@ test "each shared moment has just one mark, from when it forms until after it la
 
   expect show.duet.overlaps().size == 4
 }
-
-type Width = Int where 700 <= it <= 2200
 
 // A terrace may lose half of its length to the margin and the houses.
 test "a full print shows over a third of each of its 32 marks" (

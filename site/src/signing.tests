@@ -1,10 +1,9 @@
 import json
-import test_tabs { BrowserTab, becomes_true, css, wait }
+import test_tabs { BrowserTab, css, wait }
 import ./performance { Bookmark }
-import ./helpers/png
-import ./siku { Piper, Pitch }
+import ./helpers/hearing { Ear }
 import ./sound/speaker { Speaker }
-import ./helpers/tabs { canvas, finished, progress, visit }
+import ./helpers/tabs { canvas, finished, progress, save_print, visit }
 
 with test_tabs
 
@@ -44,13 +43,6 @@ fn kept(tab: BrowserTab) -> Bookmark {
   json.decode<Bookmark>(tab.stored(:tab, "bookmark") else panic("the tune wasn't kept"))
 }
 
-type Ear {}
-
-Ear is Speaker {
-  fn wake(self) {}
-  fn play(self, _piper: Piper, _pitch: Pitch?) {}
-}
-
 test "in the field, the keys edit your words and play nothing" with Speaker = Ear {} {
   set_time_limit(2m)
   tab = finished(:lake)
@@ -87,10 +79,7 @@ test "a full field turns down a key, and keeps its words and its caret" {
 
 // Saves a picture that's 400 pixels high, and gives the left and right halves of its strip.
 fn saved_strip(tab: BrowserTab) -> (List<u8>, List<u8>) {
-  earlier = tab.downloads().size
-  tab.click("Save print")
-  expect becomes_true(5s, () => tab.downloads().size > earlier)
-  image = png.decode(tab.downloads()[earlier].body)
+  image = save_print(tab)
   stride = 4 * image.width
   var left = List<u8>(), right = List<u8>()
   for row in image.bytes[400 * stride..].chunks(stride) {

@@ -4,6 +4,9 @@ import ../performance { Bookmark, KeptNote, Performance }
 import ../setting { Setting }
 import ../walk { Aim }
 
+// Any width that a sheet can have.
+pub type Width = Int where 700 <= it <= 2200
+
 pub fn hold(edit show: Performance, aim: Aim, milliseconds: Int) {
   for _ in 0..milliseconds / 10 { show.advance(10, aim) }
 }

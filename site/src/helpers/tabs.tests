@@ -1,9 +1,10 @@
-// What the page tests share.
+// Opens the page in a tab, and reads what it shows and saves.
 import json
-import test_tabs { BrowserTab, css, open_blank_tab, wait }
+import test_tabs { BrowserTab, becomes_true, css, open_blank_tab, wait }
 import ../performance { Bookmark }
-import ./play
 import ../setting { Setting }
+import ./play
+import ./png { Image }
 
 pub fn canvas() -> Text { css("canvas") }
 
@@ -44,4 +45,12 @@ pub fn advice(tab: BrowserTab) -> Text { tab.texts(css("footer > p")).join("") }
 pub fn progress(tab: BrowserTab) -> Text {
   description = tab.name_of(canvas())
   description.cut_text(", with ").1 else panic("the description has no count")
+}
+
+// Presses Save print, and gives the one file that comes of it.
+pub fn save_print(tab: BrowserTab) -> Image {
+  earlier = tab.downloads().size
+  tab.click("Save print")
+  expect becomes_true(5s, () => tab.downloads().size == earlier + 1)
+  png.decode(tab.downloads()[earlier].body)
 }
