@@ -1,26 +1,37 @@
+// Signing a finished print, in the field and on the saved file.
 import json
 import test_tabs { BrowserTab, css, wait }
 import ./performance { Bookmark }
 import ./helpers/hearing { Ear }
 import ./sound/speaker { Speaker }
-import ./helpers/tabs { canvas, finished, progress, save_print, visit }
+import ./helpers/tabs { canvas, finished, progress, save_print, tap_rounds, visit }
 
 with test_tabs
 
-fn play_rounds(tab: BrowserTab, count: Int) {
-  for _ in 0..count {
-    tab.press("right")
-    wait(750ms)
+fn kept(tab: BrowserTab) -> Bookmark {
+  json.decode<Bookmark>(tab.stored(:tab, "bookmark") else panic("the tune wasn't kept"))
+}
+
+// Saves a picture that's 400 pixels high, and gives the left and right halves of its strip.
+fn saved_strip(tab: BrowserTab) -> (List<u8>, List<u8>) {
+  image = save_print(tab)
+  stride = 4 * image.width
+  var left = List<u8>(), right = List<u8>()
+  for row in image.bytes[400 * stride..].chunks(stride) {
+    left.extend(row[..stride / 2])
+    right.extend(row[stride / 2..])
   }
 
-  wait(5s)
+  (left, right)
 }
+
+fn is_bare(pixels: [u8]) -> Bool { pixels.chunks(4).all(pixel => pixel == [250, 243, 228, 255]) }
 
 test "there's no field on the welcome, or after ten rounds" {
   set_time_limit(2m)
   tab = visit()
   expect tab.count(css("input")) == 0
-  play_rounds(tab, 10)
+  tap_rounds(tab, 10)
   expect progress(tab).starts_with("20 of 64") and tab.count(css("input")) == 0
 }
 
@@ -37,10 +48,6 @@ test "the field and the buttons fit any screen, and leave the picture the size t
       expect not boxes[..at].any(other => other.overlaps(box))
     }
   }
-}
-
-fn kept(tab: BrowserTab) -> Bookmark {
-  json.decode<Bookmark>(tab.stored(:tab, "bookmark") else panic("the tune wasn't kept"))
 }
 
 test "in the field, the keys edit your words and play nothing" with Speaker = Ear {} {
@@ -77,21 +84,6 @@ test "a full field turns down a key, and keeps its words and its caret" {
   expect tab.value("Sign it") == "😀".repeat(37) + "xyz"
 }
 
-// Saves a picture that's 400 pixels high, and gives the left and right halves of its strip.
-fn saved_strip(tab: BrowserTab) -> (List<u8>, List<u8>) {
-  image = save_print(tab)
-  stride = 4 * image.width
-  var left = List<u8>(), right = List<u8>()
-  for row in image.bytes[400 * stride..].chunks(stride) {
-    left.extend(row[..stride / 2])
-    right.extend(row[stride / 2..])
-  }
-
-  (left, right)
-}
-
-fn is_bare(pixels: [u8]) -> Bool { pixels.chunks(4).all(pixel => pixel == [250, 243, 228, 255]) }
-
 test "your words stay through an encore and a reload, and a new tune starts unsigned" {
   set_time_limit(5m)
   tab = finished(:gorge, width: 640, height: 464)
@@ -115,7 +107,7 @@ test "your words stay through an encore and a reload, and a new tune starts unsi
   tab.click("New tune")
   tab.click("Start again")
   expect tab.count(css("input")) == 0
-  play_rounds(tab, 32)
+  tap_rounds(tab, 32)
   unsigned = saved_strip(tab)
   expect tab.value("Sign it") == "" and is_bare(unsigned.1) and unsigned.0 != signed.0
   tab.close()

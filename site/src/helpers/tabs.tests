@@ -1,4 +1,4 @@
-// Opens the page in a tab, and reads what it shows and saves.
+// Opens the page in a tab, plays it, and reads what it shows and saves.
 import json
 import test_tabs { BrowserTab, becomes_true, css, open_blank_tab, wait }
 import ../performance { Bookmark }
@@ -38,6 +38,28 @@ pub fn finished(setting: Setting, width: Int = 1280, height: Int = 800) -> Brows
   tab.set_frame_rate(4)
   tab.click("Carry on")
   tab
+}
+
+// Plays each round with a tap of the right arrow, and then waits for the ink to dry.
+pub fn tap_rounds(tab: BrowserTab, count: Int) {
+  for _ in 0..count {
+    tab.press("right")
+    wait(750ms)
+  }
+
+  wait(5s)
+}
+
+// Plays a new tune with the pointer, in a picture that's 640 by 400 pixels, where she starts at
+// 408. Only the gentle rounds share a moment.
+pub fn play_every_round(tab: BrowserTab, gentle: [Int] = []) {
+  tab.resize(640, 464)
+  for round in 0..32 {
+    tab.point_at(canvas(), 390, 300)
+    wait(250ms)
+    tab.point_at(canvas(), if gentle.has(round) { 280.0 } else { 200.0 }, 300)
+    wait(250ms)
+  }
 }
 
 pub fn advice(tab: BrowserTab) -> Text { tab.texts(css("footer > p")).join("") }
