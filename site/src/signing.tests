@@ -4,7 +4,9 @@ import test_tabs { BrowserTab, css, wait }
 import ./performance { Bookmark }
 import ./helpers/hearing { Ear }
 import ./sound/speaker { Speaker }
-import ./helpers/tabs { canvas, finished, progress, save_print, tap_rounds, visit }
+import ./helpers/tabs {
+  canvas, finished, open_kept, progress, save_print, tap_rounds, visit, whole_tune,
+}
 
 with test_tabs
 
@@ -112,4 +114,16 @@ test "your words stay through an encore and a reload, and a new tune starts unsi
   expect tab.value("Sign it") == "" and is_bare(unsigned.1) and unsigned.0 != signed.0
   tab.close()
   expect unsigned == saved_strip(finished(:lake, width: 640, height: 464))
+}
+
+test "a tune that was kept before prints could be signed opens unsigned, and can be signed" {
+  set_time_limit(2m)
+  old_form = json.encode(whole_tune(:lake)).replace(`,"signature":""`, "")
+  expect not old_form.contains("signature")
+  tab = open_kept(old_form, width: 640, height: 464)
+  tab.click("Carry on")
+  expect tab.value("Sign it") == "" and is_bare(saved_strip(tab).1)
+  tab.type("Sign it", "Rosa")
+  expect not is_bare(saved_strip(tab).1)
+  expect kept(tab) == Bookmark { ..whole_tune(:lake), signature: "Rosa" }
 }

@@ -27,15 +27,24 @@ pub fn start() -> BrowserTab {
   tab
 }
 
-// A whole tune, kept as it was before a print could be signed. Its 32 shared moments give it the
-// longest farewell.
-pub fn finished(setting: Setting, width: Int = 1280, height: Int = 800) -> BrowserTab {
-  kept = json.encode(play.steady(setting, 1, 1600.0, 600, 900, shared: 200).bookmark())
+// Opens the page in a tab that has this JSON as its bookmark.
+pub fn open_kept(json_text: Str, width: Int = 1280, height: Int = 800) -> BrowserTab {
   tab = open_blank_tab()
   tab.resize(width, height)
-  tab.store(:tab, "bookmark", kept.replace(`,"signature":""`, ""), is_heard: false)
+  tab.store(:tab, "bookmark", json_text, is_heard: false)
   tab.visit("/")
   tab.set_frame_rate(4)
+  tab
+}
+
+// Its 32 shared moments give it the longest farewell.
+pub fn whole_tune(setting: Setting) -> Bookmark {
+  play.steady(setting, 1, 1600.0, 600, 900, shared: 200).bookmark()
+}
+
+// A finished print that's ready to sign.
+pub fn finished(setting: Setting, width: Int = 1280, height: Int = 800) -> BrowserTab {
+  tab = open_kept(json.encode(whole_tune(setting)), width: width, height: height)
   tab.click("Carry on")
   tab
 }
