@@ -1,7 +1,7 @@
 // Playing with the pointer, fingers and keys.
 import test_tabs { role, wait }
 import ./helpers/hearing { Ear, heard }
-import ./helpers/tabs { advice, canvas, progress, start, visit }
+import ./helpers/tabs { advice, canvas, progress, start, visit, visit_on_laptop }
 import ./sound/speaker { Speaker }
 
 with test_tabs
@@ -71,6 +71,25 @@ test "a thumb that rests on the picture doesn't break into your note" {
   }
 
   expect progress(tab) == "1 of 64 notes played and 0 shared moments"
+}
+
+test "the right arrow begins the tune, unless it's held with Alt or Ctrl" {
+  set_time_limit(2m)
+  tab = visit_on_laptop()
+  for modifier in ["alt", "ctrl"] {
+    tab.key_down(modifier)
+    tab.key_down("right")
+    wait(1s)
+    tab.key_up("right")
+    tab.key_up(modifier)
+  }
+
+  expect tab.is_visible("Begin") and progress(tab).starts_with("0 of 64")
+  tab.key_down("right")
+  wait(1s)
+  tab.key_up("right")
+  wait(3s)
+  expect not tab.is_visible("Begin") and progress(tab).starts_with("2 of 64")
 }
 
 test "a tap of the key plays a whole round" {

@@ -1,7 +1,9 @@
 // Keeping a tune through a reload.
+import json
 import random
 import test_tabs { wait }
-import ./helpers/tabs { advice, canvas, progress, start }
+import ./helpers/tabs { advice, canvas, open_kept, progress, start, whole_tune }
+import ./performance { Bookmark }
 
 with test_tabs
 
@@ -35,6 +37,14 @@ test "the tune can be played if its bookmark is damaged, and if none can be kept
   tab.press("right")
   wait(1s)
   expect progress(tab) == "2 of 64 notes played and 1 shared moment"
+}
+
+test "a stored tune that no duet could have played gives a blank sheet in its setting" {
+  set_time_limit(2m)
+  tab = open_kept(json.encode(Bookmark { ..whole_tune(:gorge), calls: [] }))
+  expect tab.is_visible("Begin")
+  expect tab.name_of(canvas())
+    == "Two pipers in the gorge, with 0 of 64 notes played and 0 shared moments"
 }
 
 test "a reload at any point of a round loses no note and no shared moment" {

@@ -93,6 +93,14 @@ test "a bookmark gives back the tune, its notes and its landscape" (
     == scene.backdrop(show.duet, Layout(show), show.duet.now)
 }
 
+test "a bookmark is written just as it has been since prints could be signed" {
+  stored = `{"seed":7,"setting":"gorge","calls":[{"start":120,"end":1250,"spot":0.25}],`
+    + `"answers":[{"start":550,"end":1570,"spot":0.5}],"signature":"Rosa"}`
+  show = json.decode<Bookmark>(stored).resume(1600.0) else panic("the bookmark was refused")
+  expect (show.stood_at(:pink, 0), show.stood_at(:blue, 0)) == (400.0, 800.0)
+  expect json.encode(show.bookmark()) == stored
+}
+
 test "a tune that was kept before there were three places carries on at the lake" {
   kept = json.decode<Bookmark>("""
     \{"seed":858820,"calls":[\{"start":120,"end":1250,"spot":0.453998110569452}],

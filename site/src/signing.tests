@@ -76,6 +76,13 @@ test "the field keeps the first 40 characters of a paste" {
   }
 }
 
+test "the field keeps the first 40 characters of stored words" {
+  set_time_limit(2m)
+  tab = open_kept(json.encode(Bookmark { ..whole_tune(:lake), signature: "🇧🇴".repeat(45) }))
+  tab.click("Carry on")
+  expect tab.value("Sign it") == "🇧🇴".repeat(40)
+}
+
 test "a full field turns down a key, and keeps its words and its caret" {
   set_time_limit(2m)
   tab = finished(:lake)

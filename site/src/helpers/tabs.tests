@@ -37,6 +37,9 @@ pub fn open_kept(json_text: Str, width: Int = 1280, height: Int = 800) -> Browse
   tab
 }
 
+// The welcome to a blank sheet at the lake, in a window of 1280 by 800.
+pub fn visit_on_laptop() -> BrowserTab { open_kept(json.encode(Bookmark { setting: :lake })) }
+
 // Its 32 shared moments give it the longest farewell.
 pub fn whole_tune(setting: Setting) -> Bookmark {
   play.steady(setting, 1, 1600.0, 600, 900, shared: 200).bookmark()
