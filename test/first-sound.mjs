@@ -2,7 +2,7 @@
 // A browser only allows sound after some kinds of input, so this begins the tune with real input.
 import assert from "node:assert/strict";
 import { test } from "node:test";
-import { open } from "./chromium.mjs";
+import { open } from "./helpers/chromium.mjs";
 
 const screen = { width: 800, height: 564 };
 const nearHer = { x: 430, y: 400 };

@@ -2,7 +2,7 @@
 // Shares a moment in every round, and counts the birds and terraces in the pixels of the print.
 import assert from "node:assert/strict";
 import { test } from "node:test";
-import { visit } from "./chromium.mjs";
+import { visit } from "./helpers/chromium.mjs";
 
 const screens = {
   "a phone": { width: 390, height: 740, pixelRatio: 2, seed: 1 },

@@ -3,8 +3,9 @@
 import assert from "node:assert/strict";
 import { test } from "node:test";
 import { isDeepStrictEqual } from "node:util";
-import { open } from "./chromium.mjs";
-import { click, key, look, play, wait } from "./steps.mjs";
+import { open } from "./helpers/chromium.mjs";
+import { click, key, look, play, wait } from "./helpers/steps.mjs";
+import { openKept } from "./helpers/tunes.mjs";
 
 // Lets time pass, and fails if you run out of air.
 async function breathe(page, seconds) {
@@ -56,8 +57,7 @@ const interruptions = {
 // Holds an arrow until `end`, and then lets time pass and taps another. It gives the tune that's
 // kept, and where the pipers are.
 async function holdUntil(page, end, arrow) {
-  await page.run(() => (sessionStorage.bookmark = JSON.stringify({ setting: "lake" })));
-  await page.reload();
+  await openKept(page, { setting: "lake" });
   await key(page, "keyDown", arrow);
   await wait(page, 500);
   await end(page);

@@ -2,9 +2,10 @@
 // Wanders through a tab's history, and compares each arrival with a tab that has just one tune.
 import assert from "node:assert/strict";
 import { test } from "node:test";
-import { draws, open } from "./chromium.mjs";
-import { keepWholeTune } from "./signer.mjs";
-import { click, look, play, sign, wait } from "./steps.mjs";
+import { draws, open } from "./helpers/chromium.mjs";
+import { sign } from "./helpers/field.mjs";
+import { click, look, play, wait } from "./helpers/steps.mjs";
+import { openKept, wholeTune } from "./helpers/tunes.mjs";
 
 const nextPlace = { lake: "salt flat", "salt flat": "gorge", gorge: "lake" };
 
@@ -13,8 +14,7 @@ for (const seed of [1, 2, 3, 4]) {
   test(`wherever a walk through the history arrives, the tune is as it was left (${seed})`, () =>
     open({ width: 640, height: 464 }, async (page) => {
       const draw = draws(seed);
-      await page.run(keepWholeTune, "lake");
-      await page.reload();
+      await openKept(page, wholeTune());
       let tune = { place: "lake", notes: 64, words: "" };
       const lastSeen = new Map();
 

@@ -2,9 +2,10 @@
 // Leaves the page and comes back to it, with the browser's own Back and Forward.
 import assert from "node:assert/strict";
 import { test } from "node:test";
-import { open } from "./chromium.mjs";
-import { keepWholeTune } from "./signer.mjs";
-import { click, key, look, play, sign, wait } from "./steps.mjs";
+import { open } from "./helpers/chromium.mjs";
+import { sign } from "./helpers/field.mjs";
+import { click, key, look, play, wait } from "./helpers/steps.mjs";
+import { openKept, wholeTune } from "./helpers/tunes.mjs";
 
 const laptop = { width: 1280, height: 800 };
 
@@ -94,8 +95,7 @@ function fillStorage() {
 test("a visit that's overtaken drops its question and its ink, and looks as after a reload", () =>
   open(laptop, async (page) => {
     const picture = () => page.run((player) => player.canvas.toDataURL());
-    await page.run(keepWholeTune, "lake");
-    await page.reload();
+    await openKept(page, wholeTune());
     for (const label of ["Carry on", "Listen", "New tune"]) await click(page, label);
     await wait(page, 2000);
     await openAgain(page);

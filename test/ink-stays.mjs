@@ -2,7 +2,7 @@
 // Follows the outlines that the page prints, to check that ink stays just where it landed.
 import assert from "node:assert/strict";
 import { test } from "node:test";
-import { open, settings } from "./chromium.mjs";
+import { open, settings } from "./helpers/chromium.mjs";
 
 for (const setting of settings) {
   test(`the ${setting} keeps its ink through a reload, a resize, an encore and a save`, () =>

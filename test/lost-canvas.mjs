@@ -2,7 +2,7 @@
 // A browser wipes its canvases when it loses the GPU, as it may while a device sleeps.
 import assert from "node:assert/strict";
 import { test } from "node:test";
-import { open } from "./chromium.mjs";
+import { open } from "./helpers/chromium.mjs";
 
 const screen = { width: 640, height: 464, hasGpu: true };
 

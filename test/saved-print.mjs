@@ -2,7 +2,7 @@
 // Plays slow, gentle notes on a phone in each place, and measures each mark in the saved print.
 import assert from "node:assert/strict";
 import { test } from "node:test";
-import { settings, visit } from "./chromium.mjs";
+import { settings, visit } from "./helpers/chromium.mjs";
 
 for (const setting of settings) {
   test(`over a third of each bird and terrace shows in the saved ${setting}`, async () => {

@@ -2,9 +2,10 @@
 // Presses Save print again before the last file has come.
 import assert from "node:assert/strict";
 import { test } from "node:test";
-import { draws } from "./chromium.mjs";
-import { openFinished } from "./signer.mjs";
-import { click } from "./steps.mjs";
+import { draws } from "./helpers/chromium.mjs";
+import { sign, type } from "./helpers/field.mjs";
+import { click } from "./helpers/steps.mjs";
+import { openFinished } from "./helpers/tunes.mjs";
 
 // From now on the browser makes no file until `collect` is called, and then makes the newest first.
 function holdFiles(player) {
@@ -33,7 +34,7 @@ const collect = ({ run }) => run((player) => player.collect());
 
 // No time passes for the pipers, so the same words always give the same file.
 async function savedAlone(page, words) {
-  await page.sign(words);
+  await sign(page, words);
   await click(page, "Save print");
   const [file, ...others] = await collect(page);
   assert(file && others.length === 0);
@@ -45,9 +46,9 @@ test("a quick correction gives a second file, with the new words", () =>
     await page.run(holdFiles);
     const expected = [await savedAlone(page, "For An"), await savedAlone(page, "For Ana")];
     assert.notEqual(...expected);
-    await page.sign("For An");
+    await sign(page, "For An");
     await click(page, "Save print");
-    await page.send("Input.insertText", { text: "a" });
+    await type(page, "a");
     await click(page, "Save print");
     assert.deepEqual(await collect(page), expected);
   }));
@@ -64,14 +65,14 @@ test("each press gives the print as it was then, in order, whatever is done befo
       const expected = [];
       for (let presses = 1 + draw(6); presses > 0; presses--) {
         const choice = draw(3);
-        await page.sign(choices[choice]);
+        await sign(page, choices[choice]);
         await click(page, "Save print");
 
         // With nothing changed, this is a double click.
         if (alone[choice] !== expected.at(-1)) expected.push(alone[choice]);
       }
 
-      await page.sign("Never saved");
+      await sign(page, "Never saved");
       if (burst === 8) for (const label of ["New tune", "Start again"]) await click(page, label);
       assert.deepEqual(await collect(page), expected);
     }

@@ -2,7 +2,10 @@
 // Signs finished prints, and reads the strip of each saved file.
 import assert from "node:assert/strict";
 import { test } from "node:test";
-import { assertClear, openFinished, saveAndRead } from "./signer.mjs";
+import { sign } from "./helpers/field.mjs";
+import { click, wait } from "./helpers/steps.mjs";
+import { assertClear, save, saveAndRead } from "./helpers/strip.mjs";
+import { openFinished } from "./helpers/tunes.mjs";
 
 const laptop = { width: 1280, height: 800 };
 const titles = { lake: "The lake", salt_flat: "The salt flat", gorge: "The gorge" };
@@ -16,7 +19,7 @@ for (const [setting, title] of Object.entries(titles)) {
       assert.deepEqual([empty.pink, empty.strays], [undefined, 0]);
       assert(Math.abs(empty.blue.left - empty.edges[0]) <= 3);
       for (const spaces of ["   ", "\u3000\u00a0 "]) {
-        await page.sign(spaces);
+        await sign(page, spaces);
         assert.deepEqual(await saveAndRead(page), empty);
       }
     }));
@@ -24,9 +27,9 @@ for (const [setting, title] of Object.entries(titles)) {
 
 test("each save has the words of that moment, and the same picture above them", () =>
   openFinished({ ...laptop, setting: "salt_flat" }, async (page) => {
-    const unsigned = await page.save();
+    const unsigned = await save(page);
     for (const words of ["For Mum, from Inés", "Для Оли", "Anna<b>&", "a  b"]) {
-      await page.sign(`  ${words}  `);
+      await sign(page, `  ${words}  `);
       const strip = await saveAndRead(page);
       assert.deepEqual(strip.lines, ["The salt flat", words]);
       assertClear(strip, words);
@@ -34,19 +37,20 @@ test("each save has the words of that moment, and the same picture above them", 
       assert.deepEqual([strip.above, strip.blue], [unsigned.above, unsigned.blue]);
     }
 
-    await page.sign("");
-    assert.deepEqual(await page.save(), unsigned);
+    await sign(page, "");
+    assert.deepEqual(await save(page), unsigned);
   }));
 
 test("the file is the same in an encore and after a reload", () =>
   openFinished({ ...laptop, setting: "gorge" }, async (page) => {
-    await page.sign("Rosa");
+    await sign(page, "Rosa");
     const first = await saveAndRead(page);
     assert.deepEqual(first.lines, ["The gorge", "Rosa"]);
-    await page.run((player) => (player.click("Listen"), player.wait(1000)));
-    assert.equal((await page.save()).checksum, first.checksum);
+    await click(page, "Listen");
+    await wait(page, 1000);
+    assert.equal((await save(page)).checksum, first.checksum);
     await page.reload();
-    await page.run((player) => (player.click("Carry on"), player.frame(0)));
+    await click(page, "Carry on");
     assert.deepEqual(await saveAndRead(page), first);
   }));
 
@@ -67,7 +71,7 @@ const awkwardWords = {
 for (const [name, screen] of Object.entries(screens)) {
   test(`on ${name}, 40 Ws and other awkward words are whole and clear of the title`, () =>
     openFinished({ ...screen, setting: "salt_flat" }, async (page) => {
-      await page.sign("W".repeat(45));
+      await sign(page, "W".repeat(45));
       const strip = await saveAndRead(page);
       assert.deepEqual(strip.lines, ["The salt flat", "W".repeat(40)]);
       assertClear(strip, "Ws");
@@ -75,7 +79,7 @@ for (const [name, screen] of Object.entries(screens)) {
       assert(strip.blue.bottom - strip.blue.top >= 12, "the title is too small to read");
 
       for (const [kind, words] of Object.entries(awkwardWords)) {
-        await page.sign(words);
+        await sign(page, words);
         const awkward = await saveAndRead(page);
         assert.equal(awkward.lines[1], words);
         assertClear(awkward, kind);

@@ -1,9 +1,10 @@
 #!/usr/bin/env node
-// Checks the field with what a page test doesn't have: its own pixels, Undo, and a keyboard that
-// composes words, as a phone's does.
+// Checks the field with what a page test doesn't have: its own pixels, the clipboard and Undo.
 import assert from "node:assert/strict";
 import { test } from "node:test";
-import { command, moveCaret, openFinished, paste, readField } from "./signer.mjs";
+import { command, moveCaret, paste, readField, sign } from "./helpers/field.mjs";
+import { save } from "./helpers/strip.mjs";
+import { openFinished } from "./helpers/tunes.mjs";
 
 const laptop = { width: 1280, height: 800 };
 
@@ -19,10 +20,10 @@ const samples = [
 ];
 
 test("the words look the same on the print as in the field, and are pink in both", () =>
-  openFinished({ ...laptop, pixelRatio: 2 }, async ({ send, run, sign, save }) => {
+  openFinished({ ...laptop, pixelRatio: 2 }, async (page) => {
     // This has the field's letters be as large as the strip's.
-    const { height } = await save();
-    const clip = await run((_, size) => {
+    const { height } = await save(page);
+    const clip = await page.run((_, size) => {
       const field = document.querySelector("input");
       field.style.cssText = "position: fixed; top: 0; left: 0; width: 640px";
       field.style.fontSize = `${size}px`;
@@ -32,9 +33,9 @@ test("the words look the same on the print as in the field, and are pink in both
     }, height / 4);
 
     for (const words of samples) {
-      await sign(words);
-      const { data } = await send("Page.captureScreenshot", { clip });
-      const { shown, printed } = await run(shadeBoth, data);
+      await sign(page, words);
+      const { data } = await page.send("Page.captureScreenshot", { clip });
+      const { shown, printed } = await page.run(shadeBoth, data);
       assert.deepEqual([shown.strays, printed.strays], [0, 0], words);
       const difference = (part) =>
         Math.max(...shown[part].map((value, at) => Math.abs(value - printed[part][at])));
@@ -77,51 +78,22 @@ async function shadeBoth(player, screenshot) {
   return { shown: shade(shot, 0, 0), printed: shade(file, Math.floor(file.width / 2), top) };
 }
 
-test("a word that's being composed is only cut to the limit once it's finished", () =>
-  openFinished(laptop, async ({ send, run, sign }) => {
-    const start = "a".repeat(36);
-    await sign(`${start}yz`);
-    await moveCaret(run, 36);
-
-    // This paste is cut short, which mustn't leave a limit that's too low for the word.
-    await paste({ send, run }, "bcd");
-    for (const _ of "bc") await command(send, "deleteBackward");
-    for (const text of ["n", "ni", "nih", "niha", "nihao"]) {
-      const end = text.length;
-      await send("Input.imeSetComposition", { text, selectionStart: end, selectionEnd: end });
-      assert.equal((await readField(run)).value, `${start}${text}yz`);
-    }
-
-    await send("Input.insertText", { text: "𠮷好吗" });
-    const value = `${start}𠮷好yz`;
-    assert.deepEqual(await readField(run), { value, caret: 39, kept: value });
-  }));
-
-test("leaving the field finishes the word, and cuts it to the limit", () =>
-  openFinished(laptop, async ({ send, run, sign }) => {
-    await sign("a".repeat(38));
-    await send("Input.imeSetComposition", { text: "Rosa", selectionStart: 4, selectionEnd: 4 });
-    await run(() => document.querySelector("button").focus());
-    const value = `${"a".repeat(38)}Ro`;
-    assert.deepEqual(await readField(run), { value, caret: 40, kept: value });
-  }));
-
 test("Undo takes back a paste that was cut to the limit", () =>
-  openFinished(laptop, async ({ send, run, sign }) => {
-    await sign("Rosa");
-    await moveCaret(run, 2);
-    await paste({ send, run }, "🌹".repeat(45));
-    assert.equal((await readField(run)).value, `Ro${"🌹".repeat(36)}sa`);
-    await command(send, "undo");
-    assert.deepEqual(await readField(run), { value: "Rosa", caret: 2, kept: "Rosa" });
+  openFinished(laptop, async (page) => {
+    await sign(page, "Rosa");
+    await moveCaret(page, 2);
+    await paste(page, "🌹".repeat(45));
+    assert.equal((await readField(page)).value, `Ro${"🌹".repeat(36)}sa`);
+    await command(page, "undo");
+    assert.deepEqual(await readField(page), { value: "Rosa", caret: 2, kept: "Rosa" });
   }));
 
 test("a paste of several lines keeps its first 40 characters, on one line", () =>
-  openFinished(laptop, async ({ send, run, sign }) => {
+  openFinished(laptop, async (page) => {
     for (const lineEnd of ["\n", "\r\n"]) {
-      await sign("");
-      await paste({ send, run }, `Ana${lineEnd}y${lineEnd}${"🇧🇴".repeat(5000)}`);
+      await sign(page, "");
+      await paste(page, `Ana${lineEnd}y${lineEnd}${"🇧🇴".repeat(5000)}`);
       const value = `Ana y ${"🇧🇴".repeat(34)}`;
-      assert.deepEqual(await readField(run), { value, caret: value.length, kept: value });
+      assert.deepEqual(await readField(page), { value, caret: value.length, kept: value });
     }
   }));

@@ -2,7 +2,7 @@
 // Records the built page, and checks that each note has its pitch, lasts and stops.
 import assert from "node:assert/strict";
 import { test } from "node:test";
-import { visit } from "./chromium.mjs";
+import { visit } from "./helpers/chromium.mjs";
 
 // E minor pentatonic from B3 to D6, in hertz, as a table of pitches gives it.
 const scale = [246.9, 293.7, 329.6, 392, 440, 493.9, 587.3, 659.3, 784, 880, 987.8, 1174.7];

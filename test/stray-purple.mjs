@@ -3,7 +3,7 @@
 // spreads and as the pipers rest.
 import assert from "node:assert/strict";
 import { describe, test } from "node:test";
-import { settings, visit } from "./chromium.mjs";
+import { settings, visit } from "./helpers/chromium.mjs";
 
 const screens = {
   "a phone": { width: 390, height: 740, pixelRatio: 3, seed: 1 },

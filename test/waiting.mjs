@@ -2,9 +2,9 @@
 // Looks at where the pipers stand while a tune waits after a reload.
 import assert from "node:assert/strict";
 import { test } from "node:test";
-import { open } from "./chromium.mjs";
-import { keepWholeTune } from "./signer.mjs";
-import { click, look, play, wait } from "./steps.mjs";
+import { open } from "./helpers/chromium.mjs";
+import { click, look, play, wait } from "./helpers/steps.mjs";
+import { openKept, wholeTune } from "./helpers/tunes.mjs";
 
 const phone = { width: 390, height: 800 };
 
@@ -41,8 +41,7 @@ for (const [name, [first, next]] of Object.entries(windows)) {
 
 test("both pipers are whole on a phone while a finished tune waits", () =>
   open(phone, async (page) => {
-    await page.run(keepWholeTune, "lake");
-    await page.reload();
+    await openKept(page, wholeTune());
     assertWhole(await findPipers(page));
   }));
 

@@ -3,7 +3,7 @@
 // the pipers over the small things, and no pixel of any frame may be purple.
 import assert from "node:assert/strict";
 import { describe, test } from "node:test";
-import { open, settings, visit } from "./chromium.mjs";
+import { open, settings, visit } from "./helpers/chromium.mjs";
 
 describe("a tune with no shared moment has no purple", { concurrency: true }, () => {
   for (const setting of settings) {

@@ -1,6 +1,6 @@
-// Opens the built site in Chromium, for the scripts beside this file. They check what a page test
-// can't reach: the sound, all the pixels of a frame, a 2D canvas that loses its GPU, and a visit
-// that the browser keeps alive in its history.
+// Opens the built site in Chromium, for the scripts in test/. They check what a page test can't
+// reach: the sound, all the pixels of a frame, a 2D canvas that loses its GPU, a keyboard that
+// composes words, and a visit that the browser keeps alive in its history.
 import { spawn } from "node:child_process";
 import { once } from "node:events";
 import { mkdtemp, readFile, rm } from "node:fs/promises";

@@ -17,11 +17,6 @@ export const key = ({ send }, type, key) => send("Input.dispatchKeyEvent", { typ
 export const wait = ({ run }, milliseconds) =>
   run((player, time) => player.wait(time), milliseconds);
 
-export async function sign({ send, run }, text) {
-  await run(() => (document.querySelector("input").focus(), document.execCommand("selectAll")));
-  await send("Input.insertText", { text });
-}
-
 // `words` is left out unless the field is on the page.
 export const look = ({ run }) =>
   run(async (player) => {

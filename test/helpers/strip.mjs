@@ -1,31 +1,10 @@
-// Opens a finished tune and signs it, for the scripts that check a signed print.
+// Saves a print, and reads the strip below its picture.
 import assert from "node:assert/strict";
-import { open } from "./chromium.mjs";
 
-// Calls `use` with all that `open` gives, and with `sign`, which replaces the words in the field,
-// and `save`, which saves the print and reads its strip.
-export function openFinished(options, use) {
-  return open(options, async (page) => {
-    const { send, run, reload } = page;
-    await run(keepWholeTune, options.setting ?? "lake");
-    await reload();
-    await run((player) => (player.click("Carry on"), player.frame(0)));
-
-    async function sign(text) {
-      await run(() => {
-        document.querySelector("input").select();
-        document.querySelector("input").focus();
-        document.execCommand("delete");
-      });
-      if (text) await send("Input.insertText", { text });
-    }
-
-    return use({ ...page, sign, save: () => run(readStrip) });
-  });
-}
+export const save = ({ run }) => run(readStrip);
 
 // Saves the print, and also gives the text of each line that was written on it.
-export async function saveAndRead({ run, save }) {
+export async function saveAndRead({ run }) {
   await run(() => {
     window.lines = [];
     window.fillText ??= CanvasRenderingContext2D.prototype.fillText;
@@ -34,18 +13,7 @@ export async function saveAndRead({ run, save }) {
       fillText.call(this, text, ...place);
     };
   });
-  return { ...(await save()), lines: await run(() => lines) };
-}
-
-// This is a bookmark from before prints were signed. Its notes share no moment.
-export function keepWholeTune(_, setting) {
-  const notes = (delay, spot) =>
-    Array.from({ length: 32 }, (_, round) => {
-      const start = 2000 * round + delay;
-      return { start, end: start + 900, spot };
-    });
-  const bookmark = { seed: 1, setting, calls: notes(0, 0.4), answers: notes(1000, 0.6) };
-  sessionStorage.bookmark = JSON.stringify(bookmark);
+  return { ...(await run(readStrip)), lines: await run(() => lines) };
 }
 
 // Gives the box around each ink in the strip, and how many of its pixels are of neither ink.
@@ -92,26 +60,4 @@ export function assertClear({ blue, pink, edges, height, strays }, name) {
   assert(pink.right <= edges[1] + 2 && pink.right >= edges[1] - slack, message);
   assert(pink.left - blue.right >= slack, message);
   for (const ink of [blue, pink]) assert(ink.top > 0 && ink.bottom < height, message);
-}
-
-export const readField = (run) =>
-  run(async (player) => {
-    await player.frame(16);
-    const { value, selectionEnd } = document.querySelector("input");
-    return { value, caret: selectionEnd, kept: JSON.parse(sessionStorage.bookmark).signature };
-  });
-
-export const moveCaret = (run, place) =>
-  run((_, at) => document.querySelector("input").setSelectionRange(at, at), place);
-
-export const command = (send, name) =>
-  send("Input.dispatchKeyEvent", { type: "keyDown", commands: [name] });
-
-export async function paste({ send, run }, text) {
-  await run((_, text) => {
-    const copy = (event) => (event.preventDefault(), event.clipboardData.setData("text", text));
-    document.addEventListener("copy", copy, { once: true });
-  }, text);
-  await command(send, "copy");
-  await command(send, "paste");
 }
