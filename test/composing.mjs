@@ -3,10 +3,10 @@
 // before they're finished.
 import assert from "node:assert/strict";
 import { test } from "node:test";
-import { draws } from "./helpers/chromium.mjs";
 import {
   command, compose, moveCaret, paste, readField, select, sign, type,
 } from "./helpers/field.mjs";
+import { draws } from "./helpers/random.mjs";
 import { saveAndRead } from "./helpers/strip.mjs";
 import { openFinished } from "./helpers/tunes.mjs";
 

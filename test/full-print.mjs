@@ -35,13 +35,7 @@ for (const [name, screen] of Object.entries(screens)) {
 }
 
 async function playTogether(player) {
-  for (let round = 0; round < 32; round++) {
-    player.point(30);
-    await player.wait(250);
-    player.point(-80);
-    await player.wait(750);
-  }
-
+  await player.playRounds(32, { gap: 300 });
   await player.wait(6000);
   const { width, height } = player.canvas;
   const { description } = player;

@@ -11,7 +11,7 @@ import { openKept } from "./helpers/tunes.mjs";
 async function breathe(page, seconds) {
   for (let second = 0; second < seconds; second++) {
     await wait(page, 1000);
-    assert.doesNotMatch(await page.run(() => document.querySelector("footer p").innerText), /air/);
+    assert.doesNotMatch(await page.run((player) => player.advice), /air/);
   }
 }
 

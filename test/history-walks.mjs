@@ -2,8 +2,9 @@
 // Wanders through a tab's history, and compares each arrival with a tab that has just one tune.
 import assert from "node:assert/strict";
 import { test } from "node:test";
-import { draws, open } from "./helpers/chromium.mjs";
+import { open } from "./helpers/chromium.mjs";
 import { sign } from "./helpers/field.mjs";
+import { draws } from "./helpers/random.mjs";
 import { click, look, play, wait } from "./helpers/steps.mjs";
 import { openKept, wholeTune } from "./helpers/tunes.mjs";
 

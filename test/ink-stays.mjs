@@ -3,64 +3,51 @@
 import assert from "node:assert/strict";
 import { test } from "node:test";
 import { open, settings } from "./helpers/chromium.mjs";
+import { click, play, wait } from "./helpers/steps.mjs";
+
+// Breaths of three lengths, each of which shares a moment.
+const gently = { blows: [250, 750, 1250], gap: 300 };
 
 for (const setting of settings) {
   test(`the ${setting} keeps its ink through a reload, a resize, an encore and a save`, () =>
-    open({ width: 1280, height: 800, setting }, async ({ send, run, reload }) => {
-      await run(async (player) => {
-        player.watchPress();
-        player.click("Begin");
-        player.point(-860);
-        await player.wait(8000);
-      });
-      await run(play, { rounds: 10, her: -314 });
-      const early = await look(run);
+    open({ width: 1280, height: 800, setting }, async (page) => {
+      await page.run((player) => player.watchPress());
+      await click(page, "Begin");
+      await page.run((player) => player.point(-860));
+      await wait(page, 8000);
+      await play(page, 10, { ...gently, her: -314 });
+      await wait(page, 5000);
+      const early = await readInk(page);
       assert.match(early.description, /20 of 64 notes played and 10 shared moments/);
 
-      await reload();
-      assert.equal(await run(stripe), early.stripe);
-      assert.equal(await run((player) => player.description), early.description);
-      await run((player) => {
-        player.watchPress();
-        player.click("Carry on");
-      });
-      await run(play, { rounds: 22, her: 220 });
-      const finished = await look(run);
+      await page.reload();
+      assert.equal(await page.run(stripe), early.stripe);
+      assert.equal(await page.run((player) => player.description), early.description);
+      await page.run((player) => player.watchPress());
+      await click(page, "Carry on");
+      await play(page, 22, gently);
+      await wait(page, 5000);
+      const finished = await readInk(page);
       assert.match(finished.description, /64 of 64 notes played and 32 shared moments/);
       assertKeeps(early, finished);
       assert(early.hasSign && !finished.hasSign);
 
       for (const width of [390, 1280]) {
-        const screen = { width, height: 800, deviceScaleFactor: 1, mobile: false };
-        await send("Emulation.setDeviceMetricsOverride", screen);
-        await run(async (player, width) => {
-          while (player.canvas.width !== width) await player.frame(0);
-        }, width);
+        await page.resize({ width, height: 800 });
+        assert.equal(await page.run((player) => player.canvas.width), width);
       }
-      assertSame(finished, await look(run));
+      assertSame(finished, await readInk(page));
 
-      await run((player) => {
-        player.click("Listen");
-        return player.wait(3000);
-      });
-      assertSame(finished, await look(run));
+      await click(page, "Listen");
+      await wait(page, 3000);
+      assertSame(finished, await readInk(page));
 
-      await run(async (player) => void (await player.save()));
-      assertSame(finished, await look(run));
+      await page.run(async (player) => void (await player.save()));
+      assertSame(finished, await readInk(page));
     }));
 }
 
-async function play(player, { rounds, her }) {
-  for (let round = 0; round < rounds; round++) {
-    player.point(her - 190);
-    await player.wait(250 + 500 * (round % 3));
-    player.point(her - 300);
-    await player.wait(750);
-  }
-  await player.wait(5000);
-}
-
-async function look(run) {
+async function readInk({ run }) {
   const { land, frame } = await run((player) => player.printed);
   return {
     land: land.map(({ points }) => String(points)),
@@ -73,10 +60,9 @@ async function look(run) {
 }
 
 // A checksum of the pixels below the birds and above the pipers, where nothing moves.
-function stripe({ canvas }) {
-  const { width, height } = canvas;
-  const { data } = canvas.getContext("2d").getImageData(0, 0.4 * height, width, 0.1 * height);
-  return data.reduce((sum, level) => (sum * 31 + level) % 1_000_000_007, 0);
+function stripe(player) {
+  const { canvas } = player;
+  return player.checksum(canvas, 0.4 * canvas.height, 0.1 * canvas.height);
 }
 
 // A bird hovers and beats its wings, so this goes by its beak and the fork of its tail.

@@ -30,10 +30,7 @@ for (const [moment, milliseconds] of Object.entries(moments)) {
 
 async function playRound(player) {
   if (document.querySelector(".welcome")) player.click("Begin");
-  player.point(30);
-  await player.wait(250);
-  player.point(-80);
-  await player.wait(250);
+  await player.playRounds(1, { gap: 300, breath: 250 });
 }
 
 // No time passes for the pipers, so the screen should be the same to the pixel. This takes

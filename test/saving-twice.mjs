@@ -2,8 +2,8 @@
 // Presses Save print again before the last file has come.
 import assert from "node:assert/strict";
 import { test } from "node:test";
-import { draws } from "./helpers/chromium.mjs";
 import { sign, type } from "./helpers/field.mjs";
+import { draws } from "./helpers/random.mjs";
 import { click } from "./helpers/steps.mjs";
 import { openFinished } from "./helpers/tunes.mjs";
 

@@ -26,29 +26,21 @@ describe("there's no purple until a moment is shared", { concurrency: true }, ()
 });
 
 async function playApart(player) {
-  const strays = [];
-  async function watch(place, milliseconds, frameTime) {
-    player.point(place);
-    for (let done = 0; done < milliseconds; done += frameTime) {
-      await player.frame(frameTime);
-      const [pixel] = player.purplePixels();
-      if (pixel) strays.push(`at ${pixel} after ${player.now} ms`);
-    }
-  }
+  const watch = (x, milliseconds) => player.watchForPurple(x, Math.ceil(milliseconds / 110), 110);
 
   // Ink flies for 1,300 ms and spreads for 650, so each piece is seen doing both several times.
   let adviceAtRest;
   for (let round = 0; round < 31; round++) {
-    await watch(30, round % 8 === 0 ? 2000 : 330, 110);
+    await watch(30, round % 8 === 0 ? 2000 : 330);
     if (round === 2 || round === 28) {
-      await watch(30, 5000, 110);
-      adviceAtRest = document.querySelector("footer p").textContent;
+      await watch(30, 5000);
+      adviceAtRest = player.advice;
     }
-    await watch(-330, 220, 110);
+    await watch(-330, 220);
   }
-  await watch(-210, 3000, 110);
+  await watch(-210, 3000);
 
-  const { description } = player;
+  const { strays, description } = player;
   player.point(60);
   await player.wait(500);
   player.point(-170);
@@ -77,12 +69,8 @@ async function playWithoutGlaze(player) {
     if (this.globalCompositeOperation !== "multiply") fill.call(this);
   };
 
-  const strays = [];
-  for (let frame = 0; frame < 36 * 6; frame++) {
-    player.point(frame % 6 < 3 ? 30 : -80);
-    await player.frame(110);
-    const [pixel] = player.purplePixels();
-    if (pixel) strays.push(`at ${pixel} after ${player.now} ms`);
+  for (let round = 0; round < 36; round++) {
+    for (const x of [30, -80]) await player.watchForPurple(x, 3, 110);
   }
-  return { strays, description: player.description };
+  return { strays: player.strays, description: player.description };
 }

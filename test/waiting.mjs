@@ -22,7 +22,7 @@ for (const [name, [first, next]] of Object.entries(windows)) {
       await click(page, "Begin");
       await play(page, 3);
       await page.reload();
-      if (next) await resize(page, next);
+      if (next) await page.resize(next);
       const waiting = await findPipers(page);
       const { pink, blue, sign } = waiting;
       assertWhole(waiting);
@@ -44,15 +44,6 @@ test("both pipers are whole on a phone while a finished tune waits", () =>
     await openKept(page, wholeTune());
     assertWhole(await findPipers(page));
   }));
-
-async function resize({ send, run }, size) {
-  const before = await run((player) => player.canvas.width);
-  const screen = { ...size, deviceScaleFactor: 1, mobile: false };
-  await send("Emulation.setDeviceMetricsOverride", screen);
-  await run(async (player, width) => {
-    while (player.canvas.width === width) await player.frame(16);
-  }, before);
-}
 
 function assertWhole({ pink, blue, width }) {
   for (const { left, right, feet } of [pink, blue]) {

@@ -4,6 +4,8 @@
 import assert from "node:assert/strict";
 import { describe, test } from "node:test";
 import { open, settings, visit } from "./helpers/chromium.mjs";
+import { fractions } from "./helpers/random.mjs";
+import { openKept } from "./helpers/tunes.mjs";
 
 describe("a tune with no shared moment has no purple", { concurrency: true }, () => {
   for (const setting of settings) {
@@ -17,15 +19,7 @@ describe("a tune with no shared moment has no purple", { concurrency: true }, ()
 });
 
 async function wander(player) {
-  const strays = [];
-  async function watch(place, frames, frameTime = 200) {
-    player.point(place);
-    for (let frame = 0; frame < frames; frame++) {
-      await player.frame(frameTime);
-      const [pixel] = player.purplePixels();
-      if (pixel) strays.push(`at ${pixel} after ${player.now} ms`);
-    }
-  }
+  const watch = (x, frames, frameTime = 200) => player.watchForPurple(x, frames, frameTime);
 
   // Long notes press her to the top of the hill, and with short ones she follows you back down.
   for (let round = 0; round < 32; round++) {
@@ -35,31 +29,29 @@ async function wander(player) {
   }
 
   await watch(0, 25);
-  const advice = document.querySelector("footer p").textContent;
-  return { strays, advice, description: player.description };
+  const { strays, advice, description } = player;
+  return { strays, advice, description };
 }
 
 // Strays have come from the finest details, on the coarsest screens.
 test("small things of any size, anywhere, make no purple with what they land on", () =>
-  open({ width: 740, height: 340 }, async ({ run, reload }) => {
+  open({ width: 740, height: 340 }, async (page) => {
+    const { run } = page;
     for (let seed = 0; seed < 45; seed++) {
-      await run(keepTune, { seed, setting: settings[seed % settings.length] });
-      await reload();
+      await openKept(page, scatteredTune(seed, settings[seed % settings.length]));
       assert.match(await run((player) => player.description), /64 of 64 notes played and 0 shared/);
       assert.deepEqual(await run((player) => player.purplePixels()), []);
     }
   }));
 
-function keepTune(_, { seed, setting }) {
-  let state = seed + 1;
-  const draw = () => (state = (state * 48271) % 0x7fffffff) / 0x7fffffff;
+function scatteredTune(seed, setting) {
+  const draw = fractions(seed + 1);
   const notes = (delay) =>
     Array.from({ length: 32 }, (_, round) => {
       const start = 6000 * round + delay;
       return { start, end: start + Math.round(2600 * draw()), spot: draw() };
     });
-  const bookmark = { seed, setting, calls: notes(0), answers: notes(3000) };
-  sessionStorage.bookmark = JSON.stringify(bookmark);
+  return { seed, setting, calls: notes(0), answers: notes(3000) };
 }
 
 test("a tab's first tune may be in any of the three places", async () => {

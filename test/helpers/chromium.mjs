@@ -8,6 +8,7 @@ import { createServer } from "node:http";
 import { tmpdir } from "node:os";
 import { extname, join } from "node:path";
 import { setTimeout as sleep } from "node:timers/promises";
+import { fractions } from "./random.mjs";
 
 const contentTypes = { ".html": "text/html", ".js": "text/javascript", ".css": "text/css" };
 const softwareGpu = [
@@ -18,12 +19,6 @@ const softwareGpu = [
 ];
 
 export const settings = ["lake", "salt_flat", "gorge"];
-
-// Gives a function that draws a whole number below its limit, the same way on every run.
-export function draws(seed) {
-  let state = 7919 * seed;
-  return (limit) => Math.floor(((state = (state * 48271) % 0x7fffffff) / 0x7fffffff) * limit);
-}
 
 // Runs `steps` inside the page, where it's passed the Player of player.js and then `input`.
 // It can use nothing else from the script that it's written in.
@@ -37,8 +32,9 @@ export function visit(screen, steps, input) {
 // Calls `use` once the welcome has been drawn. It's given `send`, for a command of the DevTools
 // protocol, `run`, which takes steps and their input as `visit` does, and `reload`, which opens the
 // page's address. `leave` opens another site, and `go` jumps that many entries forward or back.
+// `resize` gives the window another width and height, and waits for the picture to follow.
 export async function open(options, use) {
-  const { width, height, pixelRatio = 1, seed = 1, setting = "lake", hasGpu = false } = options;
+  const { pixelRatio = 1, seed = 1, setting = "lake", hasGpu = false } = options;
   const server = await serve(process.env.SITE);
   const browser = await launch(hasGpu);
   try {
@@ -46,12 +42,19 @@ export async function open(options, use) {
     const { sessionId } = await browser.send("Target.attachToTarget", { targetId, flatten: true });
     const send = (method, params) => browser.send(method, params, sessionId);
     const player = await readFile(new URL("player.js", import.meta.url), "utf8");
-    const screen = { width, height, deviceScaleFactor: pixelRatio, mobile: false };
+    const newPlayer = `new Player((${fractions})(${seed}), ${JSON.stringify(setting)})`;
+    const setWindow = (size) =>
+      send("Emulation.setDeviceMetricsOverride", {
+        width: size.width,
+        height: size.height,
+        deviceScaleFactor: pixelRatio,
+        mobile: false,
+      });
     await browser.send("Browser.setDownloadBehavior", { behavior: "deny" });
     await send("Page.enable");
-    await send("Emulation.setDeviceMetricsOverride", screen);
+    await setWindow(options);
     await send("Page.addScriptToEvaluateOnNewDocument", {
-      source: `${player}\nwindow.player = new Player(${seed}, ${JSON.stringify(setting)});`,
+      source: `${player}\nwindow.player = ${newPlayer};`,
     });
 
     async function run(steps, input) {
@@ -97,8 +100,16 @@ export async function open(options, use) {
       await arriveAt(url);
     }
 
+    async function resize(size) {
+      const before = await run((player) => player.canvas.width);
+      await setWindow(size);
+      await run(async (player, width) => {
+        while (player.canvas.width === width) await player.frame(16);
+      }, before);
+    }
+
     await reload();
-    return await use({ send, run, reload, leave, go });
+    return await use({ send, run, reload, leave, go, resize });
   } finally {
     await browser.close();
     server.close();

@@ -3,16 +3,17 @@
 class Player {
   now = 0;
   isShown = false;
+  strays = [];
   #frameCallbacks = [];
   #tape;
   #LiveAudio = window.AudioContext;
   #loudspeaker;
 
   // With no setting, the page chooses one.
-  constructor(seed, setting) {
+  constructor(random, setting) {
     if (setting) sessionStorage.bookmark ??= JSON.stringify({ setting });
     window.requestAnimationFrame = (callback) => this.#frameCallbacks.push(callback);
-    Math.random = () => (seed = (seed * 48271) % 0x7fffffff) / 0x7fffffff;
+    Math.random = random;
     crypto.getRandomValues = (array) => {
       const bytes = new Uint8Array(array.buffer, array.byteOffset, array.byteLength);
       bytes.set(bytes.map(() => Math.random() * 256));
@@ -29,6 +30,10 @@ class Player {
 
   get description() {
     return this.canvas.ariaLabel;
+  }
+
+  get advice() {
+    return document.querySelector("footer p").textContent;
   }
 
   click(label) {
@@ -60,6 +65,26 @@ class Player {
     }
   }
 
+  // Points near her for each of `blows` milliseconds in turn, and then `gap` away for `breath`.
+  async playRounds(rounds, { her = 220, blows = [250], gap = 390, breath = 750 } = {}) {
+    for (let round = 0; round < rounds; round++) {
+      this.point(her - 190);
+      await this.wait(blows[round % blows.length]);
+      this.point(her - gap);
+      await this.wait(breath);
+    }
+  }
+
+  // Points at `x` for this many frames, and adds to `strays` for each one that has any purple.
+  async watchForPurple(x, frames, frameTime) {
+    this.point(x);
+    for (let frame = 0; frame < frames; frame++) {
+      await this.frame(frameTime);
+      const [pixel] = this.purplePixels();
+      if (pixel) this.strays.push(`at ${pixel} after ${this.now} ms`);
+    }
+  }
+
   async #settle() {
     do await new Promise((resolve) => setTimeout(resolve));
     while (this.#frameCallbacks.length === 0 || !this.canvas);
@@ -88,6 +113,12 @@ class Player {
       if (red < 235 && green < red - 8) found.push([pixel % width, Math.floor(pixel / width)]);
     }
     return found;
+  }
+
+  // Sums up the pixels of a band right across a canvas.
+  checksum(canvas, top, height) {
+    const { data } = canvas.getContext("2d").getImageData(0, top, canvas.width, height);
+    return data.reduce((sum, level) => (sum * 31 + level) % 1_000_000_007, 0);
   }
 
   // From now on, `printed` has the outlines that were filled for the latest landscape, and for what

@@ -2,15 +2,9 @@
 export const click = ({ run }, label) =>
   run((player, label) => (player.click(label), player.frame(0)), label);
 
-export const play = ({ run }, rounds) =>
-  run(async (player, rounds) => {
-    for (let round = 0; round < rounds; round++) {
-      player.point(30);
-      await player.wait(250);
-      player.point(-170);
-      await player.wait(750);
-    }
-  }, rounds);
+// `manner` has the options of `Player.playRounds`.
+export const play = ({ run }, rounds, manner = {}) =>
+  run((player, [rounds, manner]) => player.playRounds(rounds, manner), [rounds, manner]);
 
 export const key = ({ send }, type, key) => send("Input.dispatchKeyEvent", { type, key });
 

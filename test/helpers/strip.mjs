@@ -41,13 +41,11 @@ async function readStrip(player) {
     box.bottom = y + 1;
   }
 
-  const checksum = (levels) =>
-    levels.reduce((sum, level) => (sum * 31 + level) % 1_000_000_007, 0);
   const ground = pen.getImageData(0, 0.92 * top, width, 1).data;
   const isInk = (_, at) => at % 4 === 1 && ground[at] < 230;
   strip.edges = [ground.findIndex(isInk), ground.findLastIndex(isInk) + 4].map((at) => (at - 1) / 4);
-  strip.checksum = checksum(pixels);
-  strip.above = checksum(pen.getImageData(0, 0, width, top).data);
+  strip.checksum = player.checksum(file, top, height);
+  strip.above = player.checksum(file, 0, top);
   return strip;
 }
 
