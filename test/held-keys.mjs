@@ -18,7 +18,7 @@ async function breathe(page, seconds) {
 test("an arrow that's held as you go Back isn't held when you come Forward", () =>
   open({ width: 1280, height: 800 }, async (page) => {
     await page.leave();
-    await page.reload();
+    await page.openAddress();
     await click(page, "Begin");
     await play(page, 1);
     await key(page, "keyDown", "ArrowRight");

@@ -46,14 +46,14 @@ for (const seed of [1, 2, 3, 4]) {
 }
 
 // Moves about the tab's history until the page shows again, and gives the id of that entry.
-async function wander({ send, reload, leave, go }, draw) {
+async function wander({ send, openAddress, leave, go }, draw) {
   for (let moves = 0; ; moves++) {
     const { currentIndex, entries } = await send("Page.getNavigationHistory");
     const { id, url } = entries[currentIndex];
     if (moves > 0 && url.endsWith("/")) return id;
 
     // The first entry is the blank tab.
-    const ways = [reload, leave, () => leave("127.0.0.1")];
+    const ways = [openAddress, leave, () => leave("127.0.0.1")];
     for (const steps of [-2, -2, -1, 1, 2, 2]) {
       if (currentIndex + steps > 0 && entries[currentIndex + steps]) ways.push(() => go(steps));
     }

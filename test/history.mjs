@@ -9,9 +9,9 @@ import { openKept, wholeTune } from "./helpers/tunes.mjs";
 
 const laptop = { width: 1280, height: 800 };
 
-async function openAgain({ leave, reload }) {
+async function openAgain({ leave, openAddress }) {
   await leave();
-  await reload();
+  await openAddress();
 }
 
 async function twice({ go }, step) {
@@ -104,7 +104,7 @@ test("a visit that's overtaken drops its question and its ink, and looks as afte
     await page.run(() => {
       sessionStorage.bookmark = sessionStorage.bookmark.replaceAll('"spot":0.4', '"spot":0.1');
     });
-    await page.reload();
+    await page.openAddress();
     const reloaded = await picture();
     await page.go(-2);
     await wait(page, 500);
@@ -117,7 +117,7 @@ test("a duplicate of the tab has a tune of its own", () =>
   open(laptop, async (page) => {
     await click(page, "Begin");
     await play(page, 1);
-    await page.reload();
+    await page.openAddress();
     const duplicate = "window.other = window.open(location.href), 0";
     await page.send("Runtime.evaluate", { expression: duplicate, userGesture: true });
     await page.run(async () => {
@@ -132,6 +132,6 @@ test("a duplicate of the tab has a tune of its own", () =>
       }
       other.close();
     });
-    await page.reload();
+    await page.openAddress();
     assert.deepEqual(await look(page), { place: "lake", notes: 2, isWaiting: true });
   }));

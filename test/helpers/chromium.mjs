@@ -29,10 +29,12 @@ export function visit(screen, steps, input) {
   });
 }
 
-// Calls `use` once the welcome has been drawn. It's given `send`, for a command of the DevTools
-// protocol, `run`, which takes steps and their input as `visit` does, and `reload`, which opens the
-// page's address. `leave` opens another site, and `go` jumps that many entries forward or back.
-// `resize` gives the window another width and height, and waits for the picture to follow.
+// Calls `use` once the welcome has been drawn, and gives it a page that has these functions:
+// - `send` sends a command of the DevTools protocol.
+// - `run` takes steps and their input, as `visit` does.
+// - `openAddress` opens the page by its address, and `reload` is the browser's own Reload.
+// - `leave` opens another site, and `go` jumps that many entries forward or back.
+// - `resize` gives the window another width and height, and waits for the picture to follow.
 export async function open(options, use) {
   const { pixelRatio = 1, seed = 1, setting = "lake", hasGpu = false } = options;
   const server = await serve(process.env.SITE);
@@ -81,10 +83,19 @@ export async function open(options, use) {
       await arriveAt(url);
     }
 
-    const reload = async () => {
-      await navigate(`http://127.0.0.1:${server.address().port}/`);
+    const address = `http://127.0.0.1:${server.address().port}/`;
+
+    async function openAddress() {
+      await navigate(address);
       await run((player) => player.frame(0));
-    };
+    }
+
+    async function reload() {
+      await run((player) => (player.isShown = false));
+      await send("Page.reload");
+      await arriveAt(address);
+      await run((player) => player.frame(0));
+    }
 
     // To the browser, the same server under another name is another site.
     const leave = (host = "localhost") =>
@@ -108,8 +119,8 @@ export async function open(options, use) {
       }, before);
     }
 
-    await reload();
-    return await use({ send, run, reload, leave, go, resize });
+    await openAddress();
+    return await use({ send, run, openAddress, reload, leave, go, resize });
   } finally {
     await browser.close();
     server.close();

@@ -3,9 +3,9 @@ import { open } from "./chromium.mjs";
 import { click } from "./steps.mjs";
 
 // Makes this the tab's bookmark, and opens the page on it.
-export async function openKept({ run, reload }, bookmark) {
+export async function openKept({ run, openAddress }, bookmark) {
   await run((_, text) => (sessionStorage.bookmark = text), JSON.stringify(bookmark));
-  await reload();
+  await openAddress();
 }
 
 // A finished tune, whose notes share no moment.
