@@ -73,7 +73,7 @@ test("a visit carries on with the notes that the browser refused to store", () =
   open(laptop, async (page) => {
     await click(page, "Begin");
     await play(page, 1);
-    await page.run(fillStorage);
+    await page.run(fillStorage, "sessionStorage");
     await play(page, 2);
     await openAgain(page);
     await click(page, "Carry on");
@@ -82,10 +82,24 @@ test("a visit carries on with the notes that the browser refused to store", () =
     assert.deepEqual(await look(page), { place: "lake", notes: 6, isWaiting: false });
   }));
 
-function fillStorage() {
+test("a reload finds the latest notes in the tab's storage, if the site's is full", () =>
+  open(laptop, async (page) => {
+    await click(page, "Begin");
+    await play(page, 1);
+    await page.reload();
+    await click(page, "Carry on");
+    await play(page, 1);
+    await page.run(fillStorage, "localStorage");
+    await play(page, 2);
+    await page.reload();
+    assert.deepEqual(await look(page), { place: "lake", notes: 8, isWaiting: true });
+  }));
+
+function fillStorage(_, name) {
+  const storage = window[name];
   for (let size = 2 ** 23; size >= 1; size /= 2) {
     try {
-      sessionStorage.padding = (sessionStorage.padding ?? "") + "x".repeat(size);
+      storage.padding = (storage.padding ?? "") + "x".repeat(size);
     } catch {
       // There may be room for less.
     }

@@ -19,14 +19,19 @@ function holdFiles(player) {
   };
   URL.createObjectURL = (file) => (files.push(file), createObjectURL(file));
 
-  // Gives a digest of each file that's downloaded, in order.
+  async function describe(file) {
+    const { width, height } = await createImageBitmap(file);
+    const digest = await crypto.subtle.digest("SHA-1", await file.arrayBuffer());
+    return { size: [width, height], digest: new Uint32Array(digest).join() };
+  }
+
+  // Describes each file that's downloaded, in order.
   player.collect = async () => {
     while (held.length > 0) {
       held.pop()();
       await new Promise((resolve) => setTimeout(resolve, 150));
     }
-    const digest = async (file) => crypto.subtle.digest("SHA-1", await file.arrayBuffer());
-    return (await Promise.all(files.splice(0).map(digest))).map((it) => new Uint32Array(it).join());
+    return Promise.all(files.splice(0).map(describe));
   };
 }
 
@@ -45,12 +50,22 @@ test("a quick correction gives a second file, with the new words", () =>
   openFinished({ width: 1280, height: 800 }, async (page) => {
     await page.run(holdFiles);
     const expected = [await savedAlone(page, "For An"), await savedAlone(page, "For Ana")];
-    assert.notEqual(...expected);
+    assert.notDeepEqual(...expected);
     await sign(page, "For An");
     await click(page, "Save print");
     await type(page, "a");
     await click(page, "Save print");
     assert.deepEqual(await collect(page), expected);
+  }));
+
+test("a press in a window of another size gives a second file, with the same words", () =>
+  openFinished({ width: 1280, height: 800 }, async (page) => {
+    await page.run(holdFiles);
+    await click(page, "Save print");
+    await page.resize({ width: 390, height: 800 });
+    await click(page, "Save print");
+    const sizes = (await collect(page)).map(({ size }) => size);
+    assert.deepEqual(sizes, [[1280, 792], [390, 599]]);
   }));
 
 test("each press gives the print as it was then, in order, whatever is done before it comes", () =>
