@@ -3,6 +3,7 @@ import widgets/dialog
 import ./buttons { Buttons }
 import ./controls { Arrow }
 import ./guide
+import ./input
 import ./picture { Picture }
 import ./session
 import ./signing { SigningField }
@@ -32,7 +33,7 @@ fn begin() {
 // A key's release isn't reported while the browser's menu is open, or a Mac's Command key is down.
 // The pointer is left alone, since a finger that holds a long note may ask for the menu too.
 fn release_arrows() {
-  for arrow in Arrow.all { session.release(arrow) }
+  for arrow in Arrow.all { input.release(arrow) }
 }
 
 fn press_key(event: KeyEvent) {
@@ -44,7 +45,7 @@ fn press_key(event: KeyEvent) {
   if event.alt or event.meta or event.ctrl { return }
   event.prevent_default()
   begin()
-  session.press(arrow)
+  input.press(arrow)
 }
 
 view Page() {
@@ -52,7 +53,7 @@ view Page() {
     on.pointerdown={listener.wake()}
     on.pointerup={listener.wake()}
     on.keydown={press_key(event)}
-    on.keyup={if arrow_for(event.key) is some(arrow) { session.release(arrow) }}
+    on.keyup={if arrow_for(event.key) is some(arrow) { input.release(arrow) }}
     on.contextmenu={release_arrows()}
   >
     <div class="stage">

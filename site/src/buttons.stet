@@ -3,6 +3,7 @@ import browser
 import icons { Icon }
 import widgets/dialog
 import ./easel { Fit }
+import ./input
 import ./performance { Performance }
 import ./print/caption { Caption }
 import ./session
@@ -13,7 +14,7 @@ action ask_for_new_tune() {
   skip if running
 
   // The question would swallow the release of a key that's being held.
-  session.let_go()
+  input.let_go()
   if session.is_blank() or await is_sure_to_leave() { session.start_new_tune() }
 }
 

@@ -1,12 +1,16 @@
-// The canvas, with its frame loop and its pointer.
+// The canvas, with its pointer and its frames, which are the page's clock.
 import browser
 import ./easel { Easel, measure }
 import ./guide
+import ./input
 import ./print/sheet
 import ./session
 
 // A hidden tab gets no frames, so a longer gap than this many milliseconds counts as a pause.
 const longest_frame = 250
+
+// Time passes in steps no longer than this, so that a slow screen gives the same music.
+const longest_step = 10
 
 // A browser that loses its GPU wipes every canvas, including the easel's plates and inks.
 var is_wiped = false
@@ -27,7 +31,7 @@ fn animate(canvas: HTMLCanvasElement) {
     if is_stale { stand = set_up(canvas) }
     stand.paint(session.show, session.on_stage)
     now = (await Window.next_frame()).round()
-    session.advance((now - last_frame).to_int_clamped(0, longest_frame))
+    pass_time((now - last_frame).to_int_clamped(0, longest_frame))
     last_frame = now
   }
 }
@@ -35,12 +39,27 @@ fn animate(canvas: HTMLCanvasElement) {
 fn set_up(canvas: HTMLCanvasElement) -> Easel {
   @is_wiped = false
   fit = measure(canvas)
-  session.fit_to(fit.width)
+  if fit.width != session.show.walk.width {
+    input.forget_place()
+    session.fit_to(fit.width)
+  }
+
   Easel(canvas, fit, session.show)
 }
 
+fn pass_time(milliseconds: Int) {
+  // After a reload she may owe you an answer, which has to wait until it can be heard.
+  if not session.has_begun and not session.is_blank() { return }
+
+  for done in 0..milliseconds by longest_step {
+    session.advance(min(milliseconds - done, longest_step), input.aim())
+    input.notice(session.show.walk.stance)
+  }
+}
+
+// Until the player begins, a passing pointer mustn't start the tune.
 fn follow_pointer(event: PointerEvent) {
-  session.point(event.id, sheet.across(event.x, event.width, event.height))
+  if session.has_begun { input.point(event.id, sheet.across(event.x, event.width, event.height)) }
 }
 
 // A press only begins the tune as it ends, since a browser allows no sound until a finger lifts.
@@ -53,6 +72,6 @@ pub view Picture() {
     on.pointerdown={follow_pointer(event)}
     on.pointerup={session.begin()}
     on.pointermove={follow_pointer(event)}
-    on.pointerleave={session.lift(event.id)}
+    on.pointerleave={input.lift(event.id)}
   ></canvas>
 }

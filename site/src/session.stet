@@ -1,13 +1,11 @@
-// The page's state: the performance that's under way, and what the player is asking of it.
+// The page's state: the performance that's under way.
 import storage
-import ./controls { Arrow, Controls }
+import ./duet { Tick }
 import ./encore
 import ./handover
 import ./performance { Bookmark, Performance }
 import ./setting { Setting }
-
-// Time passes in steps no longer than this, so that a slow screen gives the same music.
-const longest_step = 10
+import ./walk { Aim }
 
 const seed_count = 1_000_000
 
@@ -57,8 +55,6 @@ fn first_tune(earlier: Setting?) -> Performance {
   Performance(seed, first_width, setting: earlier else Setting.all[seed % Setting.all.size])
 }
 
-var input = Controls()
-
 // An encore is played in front of the finished print, and adds nothing to it.
 var replay: Performance? = none
 pub live on_stage = @replay else @show
@@ -83,39 +79,12 @@ pub fn sign(words: Str) { @show.sign(words) }
 
 pub fn begin() { @has_begun = true }
 
-// Until the player begins, a passing pointer mustn't start the tune.
-pub fn point(id: Int, x: F64) {
-  if @has_begun { @input.point(id, x) }
-}
-
-pub fn lift(id: Int) { @input.lift(id) }
-pub fn press(arrow: Arrow) { @input.press(arrow) }
-pub fn release(arrow: Arrow) { @input.release(arrow) }
-pub fn let_go() { @input = Controls() }
-
-// A key that's let go in another window or on another page is never reported.
-task let_go_on_leaving {
-  loop {
-    await Window.wait_for(["blur", "pagehide", "visibilitychange"])
-    let_go()
-  }
-}
-
 pub fn fit_to(width: F64) {
-  if width == @show.walk.width { return }
-  @input.forget_place()
   @show.fit_to(width)
   if edit @replay is some(replay) { replay.fit_to(width) }
 }
 
-pub fn advance(milliseconds: Int) {
-  // After a reload she may owe you an answer, which has to wait until it can be heard.
-  if not @has_begun and not is_blank() { return }
-
-  for done in 0..milliseconds by longest_step {
-    step = min(milliseconds - done, longest_step)
-    if edit @replay is some(replay) { replay.advance(step, encore.aim(replay)) }
-    @show.advance(step, @input.aim())
-    @input.notice(@show.walk.stance)
-  }
+pub fn advance(elapsed: Tick, aim: Aim) {
+  if edit @replay is some(replay) { replay.advance(elapsed, encore.aim(replay)) }
+  @show.advance(elapsed, aim)
 }
