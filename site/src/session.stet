@@ -1,8 +1,7 @@
 // The page's state: the performance that's under way.
-import storage
 import ./duet { Tick }
 import ./encore
-import ./handover
+import ./keeping
 import ./performance { Bookmark, Performance }
 import ./setting { Setting }
 import ./walk { Aim }
@@ -12,21 +11,17 @@ const seed_count = 1_000_000
 // The sheet has this width until the canvas has been measured.
 const first_width = 1600.0
 
-// A browser may reload a tab that's been left for a while. Each tab has a tune of its own, and
-// plays on even if the browser won't keep it.
-live kept = storage.slot("bookmark", Bookmark {}, area: :tab, shows_notice: false)
 live bookmark = @show.bookmark()
 
 task keep_the_place {
   restart on @bookmark
 
-  @kept.set(@bookmark)
-  handover.give(@bookmark)
+  keeping.keep(@bookmark)
 }
 
 pub var has_begun = false
 
-pub var show = opened_at(handover.latest() else @kept.value)
+pub var show = opened_at(keeping.latest())
 
 // How often this visit has given up its own performance for another visit's.
 pub var times_overtaken = 0
@@ -36,8 +31,8 @@ pub var times_overtaken = 0
 task catch_up_on_return {
   loop {
     await Window.wait_for(["pageshow"])
-    latest = handover.latest() else continue
-    if latest == @bookmark or @kept.has_failed { continue }
+    latest = keeping.from_another_visit() else continue
+    if latest == @bookmark or keeping.was_refused() { continue }
     @show = opened_at(latest)
     @replay = none
     @has_begun = false
