@@ -3,43 +3,11 @@ import browser
 import icons { Icon }
 import widgets/dialog
 import ./easel { Fit }
-import ./input
 import ./performance { Performance }
 import ./print/caption { Caption }
 import ./session
 import ./signing
 import ./sound/listener
-
-action ask_for_new_tune() {
-  skip if running
-
-  // The question would swallow the release of a key that's being held.
-  input.let_go()
-  if session.is_blank() or await is_sure_to_leave() { session.start_new_tune() }
-}
-
-// The question was about the performance that was given up.
-task drop_question_when_overtaken {
-  restart on session.times_overtaken
-
-  ask_for_new_tune.stop()
-}
-
-// This asks even after a save, since a page can't tell whether its download was kept.
-fn is_sure_to_leave() -> Bool {
-  (title, reminder, decline) = if session.show.duet.is_finished() {
-    ("Leave this print behind?", "Unless you have saved it, it will be gone.", "Keep it")
-  } else {
-    (
-      "Leave this print unfinished?",
-      "She can keep your place for as long as you like.",
-      "Keep playing",
-    )
-  }
-
-  detail = "{reminder} A new tune starts on a clean sheet."
-  await dialog.confirm(title, detail: detail, accept: "Start again", decline: decline)
-}
 
 // What tells one saved print from another, apart from the birds' hovering.
 data Order { seed: Int, fit: Fit, caption: Caption }
@@ -75,7 +43,7 @@ pub view Buttons() {
         if session.is_replaying { "Stop" } else { "Listen" }
       </button>
     }
-    if session.has_begun { <button on.click={ask_for_new_tune()}>"New tune"</button> }
+    if session.has_begun { <button on.click={session.ask_for_new_tune()}>"New tune"</button> }
     <button aria-label="Sound" aria-pressed={listener.is_on} on.click={listener.toggle()}>
       <Icon name={if listener.is_on { icons.volume_2 } else { icons.volume_x }}/>
     </button>

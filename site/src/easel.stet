@@ -8,7 +8,6 @@ import ./print/caption { Caption }
 import ./print/press { Press }
 import ./print/sheet
 import ./scene
-import ./setting { Setting }
 
 // More pixels than this to a unit would cost time, and add nothing to a grainy print.
 const finest_scale = 1.6
@@ -25,11 +24,10 @@ pub fn measure(canvas: HTMLCanvasElement) -> Fit {
 // The backdrop is too slow to print in every frame, so it's kept on a canvas of its own.
 type Plate { pen: CanvasRenderingContext2D, landings: Int? = none }
 
-// `dry` has the ink that has finished spreading, and `wet` also has the ink that hasn't.
+// An easel serves one performance at one size. `dry` has the ink that has finished spreading, and
+// `wet` also has the ink that hasn't.
 pub type Easel {
   pub readonly fit: Fit,
-  seed: Int,
-  setting: Setting,
   pen: CanvasRenderingContext2D,
   press: Press,
   laid: Layout,
@@ -42,18 +40,12 @@ pub fn Easel.new(canvas: HTMLCanvasElement, fit: Fit, show: Performance) -> Ease
   canvas.height = (sheet.height * fit.scale).round()
   Easel {
     fit,
-    seed: show.seed,
-    setting: show.setting,
     pen: canvas.get_context("2d") else panic("the canvas has no other context"),
     press: Press(fit.scale),
     laid: Layout(show),
     dry: Plate { pen: press.new_canvas(canvas.width, canvas.height) },
     wet: Plate { pen: press.new_canvas(canvas.width, canvas.height) },
   }
-}
-
-pub fn Easel.is_for(self, show: Performance) -> Bool {
-  @seed == show.seed and @setting == show.setting
 }
 
 // The ink is that of `show`, and the pipers are those of `on_stage`, which differs in an encore.

@@ -12,23 +12,18 @@ const longest_frame = 250
 // Time passes in steps no longer than this, so that a slow screen gives the same music.
 const longest_step = 10
 
-// A browser that loses its GPU wipes every canvas, including the easel's plates and inks.
-var is_wiped = false
+// The easel keeps its ink from one frame to the next, until this asks for it to be set up afresh.
+var is_ink_dropped = false
 
-// The plates have the ink of the performance that was given up.
-task wipe_when_overtaken {
-  restart on session.times_overtaken
-
-  @is_wiped = true
-}
+pub fn drop_ink() { @is_ink_dropped = true }
 
 fn animate(canvas: HTMLCanvasElement) {
-  canvas.on_contextrestored(_ => @is_wiped = true)
+  // A browser that loses its GPU wipes every canvas, including the easel's plates and inks.
+  canvas.on_contextrestored(_ => drop_ink())
   var stand = set_up(canvas)
   var last_frame = (await Window.next_frame()).round()
   loop {
-    is_stale = @is_wiped or measure(canvas) != stand.fit or not stand.is_for(session.show)
-    if is_stale { stand = set_up(canvas) }
+    if @is_ink_dropped or measure(canvas) != stand.fit { stand = set_up(canvas) }
     stand.paint(session.show, session.on_stage)
     now = (await Window.next_frame()).round()
     pass_time((now - last_frame).to_int_clamped(0, longest_frame))
@@ -37,7 +32,7 @@ fn animate(canvas: HTMLCanvasElement) {
 }
 
 fn set_up(canvas: HTMLCanvasElement) -> Easel {
-  @is_wiped = false
+  @is_ink_dropped = false
   fit = measure(canvas)
   if fit.width != session.show.walk.width {
     input.forget_place()
@@ -59,7 +54,9 @@ fn pass_time(milliseconds: Int) {
 
 // Until the player begins, a passing pointer mustn't start the tune.
 fn follow_pointer(event: PointerEvent) {
-  if session.has_begun { input.point(event.id, sheet.across(event.x, event.width, event.height)) }
+  if session.has_begun {
+    input.point(event.id, sheet.across(event.x, event.width, event.height))
+  }
 }
 
 // A press only begins the tune as it ends, since a browser allows no sound until a finger lifts.
