@@ -43,7 +43,9 @@ pub view Buttons() {
         if session.is_replaying { "Stop" } else { "Listen" }
       </button>
     }
-    if session.has_begun { <button on.click={session.ask_for_new_tune()}>"New tune"</button> }
+    if session.has_begun {
+      <button on.click={session.ask_for_new_tune()}>"New tune"</button>
+    }
     <button aria-label="Sound" aria-pressed={listener.is_on} on.click={listener.toggle()}>
       <Icon name={if listener.is_on { icons.volume_2 } else { icons.volume_x }}/>
     </button>

@@ -7,7 +7,7 @@
 import json { Json }
 import page
 import storage
-import ./performance { Bookmark }
+import ./bookmark { Bookmark }
 
 // A page can't tell when its tab closes, so what's handed over is cleared after this long.
 const shelf_life = 168h

@@ -1,12 +1,9 @@
 // One playing of one tune. It joins the walk to the duet, and moves the pipers' bodies to match.
-import json { Json }
-import unicode
 import ./drift
 import ./duet { Duet, Span, Tick }
 import ./pose { Pose, is_shoulder_to_shoulder }
 import ./print/outline { mix }
 import ./setting { Setting }
-import ./signature
 import ./siku { Piper }
 import ./tune
 import ./walk { Aim, Walk, away_gap, closest_gap, resting_gap }
@@ -24,7 +21,7 @@ pub type Performance {
   // The words in the field, with any spaces at their ends.
   pub readonly signature: Text = "",
   // Where each piper stood to play each round, as a share of the sheet's width.
-  spots: Map<(Piper, Int), F64> = Map(),
+  pub readonly spots: Map<(Piper, Int), F64> = Map(),
 }
   // The pipers' bodies are always where they stand, whether or not any time has passed.
   claim @pink.x == @walk.you
@@ -52,51 +49,19 @@ pub fn Performance.new(seed: Int, width: F64, setting: Setting = :lake) -> Perfo
   }
 }
 
-// What it takes to carry on after a reload. `spot` is where the note's piper stood. A tune that was
-// kept with no setting is from when the lake was the only one.
-pub data Bookmark is Json {
-  seed: Int = 0,
-  setting: Setting? = none,
-  calls: List<KeptNote> = [],
-  answers: List<KeptNote> = [],
-  signature: Text = "",
+// The same tune with these notes played, all of which have ended by `now`, unless no duet could
+// have played them so. `spots` has one for each of them.
+pub fn Performance.resumed(
+  take self,
+  calls: [Span],
+  answers: [Span],
+  take spots: Map<(Piper, Int), F64>,
+  now: Int,
+) -> Performance? {
+  @duet = try duet.resumed(@duet.tune, calls, answers, now)
+  @spots = spots
+  self
 }
-
-pub data KeptNote { start: Size, end: Size, spot: F64 }
-
-pub fn Performance.bookmark(self) -> Bookmark {
-  Bookmark {
-    seed: @seed,
-    setting: @setting,
-    calls: @kept_notes(:pink),
-    answers: @kept_notes(:blue),
-    signature: @signature,
-  }
-}
-
-fn Performance.kept_notes(self, piper: Piper) -> List<KeptNote> {
-  var notes = List<KeptNote>()
-  for round, breath in @duet.breaths(piper) {
-    notes.push(KeptNote { start: breath.start, end: breath.end, spot: @spot(piper, round) })
-  }
-
-  notes
-}
-
-// The performance that was bookmarked, with its ink dry. This is none if it had no notes yet, or
-// the bookmark is damaged.
-pub fn Bookmark.resume(self, width: F64) -> Performance? {
-  last_end = try (@calls + @answers).map(note => note.end).max()
-  now = last_end + drift.flight_time + drift.spreading_time
-  var show = Performance(@seed, width, setting: @setting else :lake)
-  show.duet = try duet.resumed(show.duet.tune, spans(@calls), spans(@answers), now)
-  for round, note in @calls { show.spots[(Piper.pink, round)] = note.spot }
-  for round, note in @answers { show.spots[(Piper.blue, round)] = note.spot }
-  show.sign(unicode.first_graphemes(@signature, signature.longest))
-  show
-}
-
-fn spans(notes: [KeptNote]) -> List<Span> { notes.map(note => (Int(note.start), Int(note.end))) }
 
 // The same pipers, standing `gap` apart, with the same tune still to play.
 pub fn Performance.from_the_top(take self, gap: F64) -> Performance {
@@ -122,7 +87,7 @@ pub fn Performance.stood_at(self, piper: Piper, round: Int) -> F64 {
   @walk.width * @spot(piper, round)
 }
 
-fn Performance.spot(self, piper: Piper, round: Int) -> F64 {
+pub fn Performance.spot(self, piper: Piper, round: Int) -> F64 {
   @spots.get((piper, round)) else panic("that note hasn't been played")
 }
 

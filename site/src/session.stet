@@ -1,11 +1,12 @@
 // Which tune this visit shows, and how far it has got. A visit opens on its tab's latest tune, and
 // takes up another in just two ways: you come back to it after another visit has moved on, or you
 // ask for a new tune.
+import ./bookmark { Bookmark }
 import ./duet { Tick }
 import ./encore
 import ./input
 import ./keeping
-import ./performance { Bookmark, Performance }
+import ./performance { Performance }
 import ./picture
 import ./question
 import ./setting { Setting }
@@ -24,7 +25,7 @@ pub var has_begun = false
 // An encore is played in front of the finished print, and adds nothing to it.
 var replay: Performance? = none
 
-live current = @show.bookmark()
+live current = Bookmark(@show)
 
 task keep_the_tune {
   restart on @current

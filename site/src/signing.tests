@@ -1,7 +1,7 @@
 // Signing a finished print, in the field and on the saved file.
 import json
 import test_tabs { BrowserTab, css, wait }
-import ./performance { Bookmark }
+import ./bookmark { Bookmark }
 import ./helpers/hearing { Ear }
 import ./sound/speaker { Speaker }
 import ./helpers/tabs {

@@ -1,6 +1,7 @@
 // Ways to play a performance, which several files of tests share.
 import random
-import ../performance { Bookmark, KeptNote, Performance }
+import ../bookmark { Bookmark, KeptNote }
+import ../performance { Performance }
 import ../setting { Setting }
 import ../walk { Aim }
 

@@ -1,7 +1,7 @@
 // Opens the page in a tab, plays it, and reads what it shows and saves.
 import json
 import test_tabs { BrowserTab, becomes_true, css, open_blank_tab, wait }
-import ../performance { Bookmark }
+import ../bookmark { Bookmark }
 import ../setting { Setting }
 import ./play
 import ./png { Image }
@@ -42,7 +42,7 @@ pub fn visit_on_laptop() -> BrowserTab { open_kept(json.encode(Bookmark { settin
 
 // Its 32 shared moments give it the longest farewell.
 pub fn whole_tune(setting: Setting) -> Bookmark {
-  play.steady(setting, 1, 1600.0, 600, 900, shared: 200).bookmark()
+  Bookmark(play.steady(setting, 1, 1600.0, 600, 900, shared: 200))
 }
 
 // A finished print that's ready to sign.
