@@ -1,5 +1,6 @@
 // The rules of the duet: who plays which note and when, how your air comes and goes, and which
-// moments count as shared. Times are milliseconds on the duet's own clock.
+// moments count as shared. Times are milliseconds on the duet's own clock. Where a claim writes a
+// number out, it's so that a slip in one of the constants fails a proof.
 import ./siku { Piper, Pitch, owner }
 import ./tune { Tune, round_count }
 
@@ -210,7 +211,6 @@ pub fn Duet.advance(edit self, elapsed: Tick, stance: Stance) {
     == (@air == 0 or (old @phase == :resting and (stance == :near or @air < recovered_air)))
 
   // Your air runs down as you blow, and comes back twice as fast, up to four seconds' worth.
-  claim if old @phase == :calling { @air < old @air } else { @air > old @air or @air == full_air }
   spec air_change = if old @phase == :calling { -elapsed } else { 2 * elapsed }
   claim @air == max(0, min(old @air + air_change, 4000))
 

@@ -1,12 +1,11 @@
-// One playing of one tune. It joins the walk to the duet, and moves the pipers' bodies to match.
+// One playing of one tune. It joins the walk to the duet, and has the pipers' bodies follow both.
 import ./drift
 import ./duet { Duet, Span, Tick }
 import ./pose { Pose, is_shoulder_to_shoulder }
-import ./print/outline { mix }
 import ./setting { Setting }
 import ./siku { Piper }
 import ./tune
-import ./walk { Aim, Walk, away_gap, closest_gap, resting_gap }
+import ./walk { Aim, Walk }
 
 // This many milliseconds is enough to reach the middle of the widest sheet, and settle there.
 const longest_stroll = 30_000
@@ -25,14 +24,7 @@ pub type Performance {
 }
   // The pipers' bodies are always where they stand, whether or not any time has passed.
   claim @pink.x == @walk.you
-  claim identical(@blue.x, her_place(@walk, @blue.resting))
-
-// She leaves her own place to rest against your shoulder.
-fn her_place(walk: Walk, resting: F64) -> F64 {
-  claim if resting == 0.0 { result == walk.her }
-
-  mix(walk.her, walk.you + resting_gap, resting)
-}
+  claim identical(@blue.x, pose.her_place(@walk, @blue.resting))
 
 pub fn Performance.new(seed: Int, width: F64, setting: Setting = :lake) -> Performance {
   // A new tune starts unsigned.
@@ -68,7 +60,7 @@ pub fn Performance.from_the_top(take self, gap: F64) -> Performance {
   @duet = Duet(@duet.tune)
   @spots = Map()
   @walk.stand_apart(gap)
-  (@pink.x, @blue.x) = (@walk.you, her_place(@walk, @blue.resting))
+  pose.put_bodies_on(@walk, edit @pink, edit @blue)
   self
 }
 
@@ -112,7 +104,7 @@ pub fn Performance.fit_to(edit self, width: F64) {
   claim @signature == old @signature
 
   @walk.fit_to(width)
-  (@pink.x, @blue.x) = (@walk.you, her_place(@walk, @blue.resting))
+  pose.put_bodies_on(@walk, edit @pink, edit @blue)
 }
 
 pub fn Performance.advance(edit self, elapsed: Tick, aim: Aim) {
@@ -138,7 +130,8 @@ pub fn Performance.advance(edit self, elapsed: Tick, aim: Aim) {
     @walk.you > old @walk.you and aim is not :stand_still | :sway_back | :walk_off
   }
 
-  // Your note ends if you're far from her, and lingers if you've swayed only a little way back.
+  // Your note ends if you're far from her, and lingers if you've swayed only a little way back. The
+  // gap is written out, as in walk.stet's claims, so that it doesn't follow `away_gap`.
   claim if @walk.gap() >= 370.0 { not @duet.phase.pink_sounds }
   claim if old @duet.phase == :calling and @walk.stance == :between and @duet.air > 0 {
     @duet.phase == :sharing
@@ -148,7 +141,7 @@ pub fn Performance.advance(edit self, elapsed: Tick, aim: Aim) {
   heading = if @duet.is_finished() { Aim.stroll_home } else { aim }
   @walk.advance(seconds, heading, is_shoulder_to_shoulder(@duet))
   @duet.advance(elapsed, @walk.stance)
-  move_bodies(edit @pink, edit @blue, @walk, @duet, seconds)
+  pose.move_bodies(@walk, @duet, seconds, edit @pink, edit @blue)
   for piper in Piper.all {
     if @duet.sounding(piper) is none { continue }
     @spots[(piper, @duet.breaths(piper).size - 1)] = @pose(piper).x / @walk.width
@@ -158,15 +151,4 @@ pub fn Performance.advance(edit self, elapsed: Tick, aim: Aim) {
 spec fn is_kept(before: Performance, after: Performance, piper: Piper, round: Int) -> Bool {
   after.duet.breaths(piper)[round] == before.duet.breaths(piper)[round]
     and identical(after.spots.get((piper, round)), before.spots.get((piper, round)))
-}
-
-fn move_bodies(edit pink: Pose, edit blue: Pose, walk: Walk, duet: Duet, seconds: F64) {
-  pink.follow(duet, :pink, seconds)
-  blue.follow(duet, :blue, seconds)
-
-  // They rock together, so she leans back as you lean in. At rest, each leans on the other.
-  apart = min((walk.gap() - closest_gap) / (away_gap - closest_gap), 1.0)
-  resting = blue.resting
-  pink.move_to(walk.you, mix(mix(0.24, -0.1, apart), 0.05, resting), seconds)
-  blue.move_to(her_place(walk, resting), mix(mix(-0.12, 0.13, apart), 0.13, resting), seconds)
 }

@@ -1,7 +1,8 @@
-// How a piper's body shows what the duet is doing. Nothing here affects the music.
+// How the pipers' bodies show what the walk and the duet are doing. Nothing here affects the music.
 import ./duet { Duet, full_air }
+import ./print/outline { mix }
 import ./siku { Piper }
-import ./walk { ease_toward }
+import ./walk { Walk, away_gap, closest_gap, ease_toward, resting_gap }
 
 // `pipe` is the one at the lips. The numbers after `lean` go from 0 to 1.
 pub data Pose {
@@ -16,15 +17,39 @@ pub data Pose {
   is_blinking: Bool = false,
 }
 
-// `lean` is toward the other piper, in radians.
-pub fn Pose.move_to(edit self, x: F64, lean: F64, seconds: F64) {
-  speed = (x - @x).abs() / seconds
-  @walking = ease_toward(@walking, min(speed / 70.0, 1.0), seconds / 0.12)
-  @lean = ease_toward(@lean, lean, seconds / 0.09)
-  @x = x
+// She leaves her own place to rest against your shoulder.
+pub fn her_place(walk: Walk, resting: F64) -> F64 {
+  claim if resting == 0.0 { result == walk.her }
+
+  mix(walk.her, walk.you + resting_gap, resting)
 }
 
-pub fn Pose.follow(edit self, duet: Duet, piper: Piper, seconds: F64) {
+// Whatever changes the walk has to end with this.
+pub fn put_bodies_on(walk: Walk, edit pink: Pose, edit blue: Pose) {
+  (pink.x, blue.x) = (walk.you, her_place(walk, blue.resting))
+}
+
+pub fn move_bodies(walk: Walk, duet: Duet, seconds: F64, edit pink: Pose, edit blue: Pose) {
+  pink.follow(duet, :pink, seconds)
+  blue.follow(duet, :blue, seconds)
+  (pink_from, blue_from) = (pink.x, blue.x)
+  put_bodies_on(walk, edit pink, edit blue)
+
+  // They rock together, so she leans back as you lean in. At rest, each leans on the other.
+  apart = min((walk.gap() - closest_gap) / (away_gap - closest_gap), 1.0)
+  resting = blue.resting
+  pink.sway(pink_from, mix(mix(0.24, -0.1, apart), 0.05, resting), seconds)
+  blue.sway(blue_from, mix(mix(-0.12, 0.13, apart), 0.13, resting), seconds)
+}
+
+// The body has just stepped here from `from`. `lean` is toward the other piper, in radians.
+fn Pose.sway(edit self, from: F64, lean: F64, seconds: F64) {
+  speed = (@x - from).abs() / seconds
+  @walking = ease_toward(@walking, min(speed / 70.0, 1.0), seconds / 0.12)
+  @lean = ease_toward(@lean, lean, seconds / 0.09)
+}
+
+fn Pose.follow(edit self, duet: Duet, piper: Piper, seconds: F64) {
   note = duet.sounding(piper)
   if note is some(pitch) {
     @pipe = ease_toward(@pipe, F64(siku.pipe(pitch)), seconds / 0.04)

@@ -2,7 +2,8 @@
 // so the gap between you settles at a size that suits rocking, wherever you wander.
 import ./duet { Stance }
 
-// These are gaps between the pipers, in the sheet's units.
+// These are gaps between the pipers, in the sheet's units. The claims about your stance write out
+// 235, 249 (which is 235 and the slack) and 370, so that a slip in a constant here fails a proof.
 pub const resting_gap = 138.0  // Their shoulders touch.
 pub const closest_gap = 195.0
 pub const near_gap = 235.0
