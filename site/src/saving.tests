@@ -1,8 +1,8 @@
-// What a saved print has in it.
+// What a saved print has in it. test/saving-twice.mjs has the queue of presses.
 import random
 import test_tabs { BrowserTab, wait }
 import ./helpers/hearing { Ear, heard }
-import ./helpers/tabs { advice, play_every_round, progress, save_print, start, tap_rounds }
+import ./helpers/tabs { advice, play_every_round, progress, saved_print, start, tap_rounds }
 import ./siku { Piper }
 import ./sound/speaker { Speaker }
 import ./tune
@@ -12,7 +12,7 @@ with test_tabs
 // Gives the row of each purple pixel in the saved print. Paper and pink are high in red, and blue
 // has more green than red, so any other pixel has both inks in it.
 fn purple_rows(tab: BrowserTab) -> List<Int> {
-  image = save_print(tab)
+  image = saved_print(tab)
   expect (image.width, image.height) == (640, 400 + 32)  // The strip is below the picture.
 
   var rows = List<Int>()
@@ -38,7 +38,7 @@ fn finish_at_the_side() -> BrowserTab {
 
 // Saves the print, and gives its pixels below the birds, which never keep still.
 fn saved_land(tab: BrowserTab) -> List<u8> {
-  image = save_print(tab)
+  image = saved_print(tab)
   image.bytes[4 * image.width * 80..]  // The picture has 200 rows, and then comes the strip.
 }
 

@@ -5,7 +5,7 @@ import ./bookmark { Bookmark }
 import ./helpers/hearing { Ear }
 import ./sound/speaker { Speaker }
 import ./helpers/tabs {
-  canvas, finished, open_kept, progress, save_print, tap_rounds, visit, whole_tune,
+  canvas, finished, open_kept, progress, saved_print, tap_rounds, visit, whole_tune,
 }
 
 with test_tabs
@@ -16,7 +16,7 @@ fn kept(tab: BrowserTab) -> Bookmark {
 
 // Saves a picture that's 400 pixels high, and gives the left and right halves of its strip.
 fn saved_strip(tab: BrowserTab) -> (List<u8>, List<u8>) {
-  image = save_print(tab)
+  image = saved_print(tab)
   stride = 4 * image.width
   var left = List<u8>(), right = List<u8>()
   for row in image.bytes[400 * stride..].chunks(stride) {

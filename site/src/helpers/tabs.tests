@@ -82,7 +82,7 @@ pub fn progress(tab: BrowserTab) -> Text {
 }
 
 // Presses Save print, and gives the one file that comes of it.
-pub fn save_print(tab: BrowserTab) -> Image {
+pub fn saved_print(tab: BrowserTab) -> Image {
   earlier = tab.downloads().size
   tab.click("Save print")
   expect becomes_true(5s, () => tab.downloads().size == earlier + 1)
