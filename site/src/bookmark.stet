@@ -1,7 +1,6 @@
 // What's stored of a performance, so that it can carry on after a reload. Tabs have these from
 // every version of the page so far.
 import json { Json }
-import unicode
 import ./drift
 import ./duet { Span }
 import ./performance { Performance }
@@ -50,7 +49,7 @@ pub fn Bookmark.resume(self, width: F64) -> Performance? {
   for round, note in @answers { spots[(Piper.blue, round)] = note.spot }
 
   var show = Performance(@seed, width, setting: @setting else :lake)
-  show.sign(unicode.first_graphemes(@signature, signature.longest))
+  show.sign(signature.shortened(@signature))
   show.resumed(spans(@calls), spans(@answers), spots, now)
 }
 

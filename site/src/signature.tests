@@ -1,17 +1,3 @@
-test "a long paste keeps its first 40 characters, however many code points each has" {
-  character =
-    each("W", "Ж", "e\u{301}", "😀", "👍🏽", "🇧🇴", "👨‍👩‍👧‍👦", "1️⃣", "กี่", "\u{1112}\u{1161}\u{11ab}")
-  count = each(0, 39, 40, 41, 45)
-  kept = Entry { middle: character.repeat(count) }.limited()
-  expect kept == Entry { middle: character.repeat(min(count, 40)) }
-}
-
-test "a paste into the middle is cut to the room that's left" {
-  (start, end) = ("a".repeat(20), "z".repeat(18))
-  expect Entry { before: start, middle: "12345", after: end }.limited()
-    == Entry { before: start, middle: "12", after: end }
-}
-
 // These join up in many ways, such as into flags, families and conjuncts.
 const pieces: List<Text> = [
   "a",
@@ -28,20 +14,6 @@ const pieces: List<Text> = [
 
 fn joined(picks: [u8]) -> Text { picks.map(pick => pieces[Int(pick) % pieces.size]).join("") }
 
-test "whatever is put in, there are at most 40 characters, and the earlier words stay" (
-  start: List<u8>,
-  addition: List<u8>,
-  end: List<u8>,
-  times: u8,
-) {
-  before = joined(start[..min(start.size, 20)])
-  after = joined(end[..min(end.size, 20)])
-  kept = Entry { before, middle: joined(addition).repeat(times), after }.limited()
-    else panic("the earlier words fit")
-  expect unicode.grapheme_count(kept.text()) <= 40
-  expect kept.before == before and kept.after == after
-}
-
 // What's kept of a field that has room for one more character, after each of its changes. In each,
 // a bar stands at the caret, or at both ends of the selection.
 fn kept_after(start: Str, changes: [Str]) -> Text {
@@ -53,8 +25,36 @@ fn kept_after(start: Str, changes: [Str]) -> Text {
 
 fn at_bars(words: Str) -> Entry {
   parts = words.split('|').list()
-  middle = if parts.size == 3 { parts[1] } else { "" }
-  Entry { before: parts[0], middle, after: parts[parts.size - 1] }
+  selected = if parts.size == 3 { parts[1] } else { "" }
+  Entry { before: parts[0], selected, after: parts[parts.size - 1] }
+}
+
+test "a long paste keeps its first 40 characters, however many code points each has" {
+  character =
+    each("W", "Ж", "e\u{301}", "😀", "👍🏽", "🇧🇴", "👨‍👩‍👧‍👦", "1️⃣", "กี่", "\u{1112}\u{1161}\u{11ab}")
+  count = each(0, 39, 40, 41, 45)
+  kept = Addition { added: character.repeat(count) }.limited()
+  expect kept == Addition { added: character.repeat(min(count, 40)) }
+}
+
+test "a paste into the middle is cut to the room that's left" {
+  (start, end) = ("a".repeat(20), "z".repeat(18))
+  expect Addition { before: start, added: "12345", after: end }.limited()
+    == Addition { before: start, added: "12", after: end }
+}
+
+test "whatever is put in, there are at most 40 characters, and the earlier words stay" (
+  start: List<u8>,
+  addition: List<u8>,
+  end: List<u8>,
+  times: u8,
+) {
+  before = joined(start[..min(start.size, 20)])
+  after = joined(end[..min(end.size, 20)])
+  kept = Addition { before, added: joined(addition).repeat(times), after }.limited()
+    else panic("the earlier words fit")
+  expect unicode.grapheme_count(kept.text()) <= 40
+  expect kept.before == before and kept.after == after
 }
 
 test "a new word is told from earlier ones that look like it" {

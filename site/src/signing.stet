@@ -1,4 +1,4 @@
-// The field in which a finished print is signed.
+// The field in which a finished print is signed. signature.stet says how it keeps to the limit.
 import browser
 import unicode
 import ./print/caption { Caption }
@@ -53,12 +53,11 @@ fn field() -> HTMLInputElement { document.element("input#signature") }
 
 fn input_event(handle: EventHandle) -> InputEvent? { browser.event_of(handle)?.as<InputEvent>() }
 
-// The field's words, parted around its selection.
 fn entry() -> Entry {
   (words, (start, end)) = (field().value, selection())
   Entry {
     before: String.slice(words, 0, start),
-    middle: String.slice(words, start, end),
+    selected: String.slice(words, start, end),
     after: String.slice(words, end, words.utf16_size()),
   }
 }
@@ -80,9 +79,8 @@ fn make_room(coming: InputEvent) {
   if coming.is_composing { return }
   end_edit()
   if coming.input_type is not "insertText" | "insertFromPaste" { return }
-  wanted = Entry { ..entry(), middle: coming.data else return }
-  if wanted.limited() is some(kept) and kept != wanted {
-    field().max_length = kept.text().utf16_size()
+  if entry().cut_to_add(coming.data else return) is some(cut) {
+    field().max_length = cut.utf16_size()
   }
 }
 
@@ -97,7 +95,7 @@ pub fn end_edit() {
   field().remove_attribute("maxlength")
   kept = @typing.kept
   if field().value != kept.text() {
-    cut_at = (kept.before + kept.middle).utf16_size()
+    cut_at = (kept.before + kept.added).utf16_size()
     lost = field().value.utf16_size() - kept.text().utf16_size()
     (start, end) = selection()
     field().value = kept.text()
