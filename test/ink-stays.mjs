@@ -30,7 +30,7 @@ for (const setting of settings) {
       const finished = await readInk(page);
       assert.match(finished.description, /64 of 64 notes played and 32 shared moments/);
       assertKeeps(early, finished);
-      assert(early.hasSign && !finished.hasSign);
+      assert(early.hasStone && !finished.hasStone);
 
       for (const width of [390, 1280]) {
         await page.resize({ width, height: 800 });
@@ -52,8 +52,8 @@ async function readInk({ run }) {
   return {
     land: land.map(({ points }) => String(points)),
     birds: frame.filter(({ isGlazed }) => isGlazed).map(({ points }) => points),
-    // The sign is drawn after the score, which is below this row.
-    hasSign: frame.at(-1).points.every(([, y]) => y < 685),
+    // The stone is drawn after the score, which is below this row.
+    hasStone: frame.at(-1).points.every(([, y]) => y < 685),
     stripe: await run(stripe),
     description: await run((player) => player.description),
   };
@@ -82,5 +82,5 @@ function assertSame(before, after) {
   assertKeeps(before, after);
   assertKeeps(after, before);
   assert.equal(after.stripe, before.stripe);
-  assert.equal(after.hasSign, before.hasSign);
+  assert.equal(after.hasStone, before.hasStone);
 }

@@ -24,9 +24,9 @@ for (const [name, [first, next]] of Object.entries(windows)) {
       await page.reload();
       if (next) await page.resize(next);
       const waiting = await findPipers(page);
-      const { pink, blue, sign } = waiting;
+      const { pink, blue, stone } = waiting;
       assertWhole(waiting);
-      assert(Math.max(...pink.feet) < sign && sign < Math.min(...blue.feet));
+      assert(Math.max(...pink.feet) < stone && stone < Math.min(...blue.feet));
       assert.deepEqual(await look(page), { place: "lake", notes: 6, isWaiting: true });
 
       await click(page, "Carry on");
@@ -53,7 +53,7 @@ function assertWhole({ pink, blue, width }) {
 }
 
 // Finds them among a frame's outlines, and gives their places in the sheet's units. The birds are
-// printed first, then she is, feet first, and then you, the margins, the score and the sign.
+// printed first, then she is, feet first, and then you, the margins, the score and the stone.
 const findPipers = ({ run }) =>
   run(async (player) => {
     if (!player.printed) player.watchPress();
@@ -76,5 +76,5 @@ const findPipers = ({ run }) =>
       feet: parts.filter(isFoot).map(({ left }) => left),
     });
     const [blue, pink] = [pipers.slice(hers, yours), pipers.slice(yours)].map(measure);
-    return { pink, blue, sign: boxes.at(-1).left, width: player.canvas.width / scale };
+    return { pink, blue, stone: boxes.at(-1).left, width: player.canvas.width / scale };
   });

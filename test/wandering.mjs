@@ -1,6 +1,6 @@
 #!/usr/bin/env node
-// Wanders up and down the hill in each place, jumping back from every note. That takes the sign and
-// the pipers over the small things, and no pixel of any frame may be purple.
+// Wanders up and down the hill in each place, jumping back from every note. That takes the stone
+// and the pipers over the small things, and no pixel of any frame may be purple.
 import assert from "node:assert/strict";
 import { describe, test } from "node:test";
 import { open, settings, visit } from "./helpers/chromium.mjs";

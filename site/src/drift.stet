@@ -2,6 +2,7 @@
 // and then spreads out in streaks, as if from a roller. Times are on the duet's clock.
 import math { pi }
 import ./landscape { Piece }
+import ./print/bounds { Bounds }
 import ./print/outline { Point, eased }
 
 // Ink gathers this far above the path.
@@ -19,12 +20,10 @@ pub fn along_flight(from: Point, to: Point, share: F64) -> Point {
   from.toward(to, eased(share)) - Point(0, 90.0 * (share * pi).sin())
 }
 
-pub data Streak { left: F64, top: F64, right: F64, bottom: F64 }
-
 const streak_height = 7
 
 // The parts of a piece that its ink has reached. There are none unless it's still spreading.
-pub fn streaks(piece: Piece, released: Int, now: Int) -> List<Streak> {
+pub fn streaks(piece: Piece, released: Int, now: Int) -> List<Bounds> {
   age = now - released - flight_time
   if not (0 <= age < spreading_time) { return [] }
 
@@ -35,12 +34,12 @@ pub fn streaks(piece: Piece, released: Int, now: Int) -> List<Streak> {
   first_row = (rows.min() else 0) - 3 * streak_height
   last_row = (rows.max() else 0) + 3 * streak_height
 
-  var found = List<Streak>()
+  var found = List<Bounds>()
   for row in first_row..last_row by streak_height {
     if F64(row).abs() >= reach { continue }
     half = (reach * reach - F64(row * row)).sqrt()
     top = piece.heart.y + F64(row)
-    found.push(Streak {
+    found.push(Bounds {
       left: piece.heart.x - half * raggedness(row),
       top,
       right: piece.heart.x + half * raggedness(row + 1),

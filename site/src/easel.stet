@@ -1,9 +1,10 @@
 // Keeps the page's canvas the right size, and paints each frame on it.
 import browser
-import ./drift { Streak }
+import ./drift
 import ./duet { Duet }
 import ./layout { Layout }
 import ./performance { Performance }
+import ./print/bounds { Bounds }
 import ./print/caption { Caption }
 import ./print/press { Press }
 import ./print/sheet
@@ -56,7 +57,7 @@ pub fn Easel.paint(edit self, show: Performance, on_stage: Performance) {
   @paint_wet_ink(scene.wet_streaks(show.duet, @laid))
   @press.print(@pen, scene.aloft(show, @laid))
   @press.print(@pen, scene.foreground(on_stage))
-  @press.print(@pen, scene.signs(show))
+  @press.print(@pen, scene.stepping_stone(show))
 }
 
 // The finished print and its caption, on a canvas of its own, whatever the pipers on the page are
@@ -91,7 +92,7 @@ fn Easel.brought_up_to(self, plate: Plate, duet: Duet, time: Int) -> Plate {
 }
 
 // Streaks end on whole pixels, since a soft edge would blend the new ink with the old into purple.
-fn Easel.paint_wet_ink(self, streaks: [Streak]) {
+fn Easel.paint_wet_ink(self, streaks: [Bounds]) {
   if streaks.is_empty() { return }
   @pen.save()
   @pen.begin_path()

@@ -17,11 +17,13 @@ import ./siku { Piper }
 import ./sites { Site }
 import ./things { Ground, Thing }
 
-// These go from back to front, whatever order they're printed in.
+// These go from back to front, whatever order they're printed in. Birds may perch in front of
+// `stars`, but keep clear of a heavenly body, which is a sun, a moon, a comet or the lake's
+// Southern Cross.
 pub type Depth =
   | sky
   | stars
-  | sun
+  | heavenly_body
   | peak
   | cloud
   | water
@@ -92,7 +94,8 @@ pub fn Landscape.new(setting: Setting, seed: Int, width: F64) -> Landscape {
       // A mountain that's still to come mustn't rise behind a bird, however long its breath is.
       :mountain(piece, foot) =>
         skyline.append(piece.grown(foot, growth.largest_scale).drawing.points())
-      :scenery(piece) if piece.depth is :sun | :cloud => reserved.push(piece.drawing.bounds())
+      :scenery(piece) if piece.depth is :heavenly_body | :cloud =>
+        reserved.push(piece.drawing.bounds())
       :scenery(piece) if piece.depth is :far_hill | :hill | :bridge =>
         skyline.append(piece.drawing.points())
       else => {}

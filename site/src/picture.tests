@@ -25,7 +25,7 @@ test "the sheet starts as bare paper above a blue hillside" {
   expect ground.r < ground.g < ground.b
 }
 
-test "the sign is on the path, and a note takes a step past it" {
+test "the stone is on the path, and a note takes a step past it" {
   set_time_limit(2m)
   tab = start()
   expect tab.color_at(canvas(), 398, 439).r > 245 and green_at(tab, 398, 439) < 200

@@ -4,11 +4,12 @@ import ./art/hillside
 import ./art/overprint { Wall }
 import ./art/puff
 import ./art/score
-import ./drift { Streak, has_landed }
+import ./drift { has_landed }
 import ./duet { Duet, Overlap }
 import ./landscape { Depth, Piece }
 import ./layout { Layout }
 import ./performance { Performance }
+import ./print/bounds { Bounds }
 import ./print/drawing { Drawing, Stamp }
 import ./print/outline { Point, mix }
 import ./print/sheet
@@ -41,7 +42,7 @@ pub fn landings(duet: Duet, time: Int) -> Int {
 }
 
 // Where the ink that has only just landed shows so far.
-pub fn wet_streaks(duet: Duet, laid: Layout) -> List<Streak> {
+pub fn wet_streaks(duet: Duet, laid: Layout) -> List<Bounds> {
   var streaks = laid.patches.flat_map(patch => drift.streaks(patch.piece, patch.released, duet.now))
   for overlap in duet.overlaps() {
     if has_landed(overlap.end, duet.now - drift.spreading_time) { continue }
@@ -66,10 +67,10 @@ pub fn foreground(show: Performance) -> List<Stamp> {
   pipers + [sheet.margins(width)] + Piper.all.map(piper => score.stamp(show.duet, piper, width))
 }
 
-// The sign on the path, where your next note would begin. It goes in front of your feet.
-pub fn signs(show: Performance) -> List<Stamp> {
+// The stone on the path, where your next note would begin. It goes in front of your feet.
+pub fn stepping_stone(show: Performance) -> List<Stamp> {
   if show.duet.is_finished() { return [] }
-  [hillside.sign(show.walk.threshold(), show.walk.width)]
+  [hillside.stone(show.walk.threshold(), show.walk.width)]
 }
 
 fn puffs(show: Performance, laid: Layout, piper: Piper) -> List<Stamp> {

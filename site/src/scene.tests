@@ -168,15 +168,15 @@ test "a longer moment prints a larger bird and a thicker terrace" {
   expect brief.0 < 40.0 and brief.1 < 12.0
 }
 
-fn sign_place(show: Performance) -> F64 {
-  points = signs(show)[0].drawing.points()
+fn stone_x(show: Performance) -> F64 {
+  points = stepping_stone(show)[0].drawing.points()
   points.sum(point => point.x) / F64(points.size)
 }
 
-test "your note begins just as you reach the sign, wherever she has followed you" (width: Width) {
+test "your note begins just as you reach the stone, wherever she has followed you" (width: Width) {
   var show = Performance(7, F64(width))
   for round in 0..2 {
-    while show.pink.x <= sign_place(show) {
+    while show.pink.x <= stone_x(show) {
       expect show.duet.calls.size == round
       hold(edit show, :toward(show.walk.you + 5.0), 10)
     }
@@ -184,20 +184,20 @@ test "your note begins just as you reach the sign, wherever she has followed you
     expect show.duet.calls.size == round + 1 and show.duet.phase == :calling
     for _ in 0..150 {
       hold(edit show, :walk_off, 100)
-      expect (show.blue.x - sign_place(show)).is_near(235.0, 0.001)
+      expect (show.blue.x - stone_x(show)).is_near(235.0, 0.001)
     }
   }
 }
 
-test "the sign is in one ink, and is gone once the tune ends" {
+test "the stone is in one ink, and is gone once the tune ends" {
   var show = Performance(7, 1600.0)
   for _ in 0..32 {
-    expect inks(signs(show)) == [:one(:pink)]
+    expect inks(stepping_stone(show)) == [:one(:pink)]
     rock(edit show)
   }
 
   hold(edit show, :sway_back, 2600)
-  expect signs(show).is_empty()
+  expect stepping_stone(show).is_empty()
 }
 
 // On a narrow sheet the pipers can stand in front of all of a field, or of the nearest water.

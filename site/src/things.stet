@@ -1,5 +1,5 @@
 // The small things that a breath can print, and the ground that each of them needs.
-import ./art/canyon_life
+import ./art/gorge_life
 import ./art/life
 import ./art/salt_life
 import ./print/drawing { Drawing }
@@ -57,11 +57,11 @@ pub fn Thing.drawing(self) -> Drawing {
     :fox => salt_life.fox().scaled(0.8)
     :flag => salt_life.flag()
     :cardon => salt_life.cardon()
-    :raft => canyon_life.raft()
-    :trout => canyon_life.trout()
-    :bear => canyon_life.bear().scaled(0.9)
-    :agave => canyon_life.agave().scaled(0.9)
-    :palm => canyon_life.palm()
-    :hut => canyon_life.hut()
+    :raft => gorge_life.raft()
+    :trout => gorge_life.trout()
+    :bear => gorge_life.bear().scaled(0.9)
+    :agave => gorge_life.agave().scaled(0.9)
+    :palm => gorge_life.palm()
+    :hut => gorge_life.hut()
   }
 }

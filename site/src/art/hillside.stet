@@ -29,7 +29,7 @@ pub fn stamp(width: F64) -> Stamp {
 }
 
 // A stepping stone that shows how far to lean.
-pub fn sign(x: F64, width: F64) -> Stamp {
+pub fn stone(x: F64, width: F64) -> Stamp {
   var drawing = Drawing {}
   drawing.fill(corners([(-21, 0), (0, -11), (21, 0), (0, 11)]), :solid)
   drawing.fill(corners([(-8, 0), (0, -4), (8, 0), (0, 4)]), :paper)

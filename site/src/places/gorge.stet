@@ -1,5 +1,5 @@
 // A river gorge at sunrise, with a rope bridge between its two terraced cliffs.
-import ../art/canyon { Cliff }
+import ../art/gorge { Cliff }
 import ../art/land
 import ../art/overprint { Wall, wall_count }
 import ../art/sky
@@ -14,12 +14,12 @@ pub fn design(take plot: Survey) -> Design {
   across = plot.about(0.53, 0.02)
   sun = Point(plot.x(across), plot.about(155.0, 10.0))
   cliffs = [-1.0, 1.0].map(side => Cliff { side, top: 332.0 - 12.0 * side, width: plot.width })
-  var gorge = Gorge { plot, sun, cliffs }
+  var plan = Gorge { plot, sun, cliffs }
   Design {
-    pink: gorge.pink_motifs(),
-    blue: gorge.blue_motifs(),
-    walls: List.filled_by(wall_count, at => wall(gorge.cliffs[at % 2], at / 2)),
-    spots: gorge.spots(),
+    pink: plan.pink_motifs(),
+    blue: plan.blue_motifs(),
+    walls: List.filled_by(wall_count, at => wall(plan.cliffs[at % 2], at / 2)),
+    spots: plan.spots(),
   }
 }
 
@@ -32,7 +32,7 @@ fn wall(cliff: Cliff, level: Int) -> Wall {
 
 // The last breath makes the sun shine.
 fn Gorge.pink_motifs(edit self) -> List<Motif> {
-  var first: List<Motif> = [@plot.ornament(:sun, sky.sun(), @sun, 0.7), :small(:agave)]
+  var first: List<Motif> = [@plot.ornament(:heavenly_body, sky.sun(), @sun, 0.7), :small(:agave)]
   first.extend([@spur(0.26, 400.0, 0.54, 505.0, :half), @bridge()])
 
   var early: List<Motif> = [
@@ -52,19 +52,19 @@ fn Gorge.pink_motifs(edit self) -> List<Motif> {
   first
     + @plot.shuffled(early)
     + @plot.shuffled(late)
-    + [@plot.ornament(:sun, sky.rays(), @sun, 0.7)]
+    + [@plot.ornament(:heavenly_body, sky.rays(), @sun, 0.7)]
 }
 
 fn Gorge.blue_motifs(edit self) -> List<Motif> {
   first = [@cliff(0), Motif.small(:bear), @cliff(1), :small(:palm)]
 
-  var early: List<Motif> = [@river(canyon.head, 560.0, :mist), @river(560.0, 650.0, :light)]
+  var early: List<Motif> = [@river(gorge.head, 560.0, :mist), @river(560.0, 650.0, :light)]
   early.extend([
     @river(650.0, 705.0, :half),
     @river(705.0, 820.0, :light),
-    @sugarloaf(0.39, canyon.head, 265.0),
+    @sugarloaf(0.39, gorge.head, 265.0),
   ])
-  early.extend([@sugarloaf(0.51, canyon.head, 180.0), @sugarloaf(0.665, canyon.head, 225.0)])
+  early.extend([@sugarloaf(0.51, gorge.head, 180.0), @sugarloaf(0.665, gorge.head, 225.0)])
 
   var late: List<Motif> = [
     @upland(0.17, 140.0), @upland(0.94, 155.0), @waterfall(0.0, 0.0), @waterfall(1.0, 0.45),
@@ -72,13 +72,13 @@ fn Gorge.blue_motifs(edit self) -> List<Motif> {
   late.extend([@plot.cloud(0.26, 90.0, 0.7), @plot.cloud(0.78, 80.0, 0.6)])
   late.push(@plot.ornament(:stars, sky.southern_cross(), Point(@plot.x(0.93), 52), 0.7))
   for (across, y) in [(0.37, 492.0), (0.63, 468.0), (0.6, 530.0)] {
-    late.push(@plot.ornament(:mist, canyon.mist(), Point(@plot.x(across), y), 0.75))
+    late.push(@plot.ornament(:mist, gorge.mist(), Point(@plot.x(across), y), 0.75))
   }
 
   late.extend(several(:raft, 2) + several(:trout, 1) + several(:hut, 1) + several(:palm, 1))
   late.extend(several(:agave, 2) + several(:llama, 2) + several(:bear, 1))
 
-  moon = @plot.ornament(:sun, sky.moon(), Point(@plot.x(0.09), 92), 0.8)
+  moon = @plot.ornament(:heavenly_body, sky.moon(), Point(@plot.x(0.09), 92), 0.8)
   first + @plot.shuffled(early) + @plot.shuffled(late) + [moon]
 }
 
@@ -98,16 +98,16 @@ fn Gorge.waterfall(self, across: F64, down: F64) -> Motif {
 
 fn Gorge.bridge(self) -> Motif {
   (from, to) = (@cliffs[0].brink() - Point(16, 0), @cliffs[1].brink() + Point(16, 0))
-  scenery(:bridge, from.toward(to, 0.5), canyon.bridge(from, to, @plot.size))
+  scenery(:bridge, from.toward(to, 0.5), gorge.bridge(from, to, @plot.size))
 }
 
 fn Gorge.spur(self, from: F64, top: F64, to: F64, bottom: F64, tone: Tone) -> Motif {
   (shoulder, toe) = (Point(@plot.x(from), top), Point(@plot.x(to), bottom))
-  scenery(:far_hill, shoulder.toward(toe, 0.5), canyon.spur(shoulder, toe, tone))
+  scenery(:far_hill, shoulder.toward(toe, 0.5), gorge.spur(shoulder, toe, tone))
 }
 
 fn Gorge.river(edit self, top: F64, bottom: F64, tone: Tone) -> Motif {
-  drawing = canyon.river(@plot.width, top, bottom, tone, edit @plot.rng)
+  drawing = gorge.river(@plot.width, top, bottom, tone, edit @plot.rng)
   scenery(:water, Point(@plot.x(0.6), top + 25.0), drawing)
 }
 
@@ -115,13 +115,13 @@ fn Gorge.bank(edit self, place: Int) -> Motif {
   width = @plot.width
   (left, right) = (F64(place) * width / 5.0, F64(place + 1) * width / 5.0)
   heart = land.in_fields((left + right) / 2.0, 0.2, width)
-  scenery(:field, heart, canyon.bank(left, right, width, edit @plot.rng))
+  scenery(:field, heart, gorge.bank(left, right, width, edit @plot.rng))
 }
 
 fn Gorge.sugarloaf(edit self, across: F64, foot: F64, height: F64) -> Motif {
   at = Point(@plot.about(@plot.x(across), 0.01 * @plot.width), foot)
   spread = (90.0 + 0.4 * height) * @plot.size.pow(1.5)
-  mountain(canyon.sugarloaf(height * @plot.relief(), spread, edit @plot.rng), at)
+  mountain(gorge.sugarloaf(height * @plot.relief(), spread, edit @plot.rng), at)
 }
 
 // A mountain that rises from behind a cliff.
@@ -139,7 +139,7 @@ fn Gorge.glow(self, ring: Int, tone: Tone) -> Motif {
   drawing = sky.glow(
     inner,
     if ring == glow_count - 1 { @plot.width } else { outer },
-    canyon.head - @sun.y,
+    gorge.head - @sun.y,
     tone,
   )
   scenery(:sky, @sun - Point(@plot.side * (outer - step / 2.0), 0), drawing.placed(@sun))

@@ -36,7 +36,7 @@ fn hill(from_middle: F64, width: F64) -> Hill {
 
 // The last breath makes the sun shine.
 fn Lake.pink_motifs(edit self) -> List<Motif> {
-  var first: List<Motif> = [@plot.ornament(:sun, sky.sun(), @sun, 1.0)]
+  var first: List<Motif> = [@plot.ornament(:heavenly_body, sky.sun(), @sun, 1.0)]
   for slope in [@west, @east] {
     first.push(scenery(:hill, slope.top + Point(0, 120), slope.drawing()))
   }
@@ -56,7 +56,7 @@ fn Lake.pink_motifs(edit self) -> List<Motif> {
   first
     + @plot.shuffled(early)
     + @plot.shuffled(late)
-    + [@plot.ornament(:sun, sky.rays(), @sun, 1.0)]
+    + [@plot.ornament(:heavenly_body, sky.rays(), @sun, 1.0)]
 }
 
 fn Lake.blue_motifs(edit self) -> List<Motif> {
@@ -71,11 +71,11 @@ fn Lake.blue_motifs(edit self) -> List<Motif> {
   late.extend([@plot.sky_band(0.0, 85.0, :half), @plot.sky_band(85.0, 155.0, :light)])
   late.extend([@plot.sky_band(155.0, 225.0, :mist), @plot.cloud(0.21, 165.0, 1.0)])
   late.extend([@plot.cloud(0.84, 205.0, 0.85), @plot.cloud(0.46, 270.0, 0.55)])
-  late.push(@plot.ornament(:sun, sky.southern_cross(), Point(@plot.x(0.9), 66), 1.0))
+  late.push(@plot.ornament(:heavenly_body, sky.southern_cross(), Point(@plot.x(0.9), 66), 1.0))
   late.extend(several(:chapel, 1) + several(:house, 2) + several(:tree, 4))
   late.extend(several(:cactus, 2) + several(:llama, 1))
 
-  moon = @plot.ornament(:sun, sky.moon(), Point(@plot.x(0.09), 112), 1.0)
+  moon = @plot.ornament(:heavenly_body, sky.moon(), Point(@plot.x(0.09), 112), 1.0)
   first + @plot.shuffled(early) + @plot.shuffled(late) + [moon]
 }
 
