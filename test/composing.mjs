@@ -41,14 +41,14 @@ test("leaving the field finishes the word, and cuts it to the limit", () =>
     assert.deepEqual(await readField(page), { value, caret: 40, kept: value });
   }));
 
-async function tap({ send }, place) {
+async function tap({ send }, point) {
   for (const type of ["mousePressed", "mouseReleased"]) {
-    await send("Input.dispatchMouseEvent", { type, button: "left", clickCount: 1, ...place });
+    await send("Input.dispatchMouseEvent", { type, button: "left", clickCount: 1, ...point });
   }
 }
 
 // Where on the screen the field shows the end of these first words.
-function placeAfter(_, words) {
+function pointAfter(_, words) {
   const field = document.querySelector("input");
   const { font, paddingLeft } = getComputedStyle(field);
   const pen = Object.assign(new OffscreenCanvas(1, 1).getContext("2d"), { font });
@@ -67,7 +67,7 @@ const cases = {
   "a tap earlier in the line": async (page) => {
     await sign(page, "For Mum and Dad, with all my love from ");
     await compose(page, "Rosa");
-    await tap(page, await page.run(placeAfter, "For Mum and Dad,"));
+    await tap(page, await page.run(pointAfter, "For Mum and Dad,"));
     assert.equal((await readField(page)).caret, 16);
     return "For Mum and Dad, with all my love from R";
   },

@@ -17,14 +17,14 @@ test("a finger that lands on the welcome plays no silent note", () =>
     assert.match(await run((player) => player.description), / 0 of 64 notes/);
   }));
 
-const click = (pointerType) => (place) =>
+const click = (pointerType) => (point) =>
   ["mousePressed", "mouseReleased"].map((type) => [
     "Input.dispatchMouseEvent",
-    { type, pointerType, button: "left", clickCount: 1, ...place },
+    { type, pointerType, button: "left", clickCount: 1, ...point },
   ]);
 
 const gestures = {
-  "a finger": (place) => [touch("touchStart", place), touch("touchEnd")],
+  "a finger": (point) => [touch("touchStart", point), touch("touchEnd")],
   "a pen": click("pen"),
   "a mouse": click("mouse"),
 };

@@ -68,7 +68,7 @@ async function holdUntil(page, end, arrow) {
     player.watchPress();
     await player.wait(500);
     const { calls, answers } = JSON.parse(sessionStorage.bookmark);
-    return { calls, answers, places: player.printed.frame.map(({ points }) => points[0][0]) };
+    return { calls, answers, positions: player.printed.frame.map(({ points }) => points[0][0]) };
   });
 }
 

@@ -8,7 +8,7 @@ import { draws } from "./helpers/random.mjs";
 import { click, look, play, wait } from "./helpers/steps.mjs";
 import { openKept, wholeTune } from "./helpers/tunes.mjs";
 
-const nextPlace = { lake: "salt flat", "salt flat": "gorge", gorge: "lake" };
+const nextSetting = { lake: "salt flat", "salt flat": "gorge", gorge: "lake" };
 
 // The first two walks keep to a finished print, and the others start new tunes too.
 for (const seed of [1, 2, 3, 4]) {
@@ -16,13 +16,13 @@ for (const seed of [1, 2, 3, 4]) {
     open({ width: 640, height: 464 }, async (page) => {
       const draw = draws(seed);
       await openKept(page, wholeTune());
-      let tune = { place: "lake", notes: 64, words: "" };
+      let tune = { setting: "lake", notes: 64, words: "" };
       const lastSeen = new Map();
 
       for (let visit = 0; visit < 12; visit++) {
         const entry = await wander(page, draw);
-        const { isWaiting, place, notes } = await look(page);
-        assert.deepEqual([place, notes], [tune.place, tune.notes]);
+        const { isWaiting, setting, notes } = await look(page);
+        assert.deepEqual([setting, notes], [tune.setting, tune.notes]);
         assert(isWaiting || lastSeen.get(entry) === tune, "a tune that has changed didn't wait");
         if (isWaiting) await click(page, notes ? "Carry on" : "Begin");
         assert.deepEqual(await look(page), { ...tune, isWaiting: false });
@@ -31,12 +31,12 @@ for (const seed of [1, 2, 3, 4]) {
         if (choice === 0 && seed > 2) {
           await click(page, "New tune");
           if (notes) await click(page, "Start again");
-          tune = { place: nextPlace[place], notes: 0 };
+          tune = { setting: nextSetting[setting], notes: 0 };
         } else if (choice > 1 && notes === 64) {
           tune = { ...tune, words: `Rosa ${visit}` };
           await sign(page, tune.words);
         } else if (choice > 1) {
-          tune = { place, notes: notes + 2 };
+          tune = { setting, notes: notes + 2 };
           await play(page, 1);
           await wait(page, 250);
         }

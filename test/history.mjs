@@ -29,9 +29,9 @@ test("going Back to an earlier visit finds the print that was finished and signe
     await wait(page, 6000);
     await sign(page, "Rosa");
     await twice(page, -1);
-    assert.deepEqual(await look(page), { place: "lake", notes: 64, isWaiting: true });
+    assert.deepEqual(await look(page), { setting: "lake", notes: 64, isWaiting: true });
 
-    const signed = { place: "lake", notes: 64, isWaiting: false, words: "Rosa" };
+    const signed = { setting: "lake", notes: 64, isWaiting: false, words: "Rosa" };
     await click(page, "Carry on");
     assert.deepEqual(await look(page), signed);
     for (const arrow of ["ArrowRight", "ArrowLeft"]) {
@@ -53,11 +53,11 @@ test("a new tune is found by going Back, and what's added to it there by going F
     for (const label of ["Carry on", "New tune", "Start again"]) await click(page, label);
     await play(page, 1);
     await twice(page, -1);
-    assert.deepEqual(await look(page), { place: "salt flat", notes: 2, isWaiting: true });
+    assert.deepEqual(await look(page), { setting: "salt flat", notes: 2, isWaiting: true });
     await click(page, "Carry on");
     await play(page, 1);
     await twice(page, 1);
-    assert.deepEqual(await look(page), { place: "salt flat", notes: 4, isWaiting: true });
+    assert.deepEqual(await look(page), { setting: "salt flat", notes: 4, isWaiting: true });
   }));
 
 test("a visit carries on as it was if the tune hasn't changed since", () =>
@@ -66,7 +66,7 @@ test("a visit carries on as it was if the tune hasn't changed since", () =>
     await play(page, 1);
     await openAgain(page);
     await page.go(-2);
-    assert.deepEqual(await look(page), { place: "lake", notes: 2, isWaiting: false });
+    assert.deepEqual(await look(page), { setting: "lake", notes: 2, isWaiting: false });
   }));
 
 test("a visit carries on with the notes that the browser refused to store", () =>
@@ -79,7 +79,7 @@ test("a visit carries on with the notes that the browser refused to store", () =
     await click(page, "Carry on");
     await play(page, 1);
     await page.go(-2);
-    assert.deepEqual(await look(page), { place: "lake", notes: 6, isWaiting: false });
+    assert.deepEqual(await look(page), { setting: "lake", notes: 6, isWaiting: false });
   }));
 
 test("a reload finds the latest notes in the tab's storage, if the site's is full", () =>
@@ -92,7 +92,7 @@ test("a reload finds the latest notes in the tab's storage, if the site's is ful
     await page.run(fillStorage, "localStorage");
     await play(page, 2);
     await page.reload();
-    assert.deepEqual(await look(page), { place: "lake", notes: 8, isWaiting: true });
+    assert.deepEqual(await look(page), { setting: "lake", notes: 8, isWaiting: true });
   }));
 
 function fillStorage(_, name) {
@@ -147,5 +147,5 @@ test("a duplicate of the tab has a tune of its own", () =>
       other.close();
     });
     await page.openAddress();
-    assert.deepEqual(await look(page), { place: "lake", notes: 2, isWaiting: true });
+    assert.deepEqual(await look(page), { setting: "lake", notes: 2, isWaiting: true });
   }));

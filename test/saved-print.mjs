@@ -1,5 +1,5 @@
 #!/usr/bin/env node
-// Plays slow, gentle notes on a phone in each place, and measures each mark in the saved print.
+// Plays slow, gentle notes on a phone in each setting, and measures each mark in the saved print.
 import assert from "node:assert/strict";
 import { test } from "node:test";
 import { settings, visit } from "./helpers/chromium.mjs";

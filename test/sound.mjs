@@ -30,18 +30,18 @@ async function playTune(player, scale) {
   const score = player.readScore();
   const tape = player.record(34);
   const starts = [];
-  for (let place = 0; place < 64; place++) {
-    player.point(place % 2 === 0 ? 30 : -210);
+  for (let number = 0; number < 64; number++) {
+    player.point(number % 2 === 0 ? 30 : -210);
     await player.frame(250);
     starts.push(player.now);
     await player.frame(250);
   }
 
   await tape.finish();
-  const notes = score.map((step, place) => {
+  const notes = score.map((step, number) => {
     // By now the pipe has scooped up to its pitch.
-    const held = [scale[step], starts[place] + 150, starts[place] + 350];
-    return { place, step, level: tape.level(...held), cents: tape.mistuning(...held) };
+    const held = [scale[step], starts[number] + 150, starts[number] + 350];
+    return { number, step, level: tape.level(...held), cents: tape.mistuning(...held) };
   });
   return { notes, peak: tape.peak(0, 34_000) };
 }

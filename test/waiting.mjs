@@ -27,7 +27,7 @@ for (const [name, [first, next]] of Object.entries(windows)) {
       const { pink, blue, stone } = waiting;
       assertWhole(waiting);
       assert(Math.max(...pink.feet) < stone && stone < Math.min(...blue.feet));
-      assert.deepEqual(await look(page), { place: "lake", notes: 6, isWaiting: true });
+      assert.deepEqual(await look(page), { setting: "lake", notes: 6, isWaiting: true });
 
       await click(page, "Carry on");
       for (const milliseconds of [16, 1000]) {
@@ -35,7 +35,7 @@ for (const [name, [first, next]] of Object.entries(windows)) {
         const playing = await findPipers(page);
         assert.deepEqual([playing.pink.feet, playing.blue.feet], [pink.feet, blue.feet]);
       }
-      assert.deepEqual(await look(page), { place: "lake", notes: 6, isWaiting: false });
+      assert.deepEqual(await look(page), { setting: "lake", notes: 6, isWaiting: false });
     }));
 }
 
@@ -52,7 +52,7 @@ function assertWhole({ pink, blue, width }) {
   }
 }
 
-// Finds them among a frame's outlines, and gives their places in the sheet's units. The birds are
+// Finds them among a frame's outlines, and measures them in the sheet's units. The birds are
 // printed first, then she is, feet first, and then you, the margins, the score and the stone.
 const findPipers = ({ run }) =>
   run(async (player) => {

@@ -1,5 +1,5 @@
 #!/usr/bin/env node
-// Wanders up and down the hill in each place, jumping back from every note. That takes the stone
+// Wanders up and down the hill in each setting, jumping back from every note. That takes the stone
 // and the pipers over the small things, and no pixel of any frame may be purple.
 import assert from "node:assert/strict";
 import { describe, test } from "node:test";
@@ -54,7 +54,7 @@ function scatteredTune(seed, setting) {
   return { seed, setting, calls: notes(0), answers: notes(3000) };
 }
 
-test("a tab's first tune may be in any of the three places", async () => {
+test("a tab's first tune may be in any of the three settings", async () => {
   const descriptions = new Set();
   for (let seed = 1; seed < 20 && descriptions.size < 3; seed++) {
     const screen = { width: 640, height: 464, seed, setting: null };

@@ -23,7 +23,7 @@ test "a bookmark gives back the tune, its notes and its landscape" (
 
   // A note that was sounding has ended, and has its piece too.
   (before, after) = (Layout(show).patches, Layout(again).patches)
-  expect after.size == show.duet.place() and after[..before.size] == before
+  expect after.size == show.duet.notes_played() and after[..before.size] == before
   expect scene.backdrop(again.duet, Layout(again), show.duet.now)
     == scene.backdrop(show.duet, Layout(show), show.duet.now)
 }
@@ -36,7 +36,7 @@ test "a bookmark is written just as it has been since prints could be signed" {
   expect json.encode(Bookmark(show)) == stored
 }
 
-test "a tune that was kept before there were three places carries on at the lake" {
+test "a tune that was kept before there were three settings carries on at the lake" {
   kept = json.decode<Bookmark>("""
     \{"seed":858820,"calls":[\{"start":120,"end":1250,"spot":0.453998110569452}],
     "answers":[\{"start":550,"end":1570,"spot":0.6265}]}
@@ -44,7 +44,7 @@ test "a tune that was kept before there were three places carries on at the lake
   show = kept.resume(1600.0) else panic("the bookmark was refused")
   expect show.signature == ""
   expect show.setting == :lake and show.duet.tune == tune.compose(858820)
-  expect show.duet.place() == 2 and Layout(show).patches[0].perch is not none
+  expect show.duet.notes_played() == 2 and Layout(show).patches[0].perch is not none
 }
 
 test "a bookmark that's empty or out of order is refused" {

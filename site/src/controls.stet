@@ -36,9 +36,9 @@ pub fn Controls.point(edit self, id: Int, x: F64) {
   if @held.is_empty() and @present.last() == id { @pointer = Pointer { id, x } }
 }
 
-// The pointer's last place means nothing on a sheet of another width, so you stand still until it
-// moves. If you swayed back, its slightest tremor would lean you in again for another note.
-pub fn Controls.forget_place(edit self) {
+// The pointer's last position means nothing on a sheet of another width, so you stand still until
+// it moves. If you swayed back, its slightest tremor would lean you in again for another note.
+pub fn Controls.forget_position(edit self) {
   claim @aim() == (if old @aim() is :toward(_) { Aim.stand_still } else { old @aim() })
 
   if edit @pointer is some(pointer) { pointer.x = none }
@@ -85,10 +85,10 @@ test "lifting one finger leaves the other in charge" {
   expect controls.aim() == :sway_back
 }
 
-test "a pointer that has lost its place still sways you back when it's lifted" {
+test "a pointer that has lost its position still sways you back when it's lifted" {
   var controls = Controls()
   controls.point(1, 100.0)
-  controls.forget_place()
+  controls.forget_position()
   controls.lift(1)
   expect controls.aim() == :sway_back
 }

@@ -32,10 +32,10 @@ fn aim_of(arrow: Arrow) -> Aim {
 }
 
 // Holds the key for two seconds at a time, and breathes in between.
-fn leads_her_to(arrow: Arrow, place: F64) -> Bool {
+fn leads_her_to(arrow: Arrow, x: F64) -> Bool {
   var show = Performance(7, 1600.0)
   for time in 0..20_000 by 10 {
-    if show.walk.her.is_near(place, 2.0) { return true }
+    if show.walk.her.is_near(x, 2.0) { return true }
     show.advance(10, if time % 3000 < 2000 { aim_of(arrow) } else { :sway_back })
   }
 

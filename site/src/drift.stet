@@ -1,4 +1,4 @@
-// How ink gets from the pipes to the landscape. It gathers while a note lasts, flies to its place,
+// How ink gets from the pipes to the landscape. It gathers while a note lasts, flies to its piece,
 // and then spreads out in streaks, as if from a roller. Times are on the duet's clock.
 import math { pi }
 import ./landscape { Piece }

@@ -136,14 +136,14 @@ pub fn Duet.breaths(self, piper: Piper) -> [Breath] {
 }
 
 // How many of the tune's notes have been played.
-pub fn Duet.place(self) -> Int { @calls.size + @answers.size }
+pub fn Duet.notes_played(self) -> Int { @calls.size + @answers.size }
 
 // Notes end in the order that they began, so these are the first of the tune.
 pub fn Duet.notes_ended(self) -> Int {
   claim (result + 1) / 2 == @calls.size - (if @sounding(:pink) is none { 0 } else { 1 })
   claim result / 2 == @answers.size - (if @sounding(:blue) is none { 0 } else { 1 })
 
-  @place() - [@phase.pink_sounds, @phase.blue_sounds].count(sounds => sounds)
+  @notes_played() - [@phase.pink_sounds, @phase.blue_sounds].count(sounds => sounds)
 }
 
 pub fn Duet.is_finished(self) -> Bool { @answers.size == round_count and @phase == :waiting }

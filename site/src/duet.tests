@@ -67,13 +67,13 @@ test "a moment is shared for as long as you linger in between" {
 }
 
 test "she keeps the place through an hour's pause" {
-  (stance, place) = each((Stance.away, 2), (Stance.between, 2), (Stance.near, 3))
+  (stance, played) = each((Stance.away, 2), (Stance.between, 2), (Stance.near, 3))
   var duet = Duet(compose(1))
   rock(edit duet)
   for _ in 0..36_000 { duet.advance(100, stance) }
-  expect duet.place() == place
+  expect duet.notes_played() == played
   rock(edit duet)
-  expect duet.place() == 4 and duet.sounding(:blue) == duet.tune.rounds[1].answer
+  expect duet.notes_played() == 4 and duet.sounding(:blue) == duet.tune.rounds[1].answer
 }
 
 test "when your air runs out she rests with you, and then plays the note that she owes" {
@@ -93,9 +93,9 @@ test "when your air runs out she rests with you, and then plays the note that sh
 test "the tune ends on a long note of hers, and leaning in adds nothing to it" {
   var duet = Duet(compose(1))
   for _ in 0..32 { rock(edit duet) }
-  expect duet.place() == 64 and not duet.is_finished()
+  expect duet.notes_played() == 64 and not duet.is_finished()
   hold(edit duet, :near, 9000)
-  expect duet.is_finished() and duet.place() == 64 and duet.answers[31].length() == 2600
+  expect duet.is_finished() and duet.notes_played() == 64 and duet.answers[31].length() == 2600
 }
 
 test "the overlaps are the times that a listener heard both pipers" (moves: List<(Stance, u8)>) {

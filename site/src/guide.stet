@@ -58,6 +58,6 @@ fn is_paused(duet: Duet) -> Bool {
 // What the picture shows, for someone who can't see it.
 pub fn description(duet: Duet, setting: Setting) -> Text {
   shared = duet.overlaps().size.with_noun("shared moment", "shared moments")
-  played = "{duet.place()} of {2 * round_count} notes played"
+  played = "{duet.notes_played()} of {2 * round_count} notes played"
   "Two pipers {setting.whereabouts}, with {played} and {shared}"
 }

@@ -10,7 +10,7 @@ pub fn notice(stance: Stance) { @in_use.notice(stance) }
 
 pub fn point(id: Int, x: F64) { @in_use.point(id, x) }
 pub fn lift(id: Int) { @in_use.lift(id) }
-pub fn forget_place() { @in_use.forget_place() }
+pub fn forget_position() { @in_use.forget_position() }
 
 pub fn press(arrow: Arrow) { @in_use.press(arrow) }
 pub fn release(arrow: Arrow) { @in_use.release(arrow) }

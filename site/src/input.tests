@@ -35,7 +35,7 @@ test "a trembling pointer plays no note because the window changed size" with Sp
   wait(500ms)
   expect heard() == "pink on"
 
-  // On the narrow sheet, the place that this points at would be right beside her.
+  // On the narrow sheet, this would point right beside her.
   tab.point_at(canvas(), 300, 400)
   wait(500ms)
   tab.resize(390, 740)

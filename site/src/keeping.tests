@@ -72,7 +72,7 @@ test "a reload at any point of a round loses no note and no shared moment" {
   expect progress(tab).starts_with("24 of 64 notes")
 }
 
-test "a reload stays in the same place, with or without ink on the sheet" {
+test "a reload stays in the same setting, with or without ink on the sheet" {
   set_time_limit(2m)
   tab = start()
   tab.click("New tune")

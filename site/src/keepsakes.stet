@@ -1,5 +1,5 @@
 // What each round prints if the pipers share a moment in it: a bird, and then a terrace,
-// by turns. A terrace has its place waiting, but a bird has to find one.
+// by turns. A terrace has its wall waiting, but a bird has to find a perch.
 import random
 import ./art/overprint { Wall }
 import ./duet { Overlap, longest_overlap }
@@ -20,7 +20,7 @@ const highest_perch = 52
 const lowest_perch = 320
 const perch_spacing = 16
 
-// Places all over the sky, which ends a little above the points of the land.
+// Points all over the sky, which ends a little above the points of the land.
 pub fn perches(seed: Int, width: F64, land: [Point]) -> List<Point> {
   var rng = random.stream(seed, 2), found = List<Point>()
   for x in 0..width.to_int_clamped() by perch_spacing {

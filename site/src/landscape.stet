@@ -4,10 +4,10 @@ import ./art/figure
 import ./art/overprint { Wall }
 import ./growth
 import ./keepsakes { Keepsake }
-import ./places/gorge
-import ./places/lake
-import ./places/salt_flat
-import ./places/survey { Design, Survey }
+import ./settings/gorge
+import ./settings/lake
+import ./settings/salt_flat
+import ./settings/survey { Design, Survey }
 import ./print/bounds { Bounds }
 import ./print/drawing { Drawing }
 import ./print/outline { Point }
@@ -123,7 +123,7 @@ pub fn Landscape.keepsake(self, round: Int) -> Keepsake {
 }
 
 // Wherever a thing could stand, inside the picture and clear of the middle of every terrace. It
-// faces the place where the pipers will rest, and keeps out of that too.
+// faces where the pipers will rest, and keeps out of that too.
 pub fn Landscape.sites(self, thing: Thing, scale: F64) -> List<Site> {
   claim every site in result {
     every wall in @walls { not overprint.middle_of_terrace(wall).meets(site.bounds) }

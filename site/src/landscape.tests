@@ -49,7 +49,7 @@ fn kinds(setting: Setting) -> List<Thing> {
   Thing.all.filter(thing => (plan.pink + plan.blue).has(:small(thing)))
 }
 
-test "each place has at least four kinds of thing that the others lack" (setting: Setting) {
+test "each setting has at least four kinds of thing that the others lack" (setting: Setting) {
   elsewhere = kinds(setting.next()) + kinds(setting.next().next())
   expect kinds(setting).count(thing => not elsewhere.has(thing)) >= 4
 }

@@ -35,7 +35,7 @@ test "a piece is laid as its breath ends, just as it would be if the print were 
       hold(edit show, :toward(show.walk.her - 3.0 * F64(gap)), 20)
       laid.catch_up(show)
       sounding = Piper.all.count(piper => show.duet.sounding(piper) is not none)
-      expect laid.patches.size == show.duet.place() - sounding
+      expect laid.patches.size == show.duet.notes_played() - sounding
     }
   }
 

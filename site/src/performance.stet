@@ -24,7 +24,7 @@ pub type Performance {
 }
   // The pipers' bodies are always where they stand, whether or not any time has passed.
   claim @pink.x == @walk.you
-  claim identical(@blue.x, pose.her_place(@walk, @blue.resting))
+  claim identical(@blue.x, pose.her_position(@walk, @blue.resting))
 
 pub fn Performance.new(seed: Int, width: F64, setting: Setting = :lake) -> Performance {
   // A new tune starts unsigned.
@@ -110,7 +110,7 @@ pub fn Performance.fit_to(edit self, width: F64) {
 pub fn Performance.advance(edit self, elapsed: Tick, aim: Aim) {
   // However long you pause, it's the same tune, and no note of it is taken back.
   claim identical(@duet.tune, old @duet.tune) and @duet.now == old @duet.now + elapsed
-  claim old @duet.place() <= @duet.place() <= old @duet.place() + 1
+  claim old @duet.notes_played() <= @duet.notes_played() <= old @duet.notes_played() + 1
 
   // Your words stay as you left them.
   claim @signature == old @signature

@@ -34,7 +34,7 @@ test "a hand that rocks gently shares a moment in every round, at its own pace" 
     show.advance(10, :toward(780.0 - reach * (F64(time) * math.tau / F64(period)).cos()))
   }
 
-  expect show.duet.place() == 16 and show.duet.overlaps().size == 8
+  expect show.duet.notes_played() == 16 and show.duet.overlaps().size == 8
 }
 
 type Move = point(x: u8, ticks: u8) | resize(width: u8)
@@ -63,5 +63,5 @@ test "a sheet that shrinks at the foot of the hill doesn't have her walk out on 
   hold(edit show, :lean_in, 500)
   show.fit_to(700.0)
   hold(edit show, :stand_still, 3000)
-  expect show.duet.place() == 1 and show.duet.phase == :calling
+  expect show.duet.notes_played() == 1 and show.duet.phase == :calling
 }

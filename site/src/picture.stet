@@ -35,7 +35,7 @@ fn set_up(canvas: HTMLCanvasElement) -> Easel {
   @is_ink_dropped = false
   fit = measure(canvas)
   if fit.width != session.show.walk.width {
-    input.forget_place()
+    input.forget_position()
     session.fit_to(fit.width)
   }
 

@@ -9,7 +9,7 @@ fn green_at(tab: BrowserTab, x: F64, y: F64) -> Int {
   [-1.0, 0.0, 1.0].sum(step => tab.color_at(canvas(), x + step, y).g) / 3
 }
 
-// Plays a first note, and gives the places along a row of the sky that its sun covers.
+// Plays a first note, and gives the columns along a row of the sky that its sun covers.
 fn first_sun(tab: BrowserTab) -> List<Int> {
   tab.press("right")
   wait(3s)

@@ -17,8 +17,8 @@ pub data Pose {
   is_blinking: Bool = false,
 }
 
-// She leaves her own place to rest against your shoulder.
-pub fn her_place(walk: Walk, resting: F64) -> F64 {
+// She leaves her own position to rest against your shoulder.
+pub fn her_position(walk: Walk, resting: F64) -> F64 {
   claim if resting == 0.0 { result == walk.her }
 
   mix(walk.her, walk.you + resting_gap, resting)
@@ -26,7 +26,7 @@ pub fn her_place(walk: Walk, resting: F64) -> F64 {
 
 // Whatever changes the walk has to end with this.
 pub fn put_bodies_on(walk: Walk, edit pink: Pose, edit blue: Pose) {
-  (pink.x, blue.x) = (walk.you, her_place(walk, blue.resting))
+  (pink.x, blue.x) = (walk.you, her_position(walk, blue.resting))
 }
 
 pub fn move_bodies(walk: Walk, duet: Duet, seconds: F64, edit pink: Pose, edit blue: Pose) {

@@ -76,7 +76,7 @@ pub fn start_new_tune() {
   take_up(Performance(seed, @show.walk.width, setting: @show.setting.next()))
 }
 
-pub fn is_blank() -> Bool { @show.duet.place() == 0 }
+pub fn is_blank() -> Bool { @show.duet.notes_played() == 0 }
 
 pub live is_ready_to_save = @has_begun and @show.is_dry()
 pub live on_stage = @replay else @show

@@ -6,15 +6,15 @@ import ./helpers/tabs {
 
 with test_tabs
 
-test "a blank sheet is given a new tune with no question, in each place by turns" {
+test "a blank sheet is given a new tune with no question, in each setting by turns" {
   set_time_limit(2m)
   tab = start()
-  for place in ["on the salt flat", "in the gorge", "at the lake"] {
+  for whereabouts in ["on the salt flat", "in the gorge", "at the lake"] {
     tab.click("New tune")
     expect not tab.is_visible("Start again")
-    expect advice(tab) == "You are {place}. Lean toward her to blow your first note."
+    expect advice(tab) == "You are {whereabouts}. Lean toward her to blow your first note."
     expect tab.name_of(canvas())
-      == "Two pipers {place}, with 0 of 64 notes played and 0 shared moments"
+      == "Two pipers {whereabouts}, with 0 of 64 notes played and 0 shared moments"
   }
 }
 
@@ -29,7 +29,7 @@ test "a new tune asks before it clears an unfinished print" {
   wait(4s)
   expect progress(tab) == "2 of 64 notes played and 1 shared moment"
 
-  // The highest peak stands at one of these two places.
+  // The highest peak stands at one of these two columns.
   expect [272.0, 528.0].any(x => tab.color_at(canvas(), x, 230).r < 200)
   tab.click("New tune")
   tab.click("Start again")

@@ -1,4 +1,4 @@
-// The places where a tune can be set, in the order that new tunes visit them.
+// Where a tune can be set, in the order that new tunes visit them.
 pub table Setting | title: Str      | whereabouts: Str {
   lake            | "the lake"      | "at the lake"
   salt_flat       | "the salt flat" | "on the salt flat"

@@ -105,5 +105,5 @@ pub fn end_edit() {
   @typing = Edit(entry())
 }
 
-// Where a place in the words has gone once some are cut out.
-fn closed_up(place: Int, cut_at: Int, lost: Int) -> Int { max(min(place, cut_at), place - lost) }
+// Where an offset in the words has gone once some are cut out.
+fn closed_up(offset: Int, cut_at: Int, lost: Int) -> Int { max(min(offset, cut_at), offset - lost) }

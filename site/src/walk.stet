@@ -50,7 +50,7 @@ pub fn Walk.new(width: Width) -> Walk {
 
 pub fn Walk.gap(self) -> F64 { @her - @you }
 
-// Step past this place, and you're leaning in.
+// Step past this, and you're leaning in.
 pub fn Walk.threshold(self) -> F64 { @her - near_gap }
 
 // Keeps the gap if it fits, so that a new size of window doesn't play a note.
@@ -66,12 +66,12 @@ pub fn Walk.fit_to(edit self, width: Width) {
   }
 
   middle = (@you + @her) / 2.0 * width / @width
-  (@you, @her) = places_around(middle, gap, width)
+  (@you, @her) = positions_around(middle, gap, width)
   @width = width
 }
 
 // Where you and she stand, to be `gap` apart and as near as you can be to `middle`.
-fn places_around(middle: F64, gap: F64, width: Width) -> (F64, F64) {
+fn positions_around(middle: F64, gap: F64, width: Width) -> (F64, F64) {
   proved require middle >= 0.0 and closest_gap <= gap <= width - 2.0 * verge
   claim verge <= result.0 < result.1 <= width - verge
   claim gap - 0.1 < result.1 - result.0 < gap + 0.1
@@ -102,8 +102,8 @@ pub fn Walk.advance(edit self, seconds: F64, aim: Aim, is_resting: Bool) {
   claim (@stance == :near) == (@gap() < 235.0 or (old @stance == :near and @gap() < 249.0))
   claim (@stance == :away) == (@gap() >= 370.0)
 
-  you = @your_next_place(seconds, aim, is_resting)
-  her = @her_next_place(you, seconds, aim, is_resting)
+  you = @your_next_position(seconds, aim, is_resting)
+  her = @her_next_position(you, seconds, aim, is_resting)
   proof parting_widens_the_gap(you, @you, @her, her)
   limit = if @stance == :near { near_gap + slack } else { near_gap }
   stance = if her - you < limit {
@@ -124,7 +124,7 @@ proof fn parting_widens_the_gap(you_after: F64, you: F64, her: F64, her_after: F
   }
 }
 
-fn Walk.your_next_place(self, seconds: F64, aim: Aim, is_resting: Bool) -> F64 {
+fn Walk.your_next_position(self, seconds: F64, aim: Aim, is_resting: Bool) -> F64 {
   proved require 0.0 <= seconds <= 0.1
   claim verge <= result < @her
   claim if aim is :stand_still | :sway_back | :walk_off { result <= @you }
@@ -144,7 +144,7 @@ fn Walk.your_next_place(self, seconds: F64, aim: Aim, is_resting: Bool) -> F64 {
 }
 
 // She walks on if you press ahead, and comes after you if you leave.
-fn Walk.her_next_place(self, you: F64, seconds: F64, aim: Aim, is_resting: Bool) -> F64 {
+fn Walk.her_next_position(self, you: F64, seconds: F64, aim: Aim, is_resting: Bool) -> F64 {
   proved require 0.0 <= seconds <= 0.1 and verge <= you <= @her
   claim verge <= result <= @width - verge
   claim result >= @her or result - you > 300.0
@@ -166,9 +166,9 @@ fn Walk.her_next_place(self, you: F64, seconds: F64, aim: Aim, is_resting: Bool)
   step_toward(@her, with_room(goal, @width), pace * seconds)
 }
 
-// The nearest place for her that's on the sheet, and leaves you room to sway back.
-fn with_room(place: F64, width: Width) -> F64 {
-  place.clamp(verge + away_gap + slack, width - verge)
+// The nearest position for her that's on the sheet, and leaves you room to sway back.
+fn with_room(position: F64, width: Width) -> F64 {
+  position.clamp(verge + away_gap + slack, width - verge)
 }
 
 pub fn step_toward(from: F64, to: F64, most: F64) -> F64 { to.clamp(from - most, from + most) }

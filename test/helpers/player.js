@@ -41,11 +41,11 @@ class Player {
     buttons.find((button) => (button.ariaLabel ?? button.textContent) === label).click();
   }
 
-  // Points at a place, which is in the sheet's units from its middle. She starts at 220.
-  point(place) {
+  // Points at `x`, which is in the sheet's units from its middle. She starts at 220.
+  point(x) {
     const box = this.canvas.getBoundingClientRect();
     const sheetHeight = Math.min(box.height, (box.width * this.canvas.height) / this.canvas.width);
-    const clientX = box.left + box.width / 2 + (place * sheetHeight) / 1000;
+    const clientX = box.left + box.width / 2 + (x * sheetHeight) / 1000;
     const where = { clientX, clientY: box.top + box.height / 2, pointerId: 1, bubbles: true };
     this.canvas.dispatchEvent(new PointerEvent("pointermove", where));
   }
@@ -94,8 +94,8 @@ class Player {
   readScore() {
     const scale = this.canvas.height / 1000;
     const pen = this.canvas.getContext("2d");
-    return Array.from({ length: 64 }, (_, place) => {
-      const x = 32 * scale + ((this.canvas.width - 64 * scale) * place) / 63;
+    return Array.from({ length: 64 }, (_, note) => {
+      const x = 32 * scale + ((this.canvas.width - 64 * scale) * note) / 63;
       const greenAt = (step) => pen.getImageData(x, (988 - 3.8 * step) * scale, 1, 1).data[1];
       const greens = Array.from({ length: 12 }, (_, step) => greenAt(step));
       return greens.indexOf(Math.min(...greens));

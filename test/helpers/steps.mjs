@@ -15,8 +15,8 @@ export const wait = ({ run }, milliseconds) =>
 export const look = ({ run }) =>
   run(async (player) => {
     await player.frame(0);
-    const [, place, notes] = player.description.match(/ the (.+), with (\d+) of 64/);
+    const [, setting, notes] = player.description.match(/ the (.+), with (\d+) of 64/);
     const isWaiting = Boolean(document.querySelector(".welcome"));
     const field = document.querySelector("input");
-    return { place, notes: Number(notes), isWaiting, ...(field && { words: field.value }) };
+    return { setting, notes: Number(notes), isWaiting, ...(field && { words: field.value }) };
   });

@@ -8,9 +8,9 @@ export async function saveAndRead({ run }) {
   await run(() => {
     window.lines = [];
     window.fillText ??= CanvasRenderingContext2D.prototype.fillText;
-    CanvasRenderingContext2D.prototype.fillText = function (text, ...place) {
+    CanvasRenderingContext2D.prototype.fillText = function (text, ...where) {
       if (text) lines.push(text);
-      fillText.call(this, text, ...place);
+      fillText.call(this, text, ...where);
     };
   });
   return { ...(await run(readStrip)), lines: await run(() => lines) };

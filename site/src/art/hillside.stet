@@ -16,9 +16,9 @@ pub fn stamp(width: F64) -> Stamp {
   drawing.fill(ground_below(18.0, width), :solid)
 
   var rng = random.new(3)
-  for place in 0..(width / 60.0).to_int_clamped(0, 40) {
-    x = (F64(place) + rng.float()) * 60.0
-    if place % 3 == 0 {
+  for step in 0..(width / 60.0).to_int_clamped(0, 40) {
+    x = (F64(step) + rng.float()) * 60.0
+    if step % 3 == 0 {
       drawing.add(tuft().placed(Point(x, path_at(x, width) - 18.0), scale: 0.7 + rng.float() / 2.0))
     } else {
       drawing.fill(oval(x, path_at(x, width) + 6.0 + 40.0 * rng.float(), 8.0, 3.0), :light)

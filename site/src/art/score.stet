@@ -11,8 +11,8 @@ pub fn stamp(duet: Duet, piper: Piper, width: F64) -> Stamp {
   full_size = min(width / 130.0, 8.5)
   var drawing = Drawing {}
   for at, round in duet.tune.rounds {
-    (place, pitch) = if piper == :pink { (2 * at, round.call) } else { (2 * at + 1, round.answer) }
-    x = mix(sheet.margin + 10.0, width - sheet.margin - 10.0, F64(place) / F64(2 * round_count - 1))
+    (note, pitch) = if piper == :pink { (2 * at, round.call) } else { (2 * at + 1, round.answer) }
+    x = mix(sheet.margin + 10.0, width - sheet.margin - 10.0, F64(note) / F64(2 * round_count - 1))
     y = sheet.height - 12.0 - 3.8 * F64(pitch)
     if at >= played {
       drawing.fill(diamond(x, y, 3.2), :solid)

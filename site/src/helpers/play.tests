@@ -56,7 +56,7 @@ pub fn tap_out(edit show: Performance, milliseconds: Int) {
   hold(edit show, :sway_back, 5000)
 }
 
-// A whole tune, played at one place after another, with notes and shared moments of any length.
+// A whole tune, played all over the hillside, with notes and shared moments of any length.
 pub fn wander(setting: Setting, seed: Int, width: F64) -> Performance {
   var kept = Bookmark { seed, setting }, rng = random.new(seed), spot = rng.float()
   shortest = [100, 2000, 4000][rng.below(3)]

@@ -48,8 +48,8 @@ type Bits { bytes: [u8], at: Int = 0 }
 
 fn Bits.next(edit self, count: Int) -> Int {
   var value = 0
-  for place in 0..count {
-    value += ((Int(@bytes[@at / 8]) >> (@at % 8)) & 1) << place
+  for bit in 0..count {
+    value += ((Int(@bytes[@at / 8]) >> (@at % 8)) & 1) << bit
     @at += 1
   }
 
@@ -65,11 +65,11 @@ fn Code.new(lengths: [Int]) -> Code {
 }
 
 fn Bits.symbol(edit self, code: Code) -> Int {
-  var place = 0
+  var rank = 0
   for symbols in code.by_length {
-    place = 2 * place + @next(1)
-    if place < symbols.size { return symbols[place] }
-    place -= symbols.size
+    rank = 2 * rank + @next(1)
+    if rank < symbols.size { return symbols[rank] }
+    rank -= symbols.size
   }
 
   panic("no symbol has that code")

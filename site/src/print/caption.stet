@@ -3,7 +3,7 @@ import browser
 import ../siku { Piper }
 import ./press { Press }
 import ./sheet
-import ./strip { Extent, Place, Strip }
+import ./strip { Extent, Slot, Strip }
 
 // The lettering's size in the sheet's units, and the fewest pixels at which it's easy to read.
 const type_size = 38.0
@@ -29,9 +29,9 @@ pub fn Caption.below(self, picture: HTMLCanvasElement, inks: Press) -> HTMLCanva
   font = "bold {band.type_size}px {@typeface}"
   title = Line { text: @title, font: "italic {font}", direction: :ltr, piper: :blue }
   words = Line { text: @words, font, direction: @direction, piper: :pink }
-  (title_place, words_place) = band.lay_out(title.measure(pen).extent, words.measure(pen).extent)
-  for (line, place) in [(title, title_place), (words, words_place)] {
-    inks.letter(pen, line.stencil(picture.width, band, place), line.piper, picture.height)
+  (title_slot, words_slot) = band.lay_out(title.measure(pen).extent, words.measure(pen).extent)
+  for (line, slot) in [(title, title_slot), (words, words_slot)] {
+    inks.letter(pen, line.stencil(picture.width, band, slot), line.piper, picture.height)
   }
 
   pen.canvas
@@ -63,10 +63,10 @@ fn whole_pixels(length: F64) -> u32 {
 
 // The line in black, on a clear canvas as large as the strip. This scales the pen and not the font,
 // whose letters wouldn't shrink in proportion.
-fn Line.stencil(self, width: Int, band: Strip, place: Place) -> CanvasRenderingContext2D {
+fn Line.stencil(self, width: Int, band: Strip, slot: Slot) -> CanvasRenderingContext2D {
   pen = press.new_canvas(width, band.height())
-  scale = F64(place.scale) / F64(strip.full_scale)
-  pen.translate(place.left, band.baseline())
+  scale = F64(slot.scale) / F64(strip.full_scale)
+  pen.translate(slot.left, band.baseline())
   pen.scale(scale, scale)
   pen.fill_text(@text, @measure(pen).overhang, 0)
   pen

@@ -1,7 +1,7 @@
 // Points, and the outlines that everything on the sheet is cut from.
 import math { tau }
 
-// A place on the sheet, with y pointing down.
+// A position on the sheet, with y pointing down.
 pub data Point { x: F64 = 0.0, y: F64 = 0.0 }
 pub Point is vector
 

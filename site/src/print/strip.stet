@@ -8,7 +8,7 @@ pub const full_scale = 1_000_000
 pub data Extent { width: u32, ascent: u32, descent: u32 }
 
 // The part of the strip's width that's set aside for a line, and the scale at which it fits there.
-pub data Place { left: Int, right: Int, scale: Int }
+pub data Slot { left: Int, right: Int, scale: Int }
 
 // `left` and `right` are the picture's edges.
 pub data Strip { left: u16, right: u16, type_size: u8 }
@@ -20,8 +20,8 @@ pub fn Strip.baseline(self) -> Int { 5 * Int(@type_size) / 4 }
 // A browser fits small letters to its pixels, so they can stray a little outside what was measured.
 const bleed = 4
 
-// Returns the title's place, and then that of the words.
-pub fn Strip.lay_out(self, title: Extent, words: Extent) -> (Place, Place) {
+// Returns the title's slot, and then that of the words.
+pub fn Strip.lay_out(self, title: Extent, words: Extent) -> (Slot, Slot) {
   // They start and end at the picture's edges, and have half a letter's size between them at least.
   claim result.0.left == @left and result.1.right == @right
   claim result.1.left - result.0.right >= @type_size / 2
@@ -39,8 +39,8 @@ pub fn Strip.lay_out(self, title: Extent, words: Extent) -> (Place, Place) {
   title_end = left + (title.width * title_scale).ceil_div(full_scale)
   scale = @largest_scale(words, right - title_end - @type_size / 2)
   (
-    Place { left, right: title_end, scale: title_scale },
-    Place { left: right - (words.width * scale).ceil_div(full_scale), right, scale },
+    Slot { left, right: title_end, scale: title_scale },
+    Slot { left: right - (words.width * scale).ceil_div(full_scale), right, scale },
   )
 }
 
@@ -55,8 +55,8 @@ fn scale_within(length: Int, room: Int) -> Int {
   if length <= room { full_scale } else { room * full_scale / length }
 }
 
-spec fn is_inside(strip: Strip, extent: Extent, place: Place) -> Bool {
-  0 <= place.scale <= full_scale and fits(strip, extent, place.scale, place.right - place.left)
+spec fn is_inside(strip: Strip, extent: Extent, slot: Slot) -> Bool {
+  0 <= slot.scale <= full_scale and fits(strip, extent, slot.scale, slot.right - slot.left)
 }
 
 spec fn fits(strip: Strip, extent: Extent, scale: Int, room: Int) -> Bool {
@@ -78,5 +78,5 @@ test "words keep their size if they fit, and shrink if they're too wide, too tal
   title = Extent { width: 100, ascent: 15, descent: 5 }
   words = Extent { width: u32(width), ascent: u32(ascent), descent: u32(descent) }
   expect strip.lay_out(title, words)
-    == (Place { left: 10, right: 110, scale: full_scale }, Place { left, right: 510, scale })
+    == (Slot { left: 10, right: 110, scale: full_scale }, Slot { left, right: 510, scale })
 }

@@ -46,7 +46,7 @@ fn Lake.pink_motifs(edit self) -> List<Motif> {
   var early = [0.2, 0.5, 0.8].map(across => @plot.peak(across, 330.0, :half, :solid))
   early.extend([@plot.sky_band(365.0, horizon + 14.0, :light), @plot.sky_band(320.0, 365.0, :mist)])
 
-  var late = [0, 2, 4, 6, 8].map(place => @field(place))
+  var late = [0, 2, 4, 6, 8].map(number => @field(number))
   late.extend([@plot.sky_band(272.0, 320.0, :mist), @plot.sky_band(225.0, 272.0, :mist)])
   late.extend([@plot.cloud(0.07, 220.0, 0.8), @plot.cloud(0.4, 95.0, 0.7)])
   late.push(@plot.ornament(:glitter, life.glitter(), Point(@sun.x, horizon + 12.0), 1.0))
@@ -67,7 +67,7 @@ fn Lake.blue_motifs(edit self) -> List<Motif> {
   var early = peaks.map(((across, y)) => @plot.peak(across, y, :half, :solid))
   early.extend([@water(612.0, 690.0, :light), @water(690.0, 820.0, :mist)])
 
-  var late = [1, 3, 5, 7, 9].map(place => @field(place))
+  var late = [1, 3, 5, 7, 9].map(number => @field(number))
   late.extend([@plot.sky_band(0.0, 85.0, :half), @plot.sky_band(85.0, 155.0, :light)])
   late.extend([@plot.sky_band(155.0, 225.0, :mist), @plot.cloud(0.21, 165.0, 1.0)])
   late.extend([@plot.cloud(0.84, 205.0, 0.85), @plot.cloud(0.46, 270.0, 0.55)])
@@ -84,11 +84,11 @@ fn Lake.water(edit self, top: F64, bottom: F64, tone: Tone) -> Motif {
   scenery(:water, Point(@plot.x(0.66), top + 25.0), drawing)
 }
 
-fn Lake.field(self, place: Int) -> Motif {
+fn Lake.field(self, number: Int) -> Motif {
   width = @plot.width
-  (left, right) = (F64(place) * width / 10.0, F64(place + 1) * width / 10.0)
+  (left, right) = (F64(number) * width / 10.0, F64(number + 1) * width / 10.0)
   heart = land.in_fields(mix(left, right, 0.5), 0.2, width)
-  scenery(:field, heart, land.field(left, right, width, place % 3 == 1))
+  scenery(:field, heart, land.field(left, right, width, number % 3 == 1))
 }
 
 fn Lake.field_spots(edit self) -> List<Spot> {

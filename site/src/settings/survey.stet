@@ -1,4 +1,4 @@
-// What every place is planned with.
+// What every setting is planned with.
 import random { Rng }
 import ../art/land { Hill, horizon }
 import ../art/overprint { Wall }

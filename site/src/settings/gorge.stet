@@ -38,7 +38,7 @@ fn Gorge.pink_motifs(edit self) -> List<Motif> {
   var early: List<Motif> = [
     @spur(0.74, 420.0, 0.53, 560.0, :deep), @spur(0.26, 490.0, 0.44, 620.0, :solid),
   ]
-  for place in 0..5 { early.push(@bank(place)) }
+  for number in 0..5 { early.push(@bank(number)) }
   early.push(:small(:llama))
 
   var late: List<Motif> = [
@@ -111,9 +111,9 @@ fn Gorge.river(edit self, top: F64, bottom: F64, tone: Tone) -> Motif {
   scenery(:water, Point(@plot.x(0.6), top + 25.0), drawing)
 }
 
-fn Gorge.bank(edit self, place: Int) -> Motif {
+fn Gorge.bank(edit self, number: Int) -> Motif {
   width = @plot.width
-  (left, right) = (F64(place) * width / 5.0, F64(place + 1) * width / 5.0)
+  (left, right) = (F64(number) * width / 5.0, F64(number + 1) * width / 5.0)
   heart = land.in_fields((left + right) / 2.0, 0.2, width)
   scenery(:field, heart, gorge.bank(left, right, width, edit @plot.rng))
 }
