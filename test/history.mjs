@@ -114,7 +114,7 @@ test("a visit that's overtaken drops its question and its ink, and looks as afte
     await wait(page, 2000);
     await openAgain(page);
 
-    // This is the same tune, played at another spot.
+    // This is the same tune, played further down the hill.
     await page.run(() => {
       sessionStorage.bookmark = sessionStorage.bookmark.replaceAll('"spot":0.4', '"spot":0.1');
     });

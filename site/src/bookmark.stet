@@ -17,8 +17,9 @@ pub data Bookmark is Json {
   signature: Text = "",
 }
 
-// `spot` is where the note's piper stood.
-pub data KeptNote { start: Size, end: Size, spot: F64 }
+// `foothold` is where the note's piper stood, and is stored under the name that it first had.
+pub data KeptNote { start: Size, end: Size, foothold: F64 }
+pub KeptNote is Json { foothold as "spot" }
 
 pub fn Bookmark.new(show: Performance) -> Bookmark {
   Bookmark {
@@ -33,7 +34,11 @@ pub fn Bookmark.new(show: Performance) -> Bookmark {
 fn kept_notes(show: Performance, piper: Piper) -> List<KeptNote> {
   var notes = List<KeptNote>()
   for round, breath in show.duet.breaths(piper) {
-    notes.push(KeptNote { start: breath.start, end: breath.end, spot: show.spot(piper, round) })
+    notes.push(KeptNote {
+      start: breath.start,
+      end: breath.end,
+      foothold: show.foothold(piper, round),
+    })
   }
 
   notes
@@ -44,13 +49,13 @@ fn kept_notes(show: Performance, piper: Piper) -> List<KeptNote> {
 pub fn Bookmark.resume(self, width: F64) -> Performance? {
   last_end = try (@calls + @answers).map(note => note.end).max()
   now = last_end + drift.flight_time + drift.spreading_time
-  var spots = Map<(Piper, Int), F64>()
-  for round, note in @calls { spots[(Piper.pink, round)] = note.spot }
-  for round, note in @answers { spots[(Piper.blue, round)] = note.spot }
+  var footholds = Map<(Piper, Int), F64>()
+  for round, note in @calls { footholds[(Piper.pink, round)] = note.foothold }
+  for round, note in @answers { footholds[(Piper.blue, round)] = note.foothold }
 
   var show = Performance(@seed, width, setting: @setting else :lake)
   show.sign(signature.shortened(@signature))
-  show.resumed(spans(@calls), spans(@answers), spots, now)
+  show.resumed(spans(@calls), spans(@answers), footholds, now)
 }
 
 fn spans(notes: [KeptNote]) -> List<Span> { notes.map(note => (Int(note.start), Int(note.end))) }

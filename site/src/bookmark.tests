@@ -18,7 +18,7 @@ test "a bookmark gives back the tune, its notes and its landscape" (
   kept = json.decode<Bookmark>(json.encode(Bookmark(show)))
   again = kept.resume(1600.0) else panic("the bookmark was refused")
   expect again.signature == " Rosa \"🌹\" "
-  expect again.duet.tune == show.duet.tune and again.spots == show.spots
+  expect again.duet.tune == show.duet.tune and again.footholds == show.footholds
   expect again.duet.calls == show.duet.calls and again.duet.answers == show.duet.answers
 
   // A note that was sounding has ended, and has its piece too.

@@ -3,9 +3,9 @@
 import random
 import ./art/overprint { Wall }
 import ./duet { Overlap, longest_overlap }
+import ./placement { Placement }
 import ./print/outline { Point, mix }
 import ./print/sheet
-import ./sites { Site }
 
 pub type Keepsake = bird | terrace(Wall)
 
@@ -35,13 +35,13 @@ pub fn perches(seed: Int, width: F64, land: [Point]) -> List<Point> {
 }
 
 // Wherever a bird of this size could hover inside the picture, having flown there from `from`.
-pub fn bird_sites(sky: [Point], width: F64, size: F64, from: Point) -> List<Site> {
+pub fn bird_placements(sky: [Point], width: F64, size: F64, from: Point) -> List<Placement> {
   own = overprint.bird(1.0).bounds()
   sky.filter_map(at => {
     side = if at.x < from.x { -1.0 } else { 1.0 }
     room = own.facing(side).placed(at, size)
     edge = sheet.margin + overprint.hover
     if min(room.left, room.top) < edge or room.right > width - edge { return none }
-    some(Site { at, scale: size, side, bounds: room })
+    some(Placement { at, scale: size, side, bounds: room })
   })
 }

@@ -4,17 +4,17 @@ import ./art/figure
 import ./art/overprint { Wall }
 import ./growth
 import ./keepsakes { Keepsake }
-import ./settings/gorge
-import ./settings/lake
-import ./settings/salt_flat
-import ./settings/survey { Design, Survey }
+import ./placement { Placement }
 import ./print/bounds { Bounds }
 import ./print/drawing { Drawing }
 import ./print/outline { Point }
 import ./print/sheet
 import ./setting { Setting }
+import ./settings/gorge
+import ./settings/lake
+import ./settings/salt_flat
+import ./settings/survey { Design, Survey }
 import ./siku { Piper }
-import ./sites { Site }
 import ./things { Ground, Thing }
 
 // These go from back to front, whatever order they're printed in. Birds may perch in front of
@@ -59,8 +59,8 @@ pub fn Piece.reach(self) -> F64 {
 // foot, and a small thing both grows and has to be found a spot.
 pub type Motif = scenery(Piece) | mountain(Piece, foot: Point) | small(Thing)
 
-// Somewhere to stand, where things look `scale` times their size. The ground there goes from `left`
-// to `right`.
+// Ground for a small thing, where it looks `scale` times its size. The ground there goes from
+// `left` to `right`.
 pub data Spot { ground: Ground, at: Point, scale: F64, left: F64, right: F64 }
 
 pub fn Piece.grown(self, foot: Point, scale: F64) -> Piece {
@@ -124,14 +124,14 @@ pub fn Landscape.keepsake(self, round: Int) -> Keepsake {
 
 // Wherever a thing could stand, inside the picture and clear of the middle of every terrace. It
 // faces where the pipers will rest, and keeps out of that too.
-pub fn Landscape.sites(self, thing: Thing, scale: F64) -> List<Site> {
-  claim every site in result {
-    every wall in @walls { not overprint.middle_of_terrace(wall).meets(site.bounds) }
+pub fn Landscape.placements(self, thing: Thing, scale: F64) -> List<Placement> {
+  claim every offer in result {
+    every wall in @walls { not overprint.middle_of_terrace(wall).meets(offer.bounds) }
   }
 
   own = thing.drawing().bounds()
   kept_clear = @walls.map(wall => overprint.middle_of_terrace(wall)) + figure.resting_room(@width)
-  var found = List<Site>()
+  var found = List<Placement>()
   for spot in @spots {
     if not things.suits(thing, spot.ground) { continue }
     side = if spot.at.x < @width / 2.0 { 1.0 } else { -1.0 }
@@ -142,7 +142,7 @@ pub fn Landscape.sites(self, thing: Thing, scale: F64) -> List<Site> {
     }
 
     if kept_clear.any(other => other.meets(room)) { continue }
-    found.push(Site { at: spot.at, scale: scale * spot.scale, side, bounds: room })
+    found.push(Placement { at: spot.at, scale: scale * spot.scale, side, bounds: room })
   }
 
   found

@@ -40,7 +40,9 @@ test "there's somewhere for each small thing to stand, however large it grows" (
 ) {
   plan = Landscape(setting, seed, F64(width))
   for motif in plan.pink + plan.blue {
-    if motif is :small(thing) { expect plan.sites(thing, growth.largest_scale).size >= 8 }
+    if motif is :small(thing) {
+      expect plan.placements(thing, growth.largest_scale).size >= 8
+    }
   }
 }
 

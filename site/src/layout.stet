@@ -6,16 +6,16 @@ import ./growth
 import ./keepsakes
 import ./landscape { Landscape, Piece }
 import ./performance { Performance }
+import ./placement { Placement }
 import ./print/bounds { Bounds }
 import ./print/drawing { Stamp }
 import ./print/outline { Point }
 import ./siku { Piper }
-import ./sites { Site }
 import ./walk { away_gap, near_gap }
 
 // One breath's ink, which left the pipes at `released`. If it was yours, and ended a moment that
 // made a bird, that settles on `perch`.
-pub data Patch { piper: Piper, released: Int, piece: Piece, perch: Site? }
+pub data Patch { piper: Piper, released: Int, piece: Piece, perch: Placement? }
 
 pub fn Patch.stamp(self) -> Stamp {
   claim result.ink == :one(@piper)
@@ -57,9 +57,9 @@ fn Layout.piece_for(self, show: Performance, piper: Piper, round: Int) -> Piece 
     :mountain(whole, foot) => whole.grown(foot, scale)
     :small(thing) => {
       stood = hillside.on_path(show.stood_at(piper, round), @plan.width)
-      site = sites.nearest_free(@plan.sites(thing, scale), @taken(), stood)
-      drawing = thing.drawing().facing(site.side).placed(site.at, scale: site.scale)
-      Piece { depth: :small, heart: site.at, drawing }
+      chosen = placement.nearest_free(@plan.placements(thing, scale), @taken(), stood)
+      drawing = thing.drawing().facing(chosen.side).placed(chosen.at, scale: chosen.scale)
+      Piece { depth: :small, heart: chosen.at, drawing }
     }
   }
 
@@ -68,12 +68,13 @@ fn Layout.piece_for(self, show: Performance, piper: Piper, round: Int) -> Piece 
 
 // A shared moment ends with your note. Hers goes on, and she may walk as she plays it, so where she
 // stood can have no part in this.
-fn Layout.perch_for(self, show: Performance, round: Int) -> Site? {
+fn Layout.perch_for(self, show: Performance, round: Int) -> Placement? {
   if not keepsakes.is_bird(round) or round >= show.duet.answers.size { return none }
   size = keepsakes.scale(try show.duet.overlap(round)) * @plan.size.pow(0.75)
   between = hillside.on_path(show.stood_at(:pink, round) + (near_gap + away_gap) / 4.0, @plan.width)
   from = between - Point(0, drift.gathering_height)
-  sites.nearest_free(keepsakes.bird_sites(@plan.perches, @plan.width, size, from), @taken(), from)
+  offers = keepsakes.bird_placements(@plan.perches, @plan.width, size, from)
+  placement.nearest_free(offers, @taken(), from)
 }
 
 // The room that's no longer free. Things may touch on the narrowest sheet, and stand further apart

@@ -49,7 +49,7 @@ fn small_things(laid: Layout) -> List<Patch> {
     .sorted_by(patch => patch.piece.nearness())
 }
 
-fn birds(laid: Layout) -> List<Site> { laid.patches.filter_map(patch => patch.perch) }
+fn birds(laid: Layout) -> List<Placement> { laid.patches.filter_map(patch => patch.perch) }
 
 // This is the sheet in a window of 1280 by 800.
 const laptop = 1739.0

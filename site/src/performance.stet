@@ -20,7 +20,7 @@ pub type Performance {
   // The words in the field, with any spaces at their ends.
   pub readonly signature: Text = "",
   // Where each piper stood to play each round, as a share of the sheet's width.
-  pub readonly spots: Map<(Piper, Int), F64> = Map(),
+  pub readonly footholds: Map<(Piper, Int), F64> = Map(),
 }
   // The pipers' bodies are always where they stand, whether or not any time has passed.
   claim @pink.x == @walk.you
@@ -42,23 +42,23 @@ pub fn Performance.new(seed: Int, width: F64, setting: Setting = :lake) -> Perfo
 }
 
 // The same tune with these notes played, all of which have ended by `now`, unless no duet could
-// have played them so. `spots` has one for each of them.
+// have played them so. `footholds` has one for each of them.
 pub fn Performance.resumed(
   take self,
   calls: [Span],
   answers: [Span],
-  take spots: Map<(Piper, Int), F64>,
+  take footholds: Map<(Piper, Int), F64>,
   now: Int,
 ) -> Performance? {
   @duet = try duet.resumed(@duet.tune, calls, answers, now)
-  @spots = spots
+  @footholds = footholds
   self
 }
 
 // The same pipers, standing `gap` apart, with the same tune still to play.
 pub fn Performance.from_the_top(take self, gap: F64) -> Performance {
   @duet = Duet(@duet.tune)
-  @spots = Map()
+  @footholds = Map()
   @walk.stand_apart(gap)
   pose.put_bodies_on(@walk, edit @pink, edit @blue)
   self
@@ -76,11 +76,11 @@ pub fn Performance.pose(self, piper: Piper) -> Pose {
 }
 
 pub fn Performance.stood_at(self, piper: Piper, round: Int) -> F64 {
-  @walk.width * @spot(piper, round)
+  @walk.width * @foothold(piper, round)
 }
 
-pub fn Performance.spot(self, piper: Piper, round: Int) -> F64 {
-  @spots.get((piper, round)) else panic("that note hasn't been played")
+pub fn Performance.foothold(self, piper: Piper, round: Int) -> F64 {
+  @footholds.get((piper, round)) else panic("that note hasn't been played")
 }
 
 // Whether the tune is over, and the last of its ink has settled.
@@ -115,7 +115,7 @@ pub fn Performance.advance(edit self, elapsed: Tick, aim: Aim) {
   // Your words stay as you left them.
   claim @signature == old @signature
 
-  // A note that has ended keeps its times, and the spot where it was played.
+  // A note that has ended keeps its times, and where it was played.
   claim old @duet.notes_ended() <= @duet.notes_ended()
   claim every round in 0..(old @duet.notes_ended() + 1) / 2 {
     is_kept(old self, self, :pink, round)
@@ -144,11 +144,11 @@ pub fn Performance.advance(edit self, elapsed: Tick, aim: Aim) {
   pose.move_bodies(@walk, @duet, seconds, edit @pink, edit @blue)
   for piper in Piper.all {
     if @duet.sounding(piper) is none { continue }
-    @spots[(piper, @duet.breaths(piper).size - 1)] = @pose(piper).x / @walk.width
+    @footholds[(piper, @duet.breaths(piper).size - 1)] = @pose(piper).x / @walk.width
   }
 }
 
 spec fn is_kept(before: Performance, after: Performance, piper: Piper, round: Int) -> Bool {
   after.duet.breaths(piper)[round] == before.duet.breaths(piper)[round]
-    and identical(after.spots.get((piper, round)), before.spots.get((piper, round)))
+    and identical(after.footholds.get((piper, round)), before.footholds.get((piper, round)))
 }

@@ -39,8 +39,8 @@ pub fn steady(
   for round in 0..32 {
     start = round * (yours + hers)
     cue = start + yours - shared
-    kept.calls.push(KeptNote { start, end: start + yours, spot: 0.5 - 150.0 / width })
-    kept.answers.push(KeptNote { start: cue, end: cue + hers, spot: 0.5 + 220.0 / width })
+    kept.calls.push(KeptNote { start, end: start + yours, foothold: 0.5 - 150.0 / width })
+    kept.answers.push(KeptNote { start: cue, end: cue + hers, foothold: 0.5 + 220.0 / width })
   }
 
   kept.resume(width) else panic("no duet has such notes")
@@ -58,17 +58,17 @@ pub fn tap_out(edit show: Performance, milliseconds: Int) {
 
 // A whole tune, played all over the hillside, with notes and shared moments of any length.
 pub fn wander(setting: Setting, seed: Int, width: F64) -> Performance {
-  var kept = Bookmark { seed, setting }, rng = random.new(seed), spot = rng.float()
+  var kept = Bookmark { seed, setting }, rng = random.new(seed), uphill = rng.float()
   shortest = [100, 2000, 4000][rng.below(3)]
   for round in 0..32 {
-    if rng.chance(0.15) { spot = rng.float() }
-    you = 115.0 + spot * (width - 600.0)
+    if rng.chance(0.15) { uphill = rng.float() }
+    you = 115.0 + uphill * (width - 600.0)
     start = 10_000 * round
     cue = start + rng.between(shortest, 4000)
     shared = [80, 700, 700][rng.below(3)]
     answer = max(shared, min(rng.between(shortest, 4000), 2600))
-    kept.calls.push(KeptNote { start, end: cue + shared, spot: you / width })
-    kept.answers.push(KeptNote { start: cue, end: cue + answer, spot: (you + 370.0) / width })
+    kept.calls.push(KeptNote { start, end: cue + shared, foothold: you / width })
+    kept.answers.push(KeptNote { start: cue, end: cue + answer, foothold: (you + 370.0) / width })
   }
 
   kept.resume(width) else panic("no duet has such notes")

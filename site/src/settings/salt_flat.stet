@@ -55,7 +55,8 @@ fn SaltFlat.pink_motifs(edit self) -> List<Motif> {
   late.extend(several(:salt_heap, 3) + several(:rhea, 2) + several(:cardon, 2))
   late.extend(several(:truck, 1) + several(:flag, 1) + several(:llama, 1))
 
-  comet = @plot.ornament(:heavenly_body, sky.comet().facing(@plot.side), Point(@plot.x(0.86), 110), 1.0)
+  comet =
+    @plot.ornament(:heavenly_body, sky.comet().facing(@plot.side), Point(@plot.x(0.86), 110), 1.0)
   first + @plot.shuffled(early) + @plot.shuffled(late) + [comet]
 }
 
@@ -65,7 +66,10 @@ fn SaltFlat.blue_motifs(edit self) -> List<Motif> {
 
   var early = [[0, 1], [2, 3], [4, 5]].map(rows => @on_flat(:salt, salt.crust(rows, @plot.width)))
   early.push(@on_flat(:salt, salt.crust([6, 7, 8, 9], @plot.width)))
-  early.extend([@plot.ornament(:heavenly_body, sky.full_moon(), @moon, 1.0), Motif.small(:salt_heap)])
+  early.extend([
+    @plot.ornament(:heavenly_body, sky.full_moon(), @moon, 1.0),
+    Motif.small(:salt_heap),
+  ])
 
   var late: List<Motif> = [@cone(0.22, 105.0), @cone(0.6, 190.0)]
   late.extend([@plot.sky_band(0.0, 90.0, :double), @plot.sky_band(90.0, 165.0, :solid)])
