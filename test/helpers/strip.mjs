@@ -43,7 +43,8 @@ async function readStrip(player) {
 
   const ground = pen.getImageData(0, 0.92 * top, width, 1).data;
   const isInk = (_, at) => at % 4 === 1 && ground[at] < 230;
-  strip.edges = [ground.findIndex(isInk), ground.findLastIndex(isInk) + 4].map((at) => (at - 1) / 4);
+  const ends = [ground.findIndex(isInk), ground.findLastIndex(isInk) + 4];
+  strip.edges = ends.map((at) => (at - 1) / 4);
   strip.checksum = player.checksum(file, top, height);
   strip.above = player.checksum(file, 0, top);
   return strip;
